@@ -1,0 +1,15 @@
+# Notes
+
+## Open questions about the spec
+- **How many dimensions?** The spec says only "grid". It's taken to be two-dimensional, with square cells.
+- **What is "each boundary"?** It's taken to mean each of the grid's four edges, and the outline of any cells that the caller names, such as the fixed cells of a heater. Flow from one fixed cell to another, or to a fixed edge, counts too.
+- **How exactly must sources balance?** 0.1 + 0.2 - 0.3 isn't 0 in floats, so a tiny remainder is allowed. The caller can set how much, even to none.
+- **What level does an insulated island have?** Any constant could be added to it, so its mean is set to 0.
+
+## Rules that must always hold
+1. My fixed cells come back exactly as I gave them.
+2. Inactive cells influence nothing: they get no value, and nothing flows through them.
+3. An insulated island whose sources don't balance is reported as unsolvable, with its cells, and I'm never handed a field for it.
+4. An island is only called converged if its residual on the finest grid is within my tolerance.
+5. What happens on one island never changes the answer on another.
+6. Nothing is lost on the way: what leaves one cell enters its neighbor, and the flows across the boundaries add up to the sources.

@@ -1,0 +1,2 @@
+# multigrid
+Solves steady diffusion problems on irregular grid regions by multigrid cycles.
