@@ -1,0 +1,156 @@
+// The problem as the caller states it: the cells, the edges, and what lies across each face.
+
+// x counts from the left and y from the top, both from 0.
+pub data Position { x: Int, y: Int }
+
+pub type Side = left | right | top | bottom
+
+// A cell whose value is to be found. Its source is the flow that it adds, and a sink's is negative.
+pub data Free { conductivity: F64 = 1.0, source: F64 = 0.0 }
+
+// A cell that's held at a value, which applies at its center.
+pub data Fixed { value: F64, conductivity: F64 = 1.0 }
+
+// An inactive cell holds no numbers, so it has none that could leak into an answer.
+pub type Cell = inactive | free(Free) | fixed(Fixed)
+
+// A fixed edge's value applies on the grid's outline, half a cell from the nearest centers.
+pub type Edge = insulated | fixed(F64)
+
+// Two opposite edges, with the left or top one first. One can't wrap around without the other.
+pub type Edges = wraparound | walls(Edge, Edge)
+
+// What a cell exchanges flow with on one side: a cell or a fixed edge's value, and the conductance
+// on the way there.
+pub type Face = closed | cell(Position, F64) | edge(F64, F64)
+
+pub type InvalidGrid =
+  | size(Int, Int)
+  | conductivity(Position)
+  | source(Position)
+  | fixed_value(Position)
+  | edge_value(Side)
+
+InvalidGrid is Shown {
+  fn text(self) -> Text {
+    match self {
+      :size(width, height) =>
+        "a grid can't be {width} by {height}: sides are from 0, and cells at most {max_cells}"
+      :conductivity(at) => "the conductivity at ({at.x}, {at.y}) is negative or isn't finite"
+      :source(at) => "the source at ({at.x}, {at.y}) isn't finite"
+      :fixed_value(at) => "the fixed value at ({at.x}, {at.y}) isn't finite"
+      :edge_value(side) => "the value of the {side.name} edge isn't finite"
+    }
+  }
+}
+
+// The solver numbers cells in 32 bits.
+pub const max_cells = (1 << 32) - 1
+
+pub type Length = Int where 0 <= it <= max_cells
+
+pub type Grid {
+  pub readonly width: Length,
+  pub readonly height: Length,
+  pub readonly cells: List<Cell>,  // Row by row, from the top.
+  pub left_right: Edges = :walls(:insulated, :insulated),
+  pub top_bottom: Edges = :walls(:insulated, :insulated),
+} where cells.size <= max_cells, cells.size == width * height
+
+// Makes a grid with insulated edges, whose cells are `cell_at(x, y)`.
+pub fn Grid.of(width: Int, height: Int, cell_at: fn(Int, Int) -> Cell) -> Grid fails InvalidGrid {
+  count = width.checked_mul(height) else fail :size(width, height)
+  if not (0 <= width <= max_cells and 0 <= height <= max_cells and count <= max_cells) {
+    fail :size(width, height)
+  }
+
+  Grid { width, height, cells: List.filled_by(count, i => cell_at(i % width, i / width)) }
+}
+
+// Makes a grid with insulated edges, whose cells are all the same.
+pub fn Grid.filled(width: Int, height: Int, cell: Cell) -> Grid fails InvalidGrid {
+  Grid.of(width, height, (_, _) => cell)
+}
+
+pub fn Grid.has(self, x: Int, y: Int) -> Bool { 0 <= x < @width and 0 <= y < @height }
+
+pub fn Grid.get(self, x: Int, y: Int) -> Cell {
+  require @has(x, y)
+
+  @cells[y * @width + x]
+}
+
+pub fn Grid.set(edit self, x: Int, y: Int, cell: Cell) {
+  require @has(x, y)
+
+  @cells[y * @width + x] = cell
+}
+
+// Where a cell is in `cells`, and in any other list that has an item for each cell.
+internal fn Grid.index_of(self, at: Position) -> Int { at.y * @width + at.x }
+
+// Fails at the first number that no steady field could be found for.
+pub fn Grid.validate(self) fails InvalidGrid {
+  for side in Side.all {
+    if @edge(side) is some(:fixed(value)) and not value.is_finite() { fail :edge_value(side) }
+  }
+
+  for index, cell in @cells {
+    at = Position { x: index % @width, y: index / @width }
+    conductivity = cell.conductivity()
+    if not (conductivity.is_finite() and conductivity >= 0.0) { fail :conductivity(at) }
+    if cell is :free(free) and not free.source.is_finite() { fail :source(at) }
+    if cell is :fixed(fixed) and not fixed.value.is_finite() { fail :fixed_value(at) }
+  }
+}
+
+// Returns none if that side wraps around.
+fn Grid.edge(self, side: Side) -> Edge? {
+  edges = if side is :left | :right { @left_right } else { @top_bottom }
+  :walls(first, second) = edges else return none
+  if side is :left | :top { first } else { second }
+}
+
+// The next position on that side, which may be outside the grid.
+inline fn Grid.step(self, at: Position, side: Side) -> Position {
+  wraps_x = @left_right is :wraparound
+  wraps_y = @top_bottom is :wraparound
+  match side {
+    :left => Position { ..at, x: if wraps_x and at.x == 0 { @width - 1 } else { at.x - 1 } }
+    :right => Position { ..at, x: if wraps_x and at.x == @width - 1 { 0 } else { at.x + 1 } }
+    :top => Position { ..at, y: if wraps_y and at.y == 0 { @height - 1 } else { at.y - 1 } }
+    :bottom => Position { ..at, y: if wraps_y and at.y == @height - 1 { 0 } else { at.y + 1 } }
+  }
+}
+
+// All flow passes through faces, so this alone decides what's connected to what.
+internal inline fn Grid.face(self, at: Position, side: Side) -> Face {
+  require @has(at.x, at.y)
+
+  own = @get(at.x, at.y).conductivity()
+  if not own > 0.0 { return :closed }
+
+  next = @step(at, side)
+  if not @has(next.x, next.y) {
+    return if @edge(side) is some(:fixed(value)) { :edge(value, 2.0 * own) } else { :closed }
+  }
+
+  // A grid that's one cell across wraps onto that same cell, which carries nothing.
+  other = @get(next.x, next.y).conductivity()
+  if next == at or not other > 0.0 { :closed } else { :cell(next, harmonic_mean(own, other)) }
+}
+
+fn Cell.conductivity(self) -> F64 {
+  match self {
+    :inactive => 0.0
+    :free(free) => free.conductivity
+    :fixed(fixed) => fixed.conductivity
+  }
+}
+
+// The conductance of two half cells in series. 2ab / (a + b) could overflow or underflow.
+fn harmonic_mean(a: F64, b: F64) -> F64 {
+  if a == b { return a }
+  (low, high) = if a < b { (a, b) } else { (b, a) }
+  low * (2.0 / (1.0 + low / high))
+}

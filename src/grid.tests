@@ -1,0 +1,64 @@
+import ./pictures { drawn }
+
+const origin = Position { x: 0, y: 0 }
+
+test "cells are stored row by row" {
+  var grid = Grid.of(3, 2, (x, y) => :fixed(Fixed { value: F64(10 * y + x) }))
+  expect grid.get(2, 1) == :fixed(Fixed { value: 12.0 }) and grid.cells[5] == grid.get(2, 1)
+  grid.set(0, 1, :inactive)
+  expect grid.cells[3] == :inactive
+}
+
+test "a size that's negative or too large is refused" {
+  (width, height) = each((-1, 2), (-1, -1), (0, -1), (1 << 16, 1 << 16), (1 << 40, 1 << 40))
+  expect Grid.filled(width, height, :inactive) fails :size(width, height)
+}
+
+test "a bad number is refused, with its place" {
+  bad = each(F64.nan(), F64.infinity(), -F64.infinity())
+  at = Position { x: 2, y: 1 }
+  var grid = drawn(["...", "..."])
+  expect grid.validate() succeeds
+
+  grid.set(2, 1, :free(Free { source: bad }))
+  expect grid.validate() fails :source(at)
+  grid.set(2, 1, :fixed(Fixed { value: bad }))
+  expect grid.validate() fails :fixed_value(at)
+  grid.set(2, 1, :free(Free { conductivity: bad }))
+  expect grid.validate() fails :conductivity(at)
+  grid.set(2, 1, :fixed(Fixed { value: 0.0, conductivity: -1.0 }))
+  expect grid.validate() fails :conductivity(at)
+  grid.top_bottom = :walls(:insulated, :fixed(bad))
+  expect grid.validate() fails :edge_value(:bottom)
+}
+
+test "a face between two materials has their harmonic mean" {
+  grid = Grid.of(2, 1, (x, _) => :free(Free { conductivity: if x == 0 { 1.0 } else { 3.0 } }))
+  expect grid.face(origin, :right) == :cell(Position { x: 1, y: 0 }, 1.5)
+}
+
+expect harmonic_mean(1e-300, 1e300) == 2e-300
+expect harmonic_mean(1e308, 1.5e308).is_finite()
+
+test "a face is closed by an inactive cell, an insulator or an insulated edge" {
+  var grid = drawn([".#", ".."])
+  grid.set(0, 1, :free(Free { conductivity: 0.0 }))
+  expect grid.face(origin, each(Side.all)) == :closed
+}
+
+test "a fixed edge is half a cell away" {
+  var grid = drawn(["."])
+  grid.left_right = :walls(:fixed(1.0), :fixed(2.0))
+  grid.top_bottom = :walls(:fixed(3.0), :fixed(4.0))
+  side = each(Side.all)
+  expect grid.face(origin, side) == :edge(F64(Int(side) + 1), 2.0)
+}
+
+test "a wraparound edge leads to the far side, but never to the same cell" {
+  var grid = drawn(["..."])
+  grid.left_right = :wraparound
+  grid.top_bottom = :wraparound
+  expect grid.face(origin, :left) == :cell(Position { x: 2, y: 0 }, 1.0)
+  expect grid.face(Position { x: 2, y: 0 }, :right) == :cell(origin, 1.0)
+  expect grid.face(origin, :top) == :closed
+}

@@ -1,0 +1,17 @@
+// Lets tests draw a grid as text.
+import ./grid { Cell, Fixed, Free, Grid }
+
+// # is inactive, a digit is fixed at that value, + and - have a source of 1 and -1, and . has none.
+pub fn drawn(rows: [Str]) -> Grid {
+  Grid.of(rows[0].size, rows.size, (x, y) => cell_for(rows[y][x]))
+}
+
+fn cell_for(mark: u8) -> Cell {
+  match mark {
+    '#' => :inactive
+    '.' => :free(Free {})
+    '+' => :free(Free { source: 1.0 })
+    '-' => :free(Free { source: -1.0 })
+    else => :fixed(Fixed { value: F64(mark.to_digit(10) else panic("not a cell's mark")) })
+  }
+}
