@@ -89,6 +89,12 @@ pub fn Grid.set(edit self, x: Int, y: Int, cell: Cell) {
 // Where a cell is in `cells`, and in any other list that has an item for each cell.
 internal fn Grid.index_of(self, at: Position) -> Int { at.y * @width + at.x }
 
+internal fn Grid.position_of(self, index: Int) -> Position {
+  require 0 <= index < @cells.size
+
+  Position { x: index % @width, y: index / @width }
+}
+
 // Fails at the first number that no steady field could be found for.
 pub fn Grid.validate(self) fails InvalidGrid {
   for side in Side.all {
@@ -96,7 +102,7 @@ pub fn Grid.validate(self) fails InvalidGrid {
   }
 
   for index, cell in @cells {
-    at = Position { x: index % @width, y: index / @width }
+    at = @position_of(index)
     conductivity = cell.conductivity()
     if not (conductivity.is_finite() and conductivity >= 0.0) { fail :conductivity(at) }
     if cell is :free(free) and not free.source.is_finite() { fail :source(at) }
