@@ -1,0 +1,119 @@
+// One island's equations on the finest grid, and how far a field is from meeting them.
+import math
+import ./grid { Grid, Position, Side }
+import ./network { Link }
+import ./wide { Wide }
+
+// A face between one of the island's cells and a fixed cell or edge.
+pub data Anchor { node: u32, value: F64, conductance: F64 }
+
+// A node is one of the island's cells, by its rank.
+pub data Equations {
+  sources: List<F64>,
+  links: List<Link>,
+  anchors: List<Anchor>,
+  conductances: List<F64>,  // The sum over each node's faces.
+} where conductances.size == sources.size
+
+pub fn of_island(grid: Grid, cells: [Position], ranks: [u32]) -> Equations {
+  var sources = List.filled(cells.size, 0.0), conductances = List.filled(cells.size, 0.0)
+  var links = List<Link>(), anchors = List<Anchor>()
+  links.reserve(2 * cells.size)
+  for rank, at in cells {
+    node = u32(rank)
+    :free(free) = grid.get(at.x, at.y) else panic("an island has only free cells")
+    sources[node] = free.source
+    for side in Side.all {
+      match grid.face(at, side) {
+        :closed => {}
+        :edge(value, conductance) => {
+          conductances[node] += conductance
+          anchors.push(Anchor { node, value, conductance })
+        }
+        :cell(next, conductance) => {
+          conductances[node] += conductance
+          if grid.get(next.x, next.y) is :fixed(fixed) {
+            anchors.push(Anchor { node, value: fixed.value, conductance })
+          } else if ranks[grid.index_of(next)] > node {
+            links.push(Link { from: node, to: ranks[grid.index_of(next)], conductance })
+          }
+        }
+      }
+    }
+  }
+
+  Equations { sources, links, anchors, conductances }
+}
+
+pub fn Equations.is_insulated(self) -> Bool { @anchors.is_empty() }
+
+// What the sources add up to, rounded only once.
+pub fn Equations.net_source(self) -> F64 { math.exact_sum(@sources) }
+
+// What they add up to without their signs.
+pub fn Equations.gross_source(self) -> F64 { math.sum_of(@sources, source => source.abs()) }
+
+pub data Balance {
+  imbalances: List<F64>,  // Each node's source, less the net flow out of it.
+  total: F64,             // Their sum, without their signs.
+  residual: F64,          // NaN if the island's numbers are too large or too small for floats.
+}
+
+// The residual is the larger of two shares, so that it doesn't depend on units or on an offset.
+// One is the total imbalance, against all the flow that enters and leaves the island. That bounds
+// the error of every flow, but it can't see a poor conductor beside a good one. So the other is the
+// furthest that a cell is from the value that would balance it, against the range of values.
+pub fn Equations.measure(self, field: [Wide]) -> Balance {
+  require field.size == @sources.size, field.size > 0
+
+  var imbalances = copy @sources, traffic = @gross_source()
+  for link in @links {
+    flow = link.conductance * field[link.from].minus(field[link.to])
+    imbalances[link.from] -= flow
+    imbalances[link.to] += flow
+  }
+
+  for anchor in @anchors {
+    flow = anchor.conductance * field[anchor.node].minus(Wide { high: anchor.value })
+    imbalances[anchor.node] -= flow
+    traffic += flow.abs()
+  }
+
+  var gap = 0.0
+  for node, imbalance in imbalances {
+    if imbalance != 0.0 { gap = max(gap, imbalance.abs() / @conductances[node]) }
+  }
+
+  total = math.sum_of(imbalances, imbalance => imbalance.abs())
+  range = max(@range(field), gap)
+
+  // Flows that overflowed, or that vanished though the values differ, would pass for a balance.
+  is_in_range = total.is_finite()
+    and traffic.is_finite()
+    and range.is_finite()
+    and (traffic >= F64.smallest_normal() or range == 0.0)
+  residual = if is_in_range { max(share(total, traffic), share(gap, range)) } else { F64.nan() }
+  Balance { imbalances, total, residual }
+}
+
+// The highest value less the lowest, among the island's cells and the fixed values beside them.
+fn Equations.range(self, field: [Wide]) -> F64 {
+  var lowest = 0.0, highest = 0.0
+  for value in field {
+    offset = value.minus(field[0])
+    if offset < lowest { lowest = offset }
+    if offset > highest { highest = offset }
+  }
+
+  for anchor in @anchors {
+    offset = Wide { high: anchor.value }.minus(field[0])
+    lowest = min(lowest, offset)
+    highest = max(highest, offset)
+  }
+
+  highest - lowest
+}
+
+fn share(part: F64, whole: F64) -> F64 {
+  if part == 0.0 { 0.0 } else { part / whole }
+}

@@ -1,0 +1,52 @@
+import ./grid { Fixed, Free }
+import ./islands
+import ./pictures { drawn }
+
+fn first_island(grid: Grid) -> Equations {
+  found = islands.find(grid)
+  of_island(grid, found.members[0], found.ranks)
+}
+
+fn measured(grid: Grid, values: [F64]) -> Balance {
+  first_island(grid).measure(values.map(high => Wide { high }))
+}
+
+test "each face is one link or one anchor" {
+  var grid = drawn([".+7", "#-#"])
+  grid.left_right = :walls(:fixed(3.0), :fixed(4.0))
+  expect first_island(grid) == Equations {
+    sources: [0.0, 1.0, -1.0],
+    links: [Link { from: 0, to: 1, conductance: 1.0 }, Link { from: 1, to: 2, conductance: 1.0 }],
+    anchors: [
+      Anchor { node: 0, value: 3.0, conductance: 2.0 },
+      Anchor { node: 1, value: 7.0, conductance: 1.0 },
+    ],
+    conductances: [3.0, 3.0, 1.0],
+  }
+}
+
+test "two cells that also meet around the edge are linked twice" {
+  var grid = drawn([".."])
+  grid.left_right = :wraparound
+  expect first_island(grid).links.size == 2
+}
+
+test "the residual sets the imbalances against the flow in and out" {
+  expect measured(drawn(["0..3"]), [1.0, 2.0]).residual == 0.0
+  expect measured(drawn(["0..3"]), [1.0, 2.5])
+    == Balance { imbalances: [0.5, -1.0], total: 1.5, residual: 1.0 }
+  expect measured(drawn(["0.8"]), [5.0]).residual == 0.25
+}
+
+test "the residual sees a wrong value in a poor conductor" {
+  var grid = drawn(["0.8", "#.#"])
+  grid.set(1, 1, :free(Free { conductivity: 1e-20 }))
+  expect measured(grid, [4.0, 6.0]).residual == 0.25
+}
+
+test "flows that overflow or vanish don't pass for a balance" {
+  scale = each(1e200, 1e-200)
+  var grid = Grid.filled(3, 1, :fixed(Fixed { value: 0.0, conductivity: scale }))
+  grid.set(1, 0, :free(Free { conductivity: scale }))
+  expect measured(grid, [scale]).residual.is_nan()
+}

@@ -1,0 +1,27 @@
+// A number that's kept as the sum of two floats, which gives it about 32 digits.
+//
+// Flows come from the differences between neighbors. Inside a good conductor, or on top of a large
+// offset, those can be smaller than one float's last digit, and the residual could then never fall.
+
+// `high` is always the float that's nearest to the sum.
+pub data Wide { high: F64, low: F64 = 0.0 }
+
+pub inline fn Wide.plus(self, x: F64) -> Wide {
+  sum = exact_sum(@high, x)
+  exact_sum(sum.high, sum.low + @low)
+}
+
+pub inline fn Wide.minus(self, other: Wide) -> F64 { (@high - other.high) + (@low - other.low) }
+
+// Knuth's two-sum. The order of these steps is what recovers the rounding error.
+inline fn exact_sum(a: F64, b: F64) -> Wide {
+  high = a + b
+  from_b = high - a
+  Wide { high, low: (a - (high - from_b)) + (b - from_b) }
+}
+
+test "a change far below the last digit is kept" {
+  start = Wide { high: 300.0 }
+  expect start.plus(1e-25).minus(start) == 1e-25
+  expect start.plus(1e-25).plus(-300.0) == Wide { high: 1e-25 }
+}
