@@ -1,11 +1,5 @@
 import ./grid { Fixed, Free }
-import ./islands
-import ./pictures { drawn }
-
-fn first_island(grid: Grid) -> Equations {
-  found = islands.find(grid)
-  of_island(grid, found.members[0], found.ranks)
-}
+import ./pictures { drawn, first_island }
 
 fn measured(grid: Grid, values: [F64]) -> Balance {
   first_island(grid).measure(values.map(high => Wide { high }))

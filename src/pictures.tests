@@ -1,5 +1,7 @@
 // Lets tests draw a grid as text.
+import ./equations { Equations, of_island }
 import ./grid { Cell, Fixed, Free, Grid }
+import ./islands
 
 // # is inactive, a digit is fixed at that value, + and - have a source of 1 and -1, and . has none.
 pub fn drawn(rows: [Str]) -> Grid {
@@ -14,4 +16,9 @@ fn cell_for(mark: u8) -> Cell {
     '-' => :free(Free { source: -1.0 })
     else => :fixed(Fixed { value: F64(mark.to_digit(10) else panic("not a cell's mark")) })
   }
+}
+
+pub fn first_island(grid: Grid) -> Equations {
+  found = islands.find(grid)
+  of_island(grid, found.members[0], found.ranks)
 }

@@ -1,0 +1,98 @@
+// Solves one island, by running cycles until its residual is small enough.
+import math
+import ./cycle { Hierarchy, Search }
+import ./equations { Anchor, Equations }
+import ./network { Network }
+import ./wide { Wide }
+
+// The defaults suit most problems.
+pub data Options {
+  // An island has converged when its residual is at most this.
+  tolerance: F64 = 1e-8,
+  // How many cycles each island may take.
+  max_cycles: Int = 200,
+  // An insulated island is unsolvable if its sources add up to more than this share of their sizes.
+  // A smaller remainder is taken to be rounding, and each source gives up its share of it.
+  balance_tolerance: F64 = 1e-12,
+}
+
+pub type Outcome =
+  | converged
+  | unsolvable  // It's insulated, and its sources don't balance.
+  | out_of_cycles
+  | out_of_range  // Its values or flows are too large or too small for floats.
+
+// `residuals[n]` is the residual after n cycles. An unsolvable island has none, and no field.
+pub data Attempt { outcome: Outcome, field: List<Wide>, residuals: List<F64> }
+
+pub fn solve(take equations: Equations, options: Options) -> Attempt {
+  require equations.sources.size > 0
+
+  if not equations.is_insulated() { return iterate(equations, options) }
+
+  net = equations.net_source()
+  gross = equations.gross_source()
+  if net.abs() > options.balance_tolerance * gross {
+    return Attempt { outcome: :unsolvable, field: [], residuals: [] }
+  }
+
+  if net != 0.0 {
+    for edit source in equations.sources { source -= source.abs() * (net / gross) }
+  }
+
+  var attempt = iterate(equations, options)
+  count = F64(attempt.field.size)
+  mean = math.sum_of(attempt.field, value => value.high / count)
+  for edit value in attempt.field { value = value.plus(-mean) }
+  attempt
+}
+
+fn iterate(equations: Equations, options: Options) -> Attempt {
+  // Starting at a fixed value makes the result independent of an offset, and exact if it's level.
+  start = equations.anchors.max_by(anchor => anchor.conductance)?.value else 0.0
+  var field = List.filled(equations.sources.size, Wide { high: start })
+  var residuals = List<F64>()
+
+  pin = pin_for(equations)
+  var hierarchy = Hierarchy(network_for(equations, pin)), search = Search(field.size)
+  loop {
+    // This is worked out afresh from the field, so that no estimate of it can drift.
+    var balance = equations.measure(field)
+    residuals.push(balance.residual)
+    if verdict(balance.residual, residuals.size - 1, options) is some(outcome) {
+      return Attempt { outcome, field, residuals }
+    }
+
+    if pin is some(held) {
+      balance.imbalances[held.node] -= held.conductance * field[held.node].high
+    }
+
+    // The search multiplies imbalances together, so they're scaled to keep that in range.
+    for edit imbalance in balance.imbalances { imbalance /= balance.total }
+    distance = search.step(edit hierarchy, balance.imbalances) * balance.total
+    for node, slope in search.direction { field[node] = field[node].plus(distance * slope) }
+  }
+}
+
+// Returns none if it's worth another cycle.
+fn verdict(residual: F64, cycles: Int, options: Options) -> Outcome? {
+  if residual <= options.tolerance { return :converged }
+  if residual.is_nan() { return :out_of_range }
+  if cycles >= options.max_cycles { :out_of_cycles } else { none }
+}
+
+// An insulated island could float at any level, so the cycles see one of its cells tied to 0. Its
+// sources balance, so only their rounding passes that way, and a well-connected cell hardly feels
+// it.
+fn pin_for(equations: Equations) -> Anchor? {
+  if not equations.is_insulated() or equations.links.is_empty() { return none }
+  node = try equations.conductances.find_max_by(conductance => conductance)
+  Anchor { node: u32(node), value: 0.0, conductance: equations.conductances[node] }
+}
+
+fn network_for(equations: Equations, pin: Anchor?) -> Network {
+  var grounds = List.filled(equations.sources.size, 0.0)
+  for anchor in equations.anchors { grounds[anchor.node] += anchor.conductance }
+  if pin is some(held) { grounds[held.node] += held.conductance }
+  Network(equations.links, grounds)
+}
