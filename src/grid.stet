@@ -47,11 +47,9 @@ InvalidGrid is Shown {
 // The solver numbers cells in 32 bits.
 pub const max_cells = (1 << 32) - 1
 
-pub type Length = Int where 0 <= it <= max_cells
-
 pub type Grid {
-  pub readonly width: Length,
-  pub readonly height: Length,
+  pub readonly width: Size,
+  pub readonly height: Size,
   pub readonly cells: List<Cell>,  // Row by row, from the top.
   pub left_right: Edges = :walls(:insulated, :insulated),
   pub top_bottom: Edges = :walls(:insulated, :insulated),

@@ -16,11 +16,32 @@ pub data Options {
   balance_tolerance: F64 = 1e-12,
 }
 
+pub type InvalidOption = tolerance | max_cycles | balance_tolerance
+
+InvalidOption is Shown {
+  fn text(self) -> Text {
+    match self {
+      :tolerance => "tolerance has to be finite, and 0 or more"
+      :max_cycles => "max_cycles has to be 0 or more"
+      :balance_tolerance => "balance_tolerance has to be from 0 to 1"
+    }
+  }
+}
+
+internal fn Options.validate(self) fails InvalidOption {
+  if not (@tolerance.is_finite() and @tolerance >= 0.0) { fail :tolerance }
+  if @max_cycles < 0 { fail :max_cycles }
+  if not 0.0 <= @balance_tolerance <= 1.0 { fail :balance_tolerance }
+}
+
 pub type Outcome =
   | converged
   | unsolvable  // It's insulated, and its sources don't balance.
   | out_of_cycles
   | out_of_range  // Its values or flows are too large or too small for floats.
+
+// An island that ran out of cycles keeps the values that it had reached.
+pub fn Outcome.has_values(self) -> Bool { self is :converged | :out_of_cycles }
 
 // `residuals[n]` is the residual after n cycles. An unsolvable island has none, and no field.
 pub data Attempt { outcome: Outcome, field: List<Wide>, residuals: List<F64> }

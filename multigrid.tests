@@ -1,0 +1,98 @@
+import ./src/pictures { drawn }
+
+fn has_value(solved: Solution, x: Int, y: Int, expected: F64) -> Bool {
+  solved.value(x, y) is some(value) and value.is_near(expected, 1e-6)
+}
+
+test "a plate between two fixed edges is a straight slope" {
+  var grid = Grid.filled(10, 3, :free(Free {}))
+  grid.left_right = :walls(:fixed(100.0), :fixed(0.0))
+  grid.top_bottom = each(Edges.wraparound, :walls(:insulated, :insulated))
+  solved = solve(grid)
+  for x in 0..10 { expect has_value(solved, x, 1, 95.0 - 10.0 * F64(x)) }
+}
+
+test "fixed cells come back to the last bit, and inactive ones have no value" {
+  value = each(0.1, -0.0, 5e-324, 1e300)
+  var grid = drawn(["0.#1"])
+  grid.set(0, 0, :fixed(Fixed { value }))
+  solved = solve(grid)
+  expect solved.value(0, 0)?.bits() == value.bits()
+  expect solved.field() == [value, value, none, 1.0]
+}
+
+test "each unsolvable island is reported with its cells" {
+  _ = solve(drawn(["+.#0+#-", ".+#..##"])) catch Unsolvable(e) {
+    expect e.islands.map(island => island.cells.map(at => (at.x, at.y)))
+      == [[(0, 0), (1, 0), (0, 1), (1, 1)], [(6, 0)]]
+    expect "{e}"
+      == "the island of 4 cells at (0, 0) is insulated, but its sources add up to 2; "
+        + "the island of 1 cell at (6, 0) is insulated, but its sources add up to -1"
+    return
+  }
+
+  expect false
+}
+
+test "sources on different islands don't balance each other" {
+  var grid = drawn(["+#-"])
+  expect solve(grid) fails Unsolvable { .. }
+  grid.left_right = :wraparound
+  expect has_value(solve(grid), 0, 0, 0.5)
+}
+
+test "a partial solution has values for the other islands" {
+  solved = solve_partial(drawn(["+.#0+#+-"]))
+  expect solved.islands.map(island => (island.outcome, island.is_insulated))
+    == [(:unsolvable, true), (:converged, false), (:converged, true)]
+  expect solved.value(0, 0) is none and solved.value(1, 0) is none
+  expect has_value(solved, 4, 0, 1.0) and has_value(solved, 7, 0, -0.5)
+}
+
+test "a faint island is judged by its own residual" {
+  var grid = drawn(["0.......9#0......0", "..#......#..#.....", ".........#........"])
+  grid.set(17, 0, :fixed(Fixed { value: 1e-30 }))
+  for island in solve(grid).islands {
+    expect island.residuals.size > 3 and island.residuals[island.residuals.size - 1] <= 1e-8
+  }
+}
+
+test "running out of cycles is a failure, unless a partial solution will do" {
+  grid = drawn(["0.....", ".#..+.", ".....9"])
+  expect solve(grid, Options { max_cycles: 1 }) fails NotConverged { .. }
+
+  solved = solve_partial(grid, Options { max_cycles: 1 })
+  expect solved.islands[0].outcome == :out_of_cycles and solved.value(1, 0) is not none
+  expect solved.residuals().size == 2
+  expect "{NotConverged { islands: solved.islands }}"
+    == "the island of 15 cells at (1, 0) still has a residual of {solved.residuals()[1]} after max_cycles"
+}
+
+test "an island that's out of range gets no values" {
+  var grid = drawn(["0."])
+  grid.set(1, 0, :free(Free { source: 1e300, conductivity: 1e-300 }))
+  expect solve(grid) fails NotConverged { .. }
+  expect solve_partial(grid).field() == [0.0, none]
+}
+
+test "the overall residuals are the worst island's" {
+  solved = solve_partial(drawn(["+#0.9#0.....", "######.#..+.", "######.....9"]))
+  expect solved.islands.map(island => island.residuals.size)[..2] == [0, 2]
+  expect solved.residuals() == solved.islands[2].residuals
+}
+
+test "a grid with no free cells needs no cycles" {
+  solved = solve(each(drawn(["#3"]), Grid.filled(0, 0, :inactive), Grid.filled(0, 5, :inactive)))
+  expect solved.islands.is_empty() and solved.residuals() == [0.0]
+}
+
+test "bad numbers are refused" {
+  grid = drawn(["0."])
+  bad = each(-1.0, F64.nan(), F64.infinity())
+  expect solve(grid, Options { tolerance: bad }) fails InvalidOption.tolerance
+  expect solve(grid, Options { balance_tolerance: bad }) fails InvalidOption.balance_tolerance
+  expect solve(grid, Options { max_cycles: -1 }) fails InvalidOption.max_cycles
+  expect solve(Grid.filled(1, 1, :free(Free { conductivity: bad }))) fails InvalidGrid.conductivity(
+    Position { x: 0, y: 0 }
+  )
+}

@@ -1,0 +1,84 @@
+// Solves each island of a grid, and answers questions about the result.
+import ./equations
+import ./grid { Grid, Position }
+import ./islands
+import ./iteration { Options, Outcome }
+import ./wide { Wide }
+
+// Free cells that flow can pass between without crossing a fixed cell, and how they fared.
+pub data Island {
+  cells: List<Position>,  // In reading order.
+  outcome: Outcome,
+  // Whether it touches no fixed cell or edge. Its level is then arbitrary, and its mean is set
+  // to 0.
+  is_insulated: Bool,
+  net_source: F64,
+  // `residuals[n]` is the residual after n cycles. An unsolvable island has none.
+  residuals: List<F64>,
+}
+
+pub type Solution {
+  pub readonly grid: Grid,
+  pub readonly islands: List<Island>,  // In the reading order of their first cells.
+  found: List<Wide?>,                  // Each cell's value, if it's a free cell that has one.
+} where found.size == grid.cells.size
+
+pub fn of_grid(grid: Grid, options: Options) -> Solution {
+  grid.validate()
+  options.validate()
+
+  islands.Islands { members, ranks } = islands.find(grid)
+  var found = List.filled<Wide?>(grid.cells.size, none), reports = List<Island>()
+  for cells in take members {
+    own = equations.of_island(grid, cells, ranks)
+    is_insulated = own.is_insulated()
+    net_source = own.net_source()
+    iteration.Attempt { outcome, field, residuals } = iteration.solve(own, options)
+    if outcome.has_values() {
+      for rank, at in cells { found[grid.index_of(at)] = field[rank] }
+    }
+
+    reports.push(Island { cells, outcome, is_insulated, net_source, residuals })
+  }
+
+  Solution { grid, islands: reports, found }
+}
+
+// Returns none for an inactive cell, and for one whose island is unsolvable or out of range.
+pub fn Solution.value(self, x: Int, y: Int) -> F64? {
+  require @grid.has(x, y)
+
+  @wide_value(@grid.index_of(Position { x, y }))?.high
+}
+
+// Every cell's value, row by row from the top.
+pub fn Solution.field(self) -> List<F64?> {
+  List.filled_by(@found.size, index => @wide_value(index)?.high)
+}
+
+fn Solution.wide_value(self, index: Int) -> Wide? {
+  match @grid.cells[index] {
+    :inactive => none
+    :fixed(fixed) => Wide { high: fixed.value }
+    :free(_) => @found[index]
+  }
+}
+
+// Item n is the worst residual after n cycles, among the islands that have values. An island that
+// has already stopped counts with its last.
+pub fn Solution.residuals(self) -> List<F64> {
+  var worst: List<F64> = [0.0]
+  for island in @islands {
+    if island.outcome.has_values() { worst.grow_to(island.residuals.size, 0.0) }
+  }
+
+  for island in @islands {
+    if not island.outcome.has_values() { continue }
+    last = island.residuals.size - 1
+    for cycle in 0..worst.size {
+      worst[cycle] = max(worst[cycle], island.residuals[min(cycle, last)])
+    }
+  }
+
+  worst
+}
