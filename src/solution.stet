@@ -1,6 +1,7 @@
 // Solves each island of a grid, and answers questions about the result.
+import math { ExactSum }
 import ./equations
-import ./grid { Grid, Position }
+import ./grid { Grid, Position, Side }
 import ./islands
 import ./iteration { Options, Outcome }
 import ./wide { Wide }
@@ -81,4 +82,63 @@ pub fn Solution.residuals(self) -> List<F64> {
   }
 
   worst
+}
+
+// A flow was asked for that depends on a cell whose island is unsolvable or out of range.
+pub data NoValue { cell: Position }
+
+NoValue is Shown {
+  fn text(self) -> Text {
+    "the cell at ({@cell.x}, {@cell.y}) has no value, so it has no flow"
+  }
+}
+
+// The flow that leaves a cell through one side, which is negative if it comes in.
+pub fn Solution.flow(self, x: Int, y: Int, side: Side) -> F64 fails NoValue {
+  require @grid.has(x, y)
+
+  at = Position { x, y }
+  match @grid.face(at, side) {
+    :closed => 0.0
+    :edge(value, conductance) => conductance * @needed_value(at).minus(Wide { high: value })
+    :cell(next, conductance) => conductance * @needed_value(at).minus(@needed_value(next))
+  }
+}
+
+fn Solution.needed_value(self, cell: Position) -> Wide fails NoValue {
+  @wide_value(@grid.index_of(cell)) else fail NoValue { cell }
+}
+
+// The net flow that leaves the grid through one edge. If that edge wraps around, the same flow
+// comes in again at the opposite one.
+pub fn Solution.flow_across(self, edge: Side) -> F64 fails NoValue {
+  if @grid.cells.is_empty() { return 0.0 }
+
+  var total = ExactSum()
+  for along in 0..if edge is :left | :right { @grid.height } else { @grid.width } {
+    (x, y) = match edge {
+      :left => (0, along)
+      :right => (@grid.width - 1, along)
+      :top => (along, 0)
+      :bottom => (along, @grid.height - 1)
+    }
+
+    total.add(@flow(x, y, edge))
+  }
+
+  total.value()
+}
+
+// The net flow that leaves some cells across their outline, such as what a heater of fixed cells
+// gives off. A cell that's listed twice counts once.
+pub fn Solution.flow_out_of(self, cells: [Position]) -> F64 fails NoValue {
+  require every at in cells { @grid.has(at.x, at.y) }
+
+  // The sum is exact, so the flows between two of these cells cancel.
+  var total = ExactSum()
+  for at in Set.of(cells) {
+    for side in Side.all { total.add(@flow(at.x, at.y, side)) }
+  }
+
+  total.value()
 }

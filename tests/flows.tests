@@ -1,0 +1,60 @@
+import math { tau }
+import multigrid { Fixed, Free, Grid, NoValue, Position, Side, solve, solve_partial }
+import ../src/pictures { drawn }
+
+test "layers in series pass the flow that their resistances allow" {
+  // Even where one float couldn't tell the good conductor's cells apart.
+  (good, base) = each((4.0, 0.0), (1e18, 0.0), (4.0, 1e15))
+  var grid = Grid.of(12, 5, (x, _) => :free(Free { conductivity: if x < 8 { good } else { 1.0 } }))
+  grid.left_right = :walls(:fixed(base + 3.0), :fixed(base + 1.0))
+  solved = solve(grid)
+
+  expected = 5.0 * 2.0 / (8.0 / good + 4.0)
+  expect solved.flow_across(:right).is_near(expected, 1e-7)
+  expect solved.flow_across(:left).is_near(-expected, 1e-7)
+  expect solved.flow_across(:top) == 0.0 and solved.flow_across(:bottom) == 0.0
+}
+
+test "a ring's flow splits between its two ways around" {
+  var grid = drawn(["+", ".", ".", "-"])
+  grid.top_bottom = :wraparound
+  solved = solve(grid)
+  expect solved.flow(0, 0, :bottom).is_near(0.25, 1e-7)
+  expect solved.flow_across(:top).is_near(0.75, 1e-7)
+  expect solved.flow_across(:bottom) == -solved.flow_across(:top)
+}
+
+test "a heater gives off flow to free cells, fixed cells and fixed edges alike" {
+  var grid = drawn(["66.0", "1###"])
+  grid.left_right = :walls(:fixed(5.0), :insulated)
+  heater = [Position { x: 0, y: 0 }, Position { x: 1, y: 0 }, Position { x: 0, y: 0 }]
+  expect solve(grid).flow_out_of(heater).is_near(3.0 + 5.0 + 2.0, 1e-7)
+}
+
+test "a round pipe in a round jacket loses the heat that the textbook says" {
+  radius = 40
+  var pipe = List<Position>()
+  grid = Grid.of(2 * radius + 1, 2 * radius + 1, (x, y) => {
+    distance = F64(x - radius).hypot(F64(y - radius))
+    if distance < 10.4 { pipe.push(Position { x, y }) }
+    if distance < 10.4 { return :fixed(Fixed { value: 1.0 }) }
+    if distance > 39.6 { :fixed(Fixed { value: 0.0 }) } else { :free(Free {}) }
+  })
+
+  // The outlines are stepped, which moves each by a part of a cell.
+  expect solve(grid).flow_out_of(pipe).is_near(tau / (40.0 / 10.0).ln(), 0.05)
+}
+
+test "nothing flows into an inactive cell" {
+  solved = solve(drawn([".9.", ".#.", ".0."]))
+  expect solved.flow(1, 1, each(Side.all)) == 0.0 and solved.flow(1, 0, :bottom) == 0.0
+}
+
+test "an unsolvable island has no flows" {
+  solved = solve_partial(drawn(["+.#0+"]))
+  expect solved.flow(0, 0, :right) fails NoValue { cell: Position { x: 0, y: 0 } }
+  expect solved.flow_out_of(solved.islands[0].cells) fails NoValue { .. }
+  expect solved.flow_out_of(solved.islands[1].cells).is_near(1.0, 1e-7)
+}
+
+expect solve(Grid.filled(0, 3, :inactive)).flow_across(:right) == 0.0
