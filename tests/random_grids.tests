@@ -1,0 +1,165 @@
+import multigrid { Cell, Edge, Edges, Fixed, Free, Grid, Options, Position, Side, solve_partial }
+import random { Rng }
+import ./plain { solve_plainly }
+
+fn random_edge(edit rng: Rng) -> Edge {
+  if rng.chance(0.25) { :fixed(rng.normal()) } else { :insulated }
+}
+
+fn random_edges(edit rng: Rng) -> Edges {
+  if rng.chance(0.4) { :wraparound } else { :walls(random_edge(edit rng), random_edge(edit rng)) }
+}
+
+// Conductivities span `decades` powers of ten, and a few are 0. Sources are whole numbers, so that
+// an insulated island often balances.
+fn random_grid(edit rng: Rng, longest_side: Int, decades: F64) -> Grid {
+  inactive_share = 0.5 * rng.float()
+  fixed_share = if rng.chance(0.5) { 0.0 } else { 0.3 * rng.float() }
+  var grid = Grid.of(rng.between(1, longest_side), rng.between(1, longest_side), (_, _) => {
+    conductivity = if rng.chance(0.03) { 0.0 } else { F64(10).pow(decades * (rng.float() - 0.5)) }
+    if rng.chance(inactive_share) { return :inactive }
+    if rng.chance(fixed_share) { return :fixed(Fixed { value: rng.normal(), conductivity }) }
+    :free(Free {
+      conductivity,
+      source: if rng.chance(0.3) { F64(rng.between(-1, 1)) } else { 0.0 },
+    })
+  })
+
+  grid.left_right = random_edges(edit rng)
+  grid.top_bottom = random_edges(edit rng)
+  grid
+}
+
+test "the islands and the field agree with a plain solver's" (seed: u32) {
+  var rng = random.new(seed)
+  for _ in 0..10 {
+    grid = random_grid(edit rng, 8, 3.0)
+    plain = solve_plainly(grid)
+    solved = solve_partial(grid, Options { tolerance: 1e-12 })
+
+    expect solved.islands.map(island => (island.cells, island.is_insulated))
+      == plain.islands.map(island => (island.cells, island.is_insulated))
+    for number, island in solved.islands {
+      expect island.outcome
+        == if plain.islands[number].is_solvable { :converged } else { :unsolvable }
+    }
+
+    for index, value in solved.field() {
+      if grid.cells[index] is :free(_) and plain.field[index] is some(expected) {
+        expect value is some(found) and found.is_near(expected, 1e-8 * (1.0 + expected.abs()))
+      } else {
+        expect value == plain.field[index]
+      }
+    }
+  }
+}
+
+test "each island's flows add up, as closely as its last residual says" (seed: u32) {
+  var rng = random.new(seed)
+  grid = random_grid(edit rng, 20, 12.0)
+  solved = solve_partial(grid, Options { tolerance: 1e-5 })
+  for island in solved.islands {
+    if island.outcome is :unsolvable { continue }
+    expect island.outcome == :converged
+
+    var imbalance = 0.0, traffic = 0.0
+    for at in island.cells {
+      :free(free) = grid.get(at.x, at.y) else panic("an island has only free cells")
+      imbalance += (free.source - solved.flow_out_of([at])).abs()
+      traffic += free.source.abs()
+      for side in Side.all {
+        if leads_to_fixed(grid, at, side) { traffic += solved.flow(at.x, at.y, side).abs() }
+      }
+    }
+
+    expect imbalance <= (island.residuals[island.residuals.size - 1] + 1e-13) * traffic
+    expect solved.flow_out_of(island.cells).is_near(island.net_source, 1e-5 * traffic)
+  }
+}
+
+fn leads_to_fixed(grid: Grid, at: Position, side: Side) -> Bool {
+  (dx, dy) = [(-1, 0), (1, 0), (0, -1), (0, 1)][Int(side)]
+  edges = if dx != 0 { grid.left_right } else { grid.top_bottom }
+  if edges is :walls(_, _) and not grid.has(at.x + dx, at.y + dy) { return true }
+  grid.get((at.x + dx).floor_mod(grid.width), (at.y + dy).floor_mod(grid.height)) is :fixed(_)
+}
+
+test "what leaves a cell is exactly what enters its neighbor" (seed: u32) {
+  var rng = random.new(seed)
+  var grid = random_grid(edit rng, 8, 6.0)
+  grid.left_right = :wraparound
+  solved = solve_partial(grid)
+  for y in 0..grid.height {
+    for x in 0..grid.width {
+      leaving = solved.flow(x, y, :right) catch _ { continue }
+      expect solved.flow((x + 1) % grid.width, y, :left) == -leaving
+    }
+  }
+}
+
+test "a frame of inactive cells shuts out the edges, and changes nothing else" (seed: u32) {
+  var rng = random.new(seed)
+  var inner = random_grid(edit rng, 12, 3.0)
+  var framed = Grid.of(inner.width + 3, inner.height + 2, (x, y) => {
+    if inner.has(x - 1, y - 1) { inner.get(x - 1, y - 1) } else { :inactive }
+  })
+
+  framed.left_right = replace(edit inner.left_right, :walls(:insulated, :insulated))
+  framed.top_bottom = replace(edit inner.top_bottom, :walls(:insulated, :insulated))
+
+  (alone, in_frame) = (solve_partial(inner), solve_partial(framed))
+  expect alone.residuals() == in_frame.residuals()
+  for y in 0..inner.height {
+    for x in 0..inner.width { expect alone.value(x, y) == in_frame.value(x + 1, y + 1) }
+  }
+}
+
+test "an island's answer is the same to the last bit without the others" (seed: u32) {
+  var rng = random.new(seed)
+  grid = random_grid(edit rng, 12, 3.0)
+  together = solve_partial(grid)
+  for island in together.islands {
+    var emptied = copy grid
+    for other in together.islands {
+      if other.cells == island.cells { continue }
+      for at in other.cells { emptied.set(at.x, at.y, :inactive) }
+    }
+
+    alone = solve_partial(emptied)
+    expect alone.islands == [island]
+    for at in island.cells { expect alone.value(at.x, at.y) == together.value(at.x, at.y) }
+  }
+}
+
+test "a change of units changes no residual" (seed: u32) {
+  var rng = random.new(seed)
+  grid = random_grid(edit rng, 12, 3.0)
+  scale = F64(1).ldexp(each(-600, 600))
+  var scaled = Grid.of(grid.width, grid.height, (x, y) => match grid.get(x, y) {
+    :inactive => :inactive
+    :fixed(fixed) => :fixed(Fixed { ..fixed, conductivity: fixed.conductivity * scale })
+    :free(free) =>
+      :free(Free { conductivity: free.conductivity * scale, source: free.source * scale })
+  })
+
+  scaled.left_right = grid.left_right
+  scaled.top_bottom = grid.top_bottom
+  expect solve_partial(scaled).residuals() == solve_partial(grid).residuals()
+}
+
+test "no numbers at all cause a panic, or a value that isn't finite" (
+  cells: [Cell; 9],
+  left_right: Edges,
+  top_bottom: Edges,
+) {
+  var grid = Grid.of(3, 3, (x, y) => match cells[3 * y + x] {
+    :inactive => :inactive
+    :fixed(fixed) => :fixed(Fixed { ..fixed, conductivity: fixed.conductivity.abs() })
+    :free(free) => :free(Free { ..free, conductivity: free.conductivity.abs() })
+  })
+
+  grid.left_right = left_right
+  grid.top_bottom = top_bottom
+  solved = solve_partial(grid) catch _ { return }
+  expect solved.field().all(value => value?.is_finite() else true)
+}
