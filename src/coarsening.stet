@@ -9,9 +9,13 @@ import ./network { Link, Network }
 pub const ground: u32 = 0xffff_ffff
 
 // A tie's strength is its conductance times the resistance of what it ties. The weaker it is, the
-// slower the sweeps are to remove the differences that the coarse level then can't see. Under 1/7,
-// any node with six neighbors or fewer can merge, and a flat network always has such nodes.
-const least_strength = 0.1
+// slower the sweeps are to remove the differences that the coarse level then can't see. This much
+// still lets a node with four equal links join any of its neighbors.
+const preferred_strength = 0.24
+
+// This is for a network that hardly shrinks otherwise. It lets any node with eight neighbors or
+// fewer merge, and a flat network always has plenty of those.
+const last_resort_strength = 0.1
 
 // A node that's tied this strongly to the ground is left to the sweeps.
 const grounded_strength = 0.5
@@ -29,11 +33,17 @@ data Grouping { groups: List<u32>, count: Size }
 
 // Pairs nodes and then pairs the pairs, which leaves about a quarter as many.
 pub fn coarsen(fine: Network) -> Coarsening {
-  pairs = pair_up(fine, fine.resistances)
+  preferred = pair_twice(fine, preferred_strength)
+  if 4 * preferred.coarse.size() <= 3 * fine.size() { return preferred }
+  pair_twice(fine, last_resort_strength)
+}
+
+fn pair_twice(fine: Network, least_strength: F64) -> Coarsening {
+  pairs = pair_up(fine, fine.resistances, least_strength)
   paired = merge(fine, pairs)
 
   // It's the fine network that gets swept, so its resistances judge the second round too.
-  fours = pair_up(paired, parallel_resistances(fine.resistances, pairs))
+  fours = pair_up(paired, parallel_resistances(fine.resistances, pairs), least_strength)
   Coarsening {
     groups: pairs.groups.map(pair => if pair == ground { ground } else { fours.groups[pair] }),
     coarse: merge(paired, fours),
@@ -50,8 +60,8 @@ fn parallel_resistances(resistances: [F64], grouping: Grouping) -> List<F64> {
   totals
 }
 
-fn pair_up(network: Network, resistances: [F64]) -> Grouping {
-  leaders = choose_leaders(network, resistances)
+fn pair_up(network: Network, resistances: [F64], least_strength: F64) -> Grouping {
+  leaders = choose_leaders(network, resistances, least_strength)
   var groups = List.filled(network.size(), ground), count = 0
   for node, leader in leaders {
     if leader != node { continue }
@@ -67,7 +77,7 @@ fn pair_up(network: Network, resistances: [F64]) -> Grouping {
 }
 
 // Gives each node the one that leads its group, or `ground`.
-fn choose_leaders(network: Network, resistances: [F64]) -> List<u32> {
+fn choose_leaders(network: Network, resistances: [F64], least_strength: F64) -> List<u32> {
   var leaders = List.filled_by(network.size(), node => u32(node))
   var is_merged = List.filled(network.size(), false)
   for node, conductance in network.grounds {
@@ -80,18 +90,23 @@ fn choose_leaders(network: Network, resistances: [F64]) -> List<u32> {
   for links in network.links.chunks_by(link => link.from) {
     node = links[0].from
     if is_merged[node] { continue }
-    partner = strongest_partner(links, resistances, is_merged) else continue
+    partner = strongest_partner(links, resistances, least_strength, is_merged) else continue
     leaders[partner] = node
     is_merged[node] = true
     is_merged[partner] = true
   }
 
-  attach_leftovers(network, resistances, is_merged, edit leaders)
+  attach_leftovers(network, resistances, least_strength, is_merged, edit leaders)
   leaders
 }
 
 // Chooses among the links from one node.
-fn strongest_partner(links: [Link], resistances: [F64], is_merged: [Bool]) -> u32? {
+fn strongest_partner(
+  links: [Link],
+  resistances: [F64],
+  least_strength: F64,
+  is_merged: [Bool],
+) -> u32? {
   var partner: u32? = none, to_beat = least_strength
   for link in links {
     strength = link.conductance * (resistances[link.from] + resistances[link.to])
@@ -106,7 +121,13 @@ fn strongest_partner(links: [Link], resistances: [F64], is_merged: [Bool]) -> u3
 
 // A node that found no partner joins whatever it's most strongly tied to. Without this, a hub
 // could take in only one of its many neighbors in each round.
-fn attach_leftovers(network: Network, resistances: [F64], is_merged: [Bool], edit leaders: [u32]) {
+fn attach_leftovers(
+  network: Network,
+  resistances: [F64],
+  least_strength: F64,
+  is_merged: [Bool],
+  edit leaders: [u32],
+) {
   var to_beat = List.filled(network.size(), least_strength)
   for node, conductance in network.grounds {
     strength = conductance * resistances[node]

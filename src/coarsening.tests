@@ -24,6 +24,13 @@ test "a hub takes in all of its neighbors at once" {
   expect coarsen(Network(spokes, List.filled(101, 1e-9))).coarse.size() == 1
 }
 
+test "a network with only weak ties still shrinks" {
+  // Each of 100 nodes is tied equally to all of five hubs.
+  links =
+    List.filled_by(500, i => Link { from: u32(i / 100), to: u32(5 + i % 100), conductance: 1.0 })
+  expect coarsen(Network(links, List.filled(105, 1e-9))).coarse.size() <= 5
+}
+
 test "a node that's held by the ground drops out" {
   coarsening = coarsen(Network([Link { from: 0, to: 1, conductance: 1.0 }], [5.0, 5.0]))
   expect coarsening.groups == [ground, ground] and coarsening.coarse.size() == 0

@@ -11,9 +11,6 @@ import ./network { Network }
 // did. That keeps a cycle's work in proportion to the finest level's size.
 const shrinkage_per_doubling = 2.5
 
-// A second step is skipped if the first left no more than this share of the imbalance.
-const good_enough = 0.25
-
 // A network with all of its coarser levels, and the space that a cycle works in.
 pub type Hierarchy { pub readonly network: Network, smoothed: List<F64>, below: Box<Correction>? }
 
@@ -80,10 +77,7 @@ fn Correction.solve_roughly(edit self) {
   for node, slope in @search.direction { @values[node] = first * slope }
   if not @may_step_twice { return }
 
-  before = math.dot(@sources, @sources)
   for node, outflow in @search.outflows { @sources[node] -= first * outflow }
-  if math.dot(@sources, @sources) <= good_enough * good_enough * before { return }
-
   second = @search.step(edit @hierarchy, @sources)
   for node, slope in @search.direction { @values[node] += second * slope }
 }
