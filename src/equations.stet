@@ -1,7 +1,8 @@
 // One island's equations on the finest grid, and how far a field is from meeting them.
 import math
+import ./bottlenecks
 import ./grid { Grid, Position, Side }
-import ./network { Link }
+import ./network { Link, Network }
 import ./wide { Wide }
 
 // A face between one of the island's cells and a fixed cell or edge.
@@ -10,14 +11,16 @@ pub data Anchor { node: u32, value: F64, conductance: F64 }
 // A node is one of the island's cells, by its rank.
 pub data Equations {
   sources: List<F64>,
-  links: List<Link>,
   anchors: List<Anchor>,
-  conductances: List<F64>,  // The sum over each node's faces.
-} where conductances.size == sources.size
+  // An insulated island could float at any level, so its network has one cell tied to 0. That isn't
+  // part of the problem, and the residual counts any flow through it as an imbalance.
+  pin: Anchor?,
+  network: Network,
+  bottlenecks: List<F64>,
+}
 
 pub fn of_island(grid: Grid, cells: [Position], ranks: [u32]) -> Equations {
-  var sources = List.filled(cells.size, 0.0), conductances = List.filled(cells.size, 0.0)
-  var links = List<Link>(), anchors = List<Anchor>()
+  var sources = List.filled(cells.size, 0.0), links = List<Link>(), anchors = List<Anchor>()
   links.reserve(2 * cells.size)
   for rank, at in cells {
     node = u32(rank)
@@ -26,23 +29,29 @@ pub fn of_island(grid: Grid, cells: [Position], ranks: [u32]) -> Equations {
     for side in Side.all {
       match grid.face(at, side) {
         :closed => {}
-        :edge(value, conductance) => {
-          conductances[node] += conductance
-          anchors.push(Anchor { node, value, conductance })
-        }
-        :cell(next, conductance) => {
-          conductances[node] += conductance
-          if grid.get(next.x, next.y) is :fixed(fixed) {
-            anchors.push(Anchor { node, value: fixed.value, conductance })
-          } else if ranks[grid.index_of(next)] > node {
-            links.push(Link { from: node, to: ranks[grid.index_of(next)], conductance })
-          }
+        :edge(value, conductance) => anchors.push(Anchor { node, value, conductance })
+        :cell(next, conductance) => if grid.get(next.x, next.y) is :fixed(fixed) {
+          anchors.push(Anchor { node, value: fixed.value, conductance })
+        } else if ranks[grid.index_of(next)] > node {
+          links.push(Link { from: node, to: ranks[grid.index_of(next)], conductance })
         }
       }
     }
   }
 
-  Equations { sources, links, anchors, conductances }
+  var grounds = List.filled(cells.size, 0.0)
+  for anchor in anchors { grounds[anchor.node] += anchor.conductance }
+  pin = if anchors.is_empty() { pin_for(links) } else { none }
+  if pin is some(held) { grounds[held.node] = held.conductance }
+
+  network = Network(links, grounds)
+  Equations { sources, anchors, pin, bottlenecks: bottlenecks.find(network), network }
+}
+
+// Only the rounding of the sources passes through a pin, and the best conductor feels that least.
+fn pin_for(links: [Link]) -> Anchor? {
+  best = try links.max_by(link => link.conductance)
+  Anchor { node: best.from, value: 0.0, conductance: best.conductance }
 }
 
 pub fn Equations.is_insulated(self) -> Bool { @anchors.is_empty() }
@@ -61,13 +70,14 @@ pub data Balance {
 
 // The residual is the larger of two shares, so that it doesn't depend on units or on an offset.
 // One is the total imbalance, against all the flow that enters and leaves the island. That bounds
-// the error of every flow, but it can't see a poor conductor beside a good one. So the other is the
-// furthest that a cell is from the value that would balance it, against the range of values.
+// the error of every flow, but values behind a poor conductor can be far off while little flows.
+// So the other is the largest gap in value that would drive a cell's imbalance through its
+// bottleneck, against the range of values.
 pub fn Equations.measure(self, field: [Wide]) -> Balance {
   require field.size == @sources.size, field.size > 0
 
   var imbalances = copy @sources, traffic = @gross_source()
-  for link in @links {
+  for link in @network.links {
     flow = link.conductance * field[link.from].minus(field[link.to])
     imbalances[link.from] -= flow
     imbalances[link.to] += flow
@@ -81,7 +91,7 @@ pub fn Equations.measure(self, field: [Wide]) -> Balance {
 
   var gap = 0.0
   for node, imbalance in imbalances {
-    if imbalance != 0.0 { gap = max(gap, imbalance.abs() / @conductances[node]) }
+    if imbalance != 0.0 { gap = max(gap, imbalance.abs() / @bottlenecks[node]) }
   }
 
   total = math.sum_of(imbalances, imbalance => imbalance.abs())

@@ -8,21 +8,20 @@ fn measured(grid: Grid, values: [F64]) -> Balance {
 test "each face is one link or one anchor" {
   var grid = drawn([".+7", "#-#"])
   grid.left_right = :walls(:fixed(3.0), :fixed(4.0))
-  expect first_island(grid) == Equations {
-    sources: [0.0, 1.0, -1.0],
-    links: [Link { from: 0, to: 1, conductance: 1.0 }, Link { from: 1, to: 2, conductance: 1.0 }],
-    anchors: [
-      Anchor { node: 0, value: 3.0, conductance: 2.0 },
-      Anchor { node: 1, value: 7.0, conductance: 1.0 },
-    ],
-    conductances: [3.0, 3.0, 1.0],
-  }
+  island = first_island(grid)
+  expect island.sources == [0.0, 1.0, -1.0] and island.network.grounds == [2.0, 1.0, 0.0]
+  expect island.network.links
+    == [Link { from: 0, to: 1, conductance: 1.0 }, Link { from: 1, to: 2, conductance: 1.0 }]
+  expect island.anchors == [
+    Anchor { node: 0, value: 3.0, conductance: 2.0 },
+    Anchor { node: 1, value: 7.0, conductance: 1.0 },
+  ]
 }
 
 test "two cells that also meet around the edge are linked twice" {
   var grid = drawn([".."])
   grid.left_right = :wraparound
-  expect first_island(grid).links.size == 2
+  expect first_island(grid).network.links.size == 2
 }
 
 test "the residual sets the imbalances against the flow in and out" {
@@ -36,6 +35,12 @@ test "the residual sees a wrong value in a poor conductor" {
   var grid = drawn(["0.8", "#.#"])
   grid.set(1, 1, :free(Free { conductivity: 1e-20 }))
   expect measured(grid, [4.0, 6.0]).residual == 0.25
+}
+
+test "the residual sees a good conductor that's at the wrong level behind a poor one" {
+  var grid = drawn(["0.8", "#.#", "#.#", "#.#"])
+  grid.set(1, 1, :free(Free { conductivity: 1e-20 }))
+  expect measured(grid, [4.0, 5.0, 6.0, 6.0]).residual == 0.125
 }
 
 test "flows that overflow or vanish don't pass for a balance" {

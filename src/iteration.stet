@@ -1,8 +1,7 @@
 // Solves one island, by running cycles until its residual is small enough.
 import math
 import ./cycle { Hierarchy, Search }
-import ./equations { Anchor, Equations }
-import ./network { Network }
+import ./equations { Equations }
 import ./wide { Wide }
 
 // The defaults suit most problems.
@@ -74,8 +73,7 @@ fn iterate(equations: Equations, options: Options) -> Attempt {
   var field = List.filled(equations.sources.size, Wide { high: start })
   var residuals = List<F64>()
 
-  pin = pin_for(equations)
-  var hierarchy = Hierarchy(network_for(equations, pin)), search = Search(field.size)
+  var hierarchy = Hierarchy(equations.network), search = Search(field.size)
   loop {
     // This is worked out afresh from the field, so that no estimate of it can drift.
     var balance = equations.measure(field)
@@ -84,7 +82,7 @@ fn iterate(equations: Equations, options: Options) -> Attempt {
       return Attempt { outcome, field, residuals }
     }
 
-    if pin is some(held) {
+    if equations.pin is some(held) {
       balance.imbalances[held.node] -= held.conductance * field[held.node].high
     }
 
@@ -100,20 +98,4 @@ fn verdict(residual: F64, cycles: Int, options: Options) -> Outcome? {
   if residual <= options.tolerance { return :converged }
   if residual.is_nan() { return :out_of_range }
   if cycles >= options.max_cycles { :out_of_cycles } else { none }
-}
-
-// An insulated island could float at any level, so the cycles see one of its cells tied to 0. Its
-// sources balance, so only their rounding passes that way, and a well-connected cell hardly feels
-// it.
-fn pin_for(equations: Equations) -> Anchor? {
-  if not equations.is_insulated() or equations.links.is_empty() { return none }
-  node = try equations.conductances.find_max_by(conductance => conductance)
-  Anchor { node: u32(node), value: 0.0, conductance: equations.conductances[node] }
-}
-
-fn network_for(equations: Equations, pin: Anchor?) -> Network {
-  var grounds = List.filled(equations.sources.size, 0.0)
-  for anchor in equations.anchors { grounds[anchor.node] += anchor.conductance }
-  if pin is some(held) { grounds[held.node] += held.conductance }
-  Network(equations.links, grounds)
 }
