@@ -77,15 +77,19 @@ pub fn Equations.measure(self, field: [Wide]) -> Balance {
   require field.size == @sources.size, field.size > 0
 
   var imbalances = copy @sources, traffic = @gross_source()
+  var throughputs = List.filled(field.size, 0.0)
   for link in @network.links {
     flow = link.conductance * field[link.from].minus(field[link.to])
     imbalances[link.from] -= flow
     imbalances[link.to] += flow
+    throughputs[link.from] += flow.abs()
+    throughputs[link.to] += flow.abs()
   }
 
   for anchor in @anchors {
     flow = anchor.conductance * field[anchor.node].minus(Wide { high: anchor.value })
     imbalances[anchor.node] -= flow
+    throughputs[anchor.node] += flow.abs()
     traffic += flow.abs()
   }
 
@@ -95,6 +99,9 @@ pub fn Equations.measure(self, field: [Wide]) -> Balance {
   }
 
   total = math.sum_of(imbalances, imbalance => imbalance.abs())
+
+  // A field that's far off may have no traffic or range yet. Its share is then 1.
+  traffic = max(traffic, total)
   range = max(@range(field), gap)
 
   // Flows that overflowed, or that vanished though the values differ, would pass for a balance.
@@ -103,6 +110,12 @@ pub fn Equations.measure(self, field: [Wide]) -> Balance {
     and range.is_finite()
     and (traffic >= F64.smallest_normal() or range == 0.0)
   residual = if is_in_range { max(share(total, traffic), share(gap, range)) } else { F64.nan() }
+
+  // Chasing the rounding of large flows would steer every step, and small ones would never settle.
+  for node, throughput in throughputs {
+    if imbalances[node].abs() <= F64.epsilon() * throughput { imbalances[node] = 0.0 }
+  }
+
   Balance { imbalances, total, residual }
 }
 

@@ -60,6 +60,15 @@ test "cycles that can't reach their tolerance don't spoil the field" {
   expect attempt.residuals[attempt.residuals.size - 1] < 1e-14
 }
 
+test "a step that leaves no flow at the fixed cells isn't taken for an underflow" {
+  expect has_field(solve(first_island(drawn(["o.9", ".##", "0##"])), Options {}), [4.5, 9.0, 0.0])
+}
+
+test "the rounding of large flows doesn't keep small ones from settling" {
+  rows = each(["7..19", "oo7#.", "..o.0"], ["#0o..", "0.oo.", "01###"], ["1..7o", "#oo#9", "#..o."])
+  expect solve(first_island(drawn(rows)), Options {}).outcome == :converged
+}
+
 test "a field that's too large for floats is reported" {
   var grid = drawn(["0."])
   grid.set(1, 0, :free(Free { source: 1e300, conductivity: 1e-300 }))
