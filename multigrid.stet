@@ -59,6 +59,22 @@ fn name_of(island: Island) -> Text {
 // Solves the grid, and fails unless every island converges.
 pub fn solve(grid: Grid, options: Options = Options {}) -> Solution
     fails InvalidGrid | InvalidOption | Unsolvable | NotConverged {
+  claim if succeeds { identical(result.grid, grid) }
+  claim if succeeds {
+    every island in result.islands {
+      island.outcome is :converged and iteration.ends_within(island.residuals, options.tolerance)
+    }
+  }
+
+  // It refuses no more than it has to, and leaves no unsolvable island out of its report.
+  claim if solve_partial(grid, options) returns partial {
+    succeeds == partial.islands.all(island => island.outcome is :converged)
+      and (fails Unsolvable) == partial.islands.any(island => island.outcome is :unsolvable)
+      and if fails Unsolvable(report) {
+        identical(report.islands, partial.islands.filter(island => island.outcome is :unsolvable))
+      }
+  }
+
   solved = solve_partial(grid, options)
   unsolvable = solved.islands.filter(island => island.outcome is :unsolvable)
   if not unsolvable.is_empty() { fail Unsolvable { islands: unsolvable } }
@@ -71,5 +87,12 @@ pub fn solve(grid: Grid, options: Options = Options {}) -> Solution
 // Solves the islands that it can. The caller has to look at each one's outcome.
 pub fn solve_partial(grid: Grid, options: Options = Options {}) -> Solution
     fails InvalidGrid | InvalidOption {
+  claim if succeeds { identical(result.grid, grid) }
+  claim if succeeds {
+    every island in result.islands {
+      (island.outcome is :converged) == iteration.ends_within(island.residuals, options.tolerance)
+    }
+  }
+
   solution.of_grid(grid, options)
 }

@@ -30,6 +30,7 @@ pub fn Hierarchy.new(take network: Network) -> Hierarchy {
 }
 
 // `budget` is the size that this level could have, given how often a cycle visits it.
+// allow(may-not-terminate): Each level is smaller than the last, usually by three quarters.
 fn build(take network: Network, budget: F64) -> Hierarchy {
   smoothed = List.filled(network.size(), 0.0)
   if network.links.is_empty() { return Hierarchy { network, smoothed, below: none } }
@@ -51,6 +52,7 @@ fn build(take network: Network, budget: F64) -> Hierarchy {
   Hierarchy { network, smoothed, below: Box.of(below) }
 }
 
+// allow(may-not-terminate): It only recurses to the level below, and the last level has none.
 fn Hierarchy.cycle(edit self, sources: [F64], edit values: [F64]) {
   @network.sweep_forward(sources, edit @smoothed)
   if edit @below is some(below) { below.correct(@network, edit @smoothed) }

@@ -81,6 +81,8 @@ pub fn Grid.get(self, x: Int, y: Int) -> Cell {
 pub fn Grid.set(edit self, x: Int, y: Int, cell: Cell) {
   require @has(x, y)
 
+  claim identical(@get(x, y), cell)
+
   @cells[y * @width + x] = cell
 }
 
@@ -131,6 +133,12 @@ inline fn Grid.step(self, at: Position, side: Side) -> Position {
 internal inline fn Grid.face(self, at: Position, side: Side) -> Face {
   require @has(at.x, at.y)
 
+  // Nothing passes into or out of an inactive cell.
+  claim if @get(at.x, at.y) is :inactive { result is :closed }
+  claim if result is :cell(next, _) {
+    @has(next.x, next.y) and @get(next.x, next.y) is not :inactive
+  }
+
   own = @get(at.x, at.y).conductivity()
   if not own > 0.0 { return :closed }
 
@@ -157,4 +165,24 @@ fn harmonic_mean(a: F64, b: F64) -> F64 {
   if a == b { return a }
   (low, high) = if a < b { (a, b) } else { (b, a) }
   low * (2.0 / (1.0 + low / high))
+}
+
+spec fn Side.opposite(self) -> Side {
+  match self {
+    :left => :right
+    :right => :left
+    :top => :bottom
+    :bottom => :top
+  }
+}
+
+// Two neighbors agree about the face between them, even around a wraparound edge.
+pub proof fn faces_are_mutual(grid: Grid, at: Position, side: Side) {
+  require grid.has(at.x, at.y)
+
+  claim if grid.face(at, side) is :cell(next, conductance) {
+    grid.face(next, side.opposite()) is :cell(back, same)
+      and back == at
+      and identical(same, conductance)
+  }
 }

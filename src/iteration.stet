@@ -48,6 +48,12 @@ pub data Attempt { outcome: Outcome, field: List<Wide>, residuals: List<F64> }
 pub fn solve(take equations: Equations, options: Options) -> Attempt {
   require equations.sources.size > 0
 
+  claim (result.outcome is :unsolvable)
+    == (equations.anchors.is_empty()
+      and equations.net_source().abs() > options.balance_tolerance * equations.gross_source())
+  claim if result.outcome is :unsolvable { result.field.is_empty() }
+  claim (result.outcome is :converged) == ends_within(result.residuals, options.tolerance)
+
   if not equations.is_insulated() { return iterate(equations, options) }
 
   net = equations.net_source()
@@ -67,7 +73,15 @@ pub fn solve(take equations: Equations, options: Options) -> Attempt {
   attempt
 }
 
+pub spec fn ends_within(residuals: [F64], tolerance: F64) -> Bool {
+  residuals.size > 0 and residuals[residuals.size - 1] <= tolerance
+}
+
 fn iterate(equations: Equations, options: Options) -> Attempt {
+  claim result.outcome is not :unsolvable
+  claim (result.outcome is :converged) == ends_within(result.residuals, options.tolerance)
+  claim identical(result.residuals.last(), some(equations.measure(result.field).residual))
+
   // Starting at a fixed value makes the result independent of an offset, and exact if it's level.
   start = equations.anchors.max_by(anchor => anchor.conductance)?.value else 0.0
   var field = List.filled(equations.sources.size, Wide { high: start })

@@ -25,6 +25,8 @@ pub type Solution {
 } where found.size == grid.cells.size
 
 pub fn of_grid(grid: Grid, options: Options) -> Solution {
+  claim if succeeds { identical(result.grid, grid) }
+
   grid.validate()
   options.validate()
 
@@ -49,11 +51,23 @@ pub fn of_grid(grid: Grid, options: Options) -> Solution {
 pub fn Solution.value(self, x: Int, y: Int) -> F64? {
   require @grid.has(x, y)
 
+  claim if @grid.get(x, y) is :fixed(fixed) { identical(result, some(fixed.value)) }
+  claim if @grid.get(x, y) is :inactive { result is none }
+
   @wide_value(@grid.index_of(Position { x, y }))?.high
 }
 
 // Every cell's value, row by row from the top.
 pub fn Solution.field(self) -> List<F64?> {
+  claim result.size == @grid.cells.size
+  claim every index, cell in @grid.cells {
+    match cell {
+      :inactive => result[index] is none
+      :fixed(fixed) => identical(result[index], some(fixed.value))
+      :free(_) => true
+    }
+  }
+
   List.filled_by(@found.size, index => @wide_value(index)?.high)
 }
 
@@ -96,6 +110,8 @@ NoValue is Shown {
 // The flow that leaves a cell through one side, which is negative if it comes in.
 pub fn Solution.flow(self, x: Int, y: Int, side: Side) -> F64 fails NoValue {
   require @grid.has(x, y)
+
+  claim if @grid.get(x, y) is :inactive { succeeds and result == 0.0 }
 
   at = Position { x, y }
   match @grid.face(at, side) {
