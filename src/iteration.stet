@@ -89,6 +89,8 @@ fn iterate(equations: Equations, options: Options) -> Attempt {
 
   var hierarchy = Hierarchy(equations.network), search = Search(field.size)
   loop {
+    decreases options.max_cycles - residuals.size
+
     // This is worked out afresh from the field, so that no estimate of it can drift.
     var balance = equations.measure(field)
     residuals.push(balance.residual)
