@@ -13,3 +13,11 @@
 4. An island is only called converged if its residual on the finest grid is within my tolerance.
 5. What happens on one island never changes the answer on another.
 6. Nothing is lost on the way: what leaves one cell enters its neighbor, and the flows across the boundaries add up to the sources.
+
+## Other rules that a user would notice
+- A conductivity of 0 is allowed. Nothing flows through such a cell, so a free one is an insulated island by itself.
+- Cells that touch only at a corner aren't connected.
+- Islands, and the cells of each, are listed in reading order.
+- If some islands are unsolvable and others didn't converge, `solve` reports the unsolvable ones.
+- In a partial solution, an island that ran out of cycles keeps the values that it had reached.
+- A grid may be empty. It may have at most 2^32 - 1 cells, because the solver numbers them in 32 bits.

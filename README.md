@@ -1,2 +1,89 @@
 # multigrid
-Solves steady diffusion problems on irregular grid regions by multigrid cycles.
+Solves steady diffusion on an irregular region of a two-dimensional grid, such as heat in a plate, pressure in a fluid or the colors in a picture's hole. You say which cells are free, fixed or inactive, and what the edges do. You get the field, the flow across any boundary and the residual after every cycle. Each disconnected island is solved and checked by itself.
+
+Add it with `stet add DIR local/multigrid`, where DIR is this folder.
+
+```stet
+import local/multigrid { Fixed, Free, Grid, Position }
+
+fn main() {
+  // A plate with a cold left edge, a hot cell and a hole. Its top and bottom are joined.
+  var plate = Grid.filled(40, 20, :free(Free { conductivity: 2.0 }))
+  plate.left_right = :walls(:fixed(0.0), :insulated)
+  plate.top_bottom = :wraparound
+  plate.set(30, 10, :fixed(Fixed { value: 100.0, conductivity: 2.0 }))
+  plate.set(15, 10, :inactive)
+
+  solved = multigrid.solve(plate)  // This fails unless every island converges.
+  if solved.value(39, 0) is some(corner) { Console.print(corner.to_fixed(2)) }  // 76.80
+  Console.print(solved.flow_out_of([Position { x: 30, y: 10 }]).to_fixed(2))  // 101.26
+  Console.print(solved.flow_across(:left).to_fixed(2))  // 101.26
+}
+```
+demo/main.stet is a longer program, which draws its field and deals with an unsolvable island.
+
+## The problem
+`Grid.filled(width, height, cell)` or `Grid.of(width, height, (x, y) => cell)` makes a grid, with y counted from the top. A position outside the grid is the caller's mistake, and panics.
+
+| Cell | Meaning |
+|-|-|
+| `:free(Free { conductivity, source })` | Its value is found, so that the net flow out of it equals its source. The defaults are 1 and 0. |
+| `:fixed(Fixed { value, conductivity })` | It's held at that value, at its center. |
+| `:inactive` | It isn't there, and nothing flows through it. |
+
+`left_right` and `top_bottom` are each `:wraparound` or `:walls(first, second)`. A wall is `:insulated`, which is the default, or `:fixed(value)`, which holds on the outline, half a cell from the nearest centers.
+
+The flow between two neighbors is the difference of their values times the harmonic mean of their conductivities. Cells are square, and a source is a whole cell's, so multiply a density by the cell's area.
+
+An *island* is a set of free cells that flow can pass between without crossing a fixed cell. One that touches nothing fixed is *insulated*. If its sources balance, its mean is set to 0, and otherwise it's unsolvable.
+
+## The answer
+| Call | What it gives |
+|-|-|
+| `solve(grid, options)` | A Solution in which every island converged. Otherwise it fails with `Unsolvable` or `NotConverged`, which list the islands and their cells. |
+| `solve_partial(grid, options)` | A Solution even so. Look at each island's `outcome`. |
+| `solved.value(x, y)`, `solved.field()` | One value, or all of them row by row. There's none for an inactive cell, or on an island that's unsolvable or out of the range of floats. |
+| `solved.flow(x, y, side)` | The flow that leaves a cell through one side. |
+| `solved.flow_across(side)` | The flow that leaves the grid through one edge. |
+| `solved.flow_out_of(cells)` | The flow that leaves some cells, such as a heater's or an island's. |
+| `solved.islands` | Each island's `cells`, `outcome`, `is_insulated`, `net_source` and `residuals`. |
+| `solved.residuals()` | The worst island's residual at the start, and after each cycle. |
+
+A number that isn't finite or a negative conductivity fails with `InvalidGrid`, and a bad option with `InvalidOption`. A flow that needs a missing value fails with `NoValue`.
+
+| Option | Default | Meaning |
+|-|-|-|
+| `tolerance` | 1e-8 | An island has converged when its residual is at most this. |
+| `max_cycles` | 200 | How many cycles each island may take. |
+| `balance_tolerance` | 1e-12 | How far an insulated island's sources may be from balancing, as a share of the sum of their sizes. Each source then gives up its share of the remainder. |
+
+### The residual
+A cell's *imbalance* is its source less the net flow out of it. An island's residual is the larger of two shares, both taken on the finest grid. Neither depends on your units, or on a constant that's added to every value.
+- All the imbalances together, against all the flow that enters and leaves the island.
+- The largest imbalance divided by that cell's bottleneck, against the island's range of values. The bottleneck is the smallest conductance on the cell's best path to something fixed, or on an insulated island to its best conductor. This keeps a region behind a poor conductor from passing while it's still wrong.
+
+Values are kept to about 32 digits, and the flows and the residual come from those. So they stay accurate where the floats that `value` returns are too close to subtract.
+
+Conductivities within one island can differ by a factor of about 1e20. The exception is a region whose own sources cancel, behind something that conducts 1e8 times less or worse. The sources' last digits then decide its level, so it may not converge without a looser tolerance.
+
+## Speed
+Coarser levels are made by merging strongly linked cells, so they follow thin walls and changes of material. Each cycle is a K-cycle with Gauss-Seidel smoothing, inside a conjugate-gradient step. On one core, a million cells take about 300 MB, and:
+
+| Grid | Cycles | Seconds |
+|-|-:|-:|
+| An even plate | 17 | 2 |
+| A winding corridor, one cell wide | 39 | 2 |
+| Random conductivities, over six powers of ten | 42 | 6 |
+
+Nine million cells take about as many cycles. test/large_grids.stet times these and more.
+
+## What's proved
+- Every fixed cell's value comes back bit for bit.
+- An inactive cell gets no value, and no face leads into or out of it.
+- Two neighbors agree about the conductance between them, even around a wraparound edge.
+- An island is called converged exactly when its last residual is within the tolerance, and that residual is measured on its finest grid's final field, before an insulated island's mean is taken off. The measuring itself is only tested.
+- An island's equations are called unsolvable exactly when they touch nothing fixed and their sources don't balance. Finding the islands, setting up their equations and adding up their sources are only tested.
+- `solve` succeeds exactly when every island of the partial solution converges, and `Unsolvable` lists every island that was found unsolvable.
+
+## What's only tested
+That the cycles converge, and to the right field, is tested against textbook answers and against a plain direct solver on random grids. So are the islands' cells. Other tests on random grids check that flows add up to the sources, and that neither an inactive frame nor another island changes a single bit of an answer. Indexes are checked at run time.
