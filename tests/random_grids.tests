@@ -131,6 +131,16 @@ test "an island's answer is the same to the last bit without the others" (seed: 
   }
 }
 
+test "the overall residual is the worst that stopping at that cycle would leave" (seed: u32) {
+  var rng = random.new(seed)
+  grid = random_grid(edit rng, 12, 3.0)
+  for cycles, residual in solve_partial(grid, Options { tolerance: 1e-3 }).residuals() {
+    stopped = solve_partial(grid, Options { tolerance: 1e-3, max_cycles: cycles })
+    expect residual
+      == (stopped.islands.filter_map(island => island.residuals.last()).max() else 0.0)
+  }
+}
+
 test "a change of units changes no residual" (seed: u32) {
   var rng = random.new(seed)
   grid = random_grid(edit rng, 12, 3.0)
