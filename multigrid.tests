@@ -41,6 +41,14 @@ test "sources on different islands don't balance each other" {
   expect has_value(solve(grid), 0, 0, 0.5)
 }
 
+test "sources are unsolvable even if their sum is too large for a float" {
+  sources: List<F64> = each([1e308, 1e308], [-1e308, -1e308], [1e308, 1e308, -1e308])
+  grid = Grid.of(sources.size, 1, (x, _) => :free(Free { source: sources[x] }))
+  options = Options { balance_tolerance: each(0.0, 1e-12) }
+  expect solve(grid, options) fails Unsolvable { .. }
+  expect solve_partial(grid, options).field().all(value => value is none)
+}
+
 test "a partial solution has values for the other islands" {
   solved = solve_partial(drawn(["+.#0+#+-"]))
   expect solved.islands.map(island => (island.outcome, island.is_insulated))

@@ -60,7 +60,7 @@ pub fn Equations.is_insulated(self) -> Bool { @anchors.is_empty() }
 pub fn Equations.net_source(self) -> F64 { math.exact_sum(@sources) }
 
 // What they add up to without their signs.
-pub fn Equations.gross_source(self) -> F64 { math.sum_of(@sources, source => source.abs()) }
+fn Equations.gross_source(self) -> F64 { math.sum_of(@sources, source => source.abs()) }
 
 pub data Balance {
   imbalances: List<F64>,  // Each node's source, less the net flow out of it.

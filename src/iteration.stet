@@ -2,6 +2,7 @@
 import math
 import ./cycle { Hierarchy, Search }
 import ./equations { Equations }
+import ./sources
 import ./wide { Wide }
 
 // The defaults suit most problems.
@@ -50,22 +51,17 @@ pub fn solve(take equations: Equations, options: Options) -> Attempt {
 
   claim (result.outcome is :unsolvable)
     == (equations.anchors.is_empty()
-      and equations.net_source().abs() > options.balance_tolerance * equations.gross_source())
+      and not sources.are_balanced(equations.sources, options.balance_tolerance))
   claim if result.outcome is :unsolvable { result.field.is_empty() }
   claim (result.outcome is :converged) == ends_within(result.residuals, options.tolerance)
 
   if not equations.is_insulated() { return iterate(equations, options) }
 
-  net = equations.net_source()
-  gross = equations.gross_source()
-  if net.abs() > options.balance_tolerance * gross {
+  if not sources.are_balanced(equations.sources, options.balance_tolerance) {
     return Attempt { outcome: :unsolvable, field: [], residuals: [] }
   }
 
-  if net != 0.0 {
-    for edit source in equations.sources { source -= source.abs() * (net / gross) }
-  }
-
+  sources.even_out(edit equations.sources)
   var attempt = iterate(equations, options)
   count = F64(attempt.field.size)
   mean = math.sum_of(attempt.field, value => value.high / count)
