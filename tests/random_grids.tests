@@ -44,11 +44,12 @@ test "the islands and the field agree with a plain solver's" (seed: u32) {
         == if plain.islands[number].is_solvable { :converged } else { :unsolvable }
     }
 
+    plain_field = plain.field()
     for index, value in solved.field() {
-      if grid.cells[index] is :free(_) and plain.field[index] is some(expected) {
+      if grid.cells[index] is :free(_) and plain_field[index] is some(expected) {
         expect value is some(found) and found.is_near(expected, 1e-8 * (1.0 + expected.abs()))
       } else {
-        expect value == plain.field[index]
+        expect value == plain_field[index]
       }
     }
   }
