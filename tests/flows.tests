@@ -15,6 +15,18 @@ test "layers in series pass the flow that their resistances allow" {
   expect solved.flow_across(:top) == 0.0 and solved.flow_across(:bottom) == 0.0
 }
 
+test "an edge's flow is the sum over each of its own cells" {
+  // Every cell is a different power of two, so no other choice of cells has the same sum.
+  var grid =
+    Grid.of(3, 2, (x, y) => :fixed(Fixed { value: F64(1 << (3 * y + x)), conductivity: 0.5 }))
+  grid.left_right = :walls(:fixed(0.0), :fixed(0.0))
+  grid.top_bottom = :walls(:fixed(0.0), :fixed(0.0))
+  solved = solve(grid)
+  expect solved.flow_across(:left) == 1.0 + 8.0 and solved.flow_across(:right) == 4.0 + 32.0
+  expect solved.flow_across(:top) == 1.0 + 2.0 + 4.0
+  expect solved.flow_across(:bottom) == 8.0 + 16.0 + 32.0
+}
+
 test "a ring's flow splits between its two ways around" {
   var grid = drawn(["+", ".", ".", "-"])
   grid.top_bottom = :wraparound
@@ -55,6 +67,15 @@ test "an unsolvable island has no flows" {
   expect solved.flow(0, 0, :right) fails NoValue { cell: Position { x: 0, y: 0 } }
   expect solved.flow_out_of(solved.islands[0].cells) fails NoValue { .. }
   expect solved.flow_out_of(solved.islands[1].cells).is_near(1.0, 1e-7)
+}
+
+test "an edge that wraps through an unsolvable island has no flow, and the others still do" {
+  var grid = drawn(["0+#", "###", "+.."])
+  grid.left_right = :wraparound
+  grid.top_bottom = :walls(:fixed(0.0), :insulated)
+  solved = solve_partial(grid)
+  expect solved.flow_across(each(Side.left, :right)) fails NoValue { .. }
+  expect solved.flow_across(:top).is_near(2.0 / 3.0, 1e-7) and solved.flow_across(:bottom) == 0.0
 }
 
 expect solve(Grid.filled(0, 3, :inactive)).flow_across(:right) == 0.0

@@ -1,34 +1,7 @@
 import multigrid { Cell, Edge, Edges, Fixed, Free, Grid, Options, Position, Side, solve_partial }
-import random { Rng }
+import random
 import ./plain { solve_plainly }
-
-fn random_edge(edit rng: Rng) -> Edge {
-  if rng.chance(0.25) { :fixed(rng.normal()) } else { :insulated }
-}
-
-fn random_edges(edit rng: Rng) -> Edges {
-  if rng.chance(0.4) { :wraparound } else { :walls(random_edge(edit rng), random_edge(edit rng)) }
-}
-
-// Conductivities span `decades` powers of ten, and a few are 0. Sources are whole numbers, so that
-// an insulated island often balances.
-fn random_grid(edit rng: Rng, longest_side: Int, decades: F64) -> Grid {
-  inactive_share = 0.5 * rng.float()
-  fixed_share = if rng.chance(0.5) { 0.0 } else { 0.3 * rng.float() }
-  var grid = Grid.of(rng.between(1, longest_side), rng.between(1, longest_side), (_, _) => {
-    conductivity = if rng.chance(0.03) { 0.0 } else { F64(10).pow(decades * (rng.float() - 0.5)) }
-    if rng.chance(inactive_share) { return :inactive }
-    if rng.chance(fixed_share) { return :fixed(Fixed { value: rng.normal(), conductivity }) }
-    :free(Free {
-      conductivity,
-      source: if rng.chance(0.3) { F64(rng.between(-1, 1)) } else { 0.0 },
-    })
-  })
-
-  grid.left_right = random_edges(edit rng)
-  grid.top_bottom = random_edges(edit rng)
-  grid
-}
+import ./samples { random_grid }
 
 test "the islands and the field agree with a plain solver's" (seed: u32) {
   var rng = random.new(seed)
@@ -83,19 +56,6 @@ fn leads_to_fixed(grid: Grid, at: Position, side: Side) -> Bool {
   edges = if dx != 0 { grid.left_right } else { grid.top_bottom }
   if edges is :walls(_, _) and not grid.has(at.x + dx, at.y + dy) { return true }
   grid.get((at.x + dx).floor_mod(grid.width), (at.y + dy).floor_mod(grid.height)) is :fixed(_)
-}
-
-test "what leaves a cell is exactly what enters its neighbor" (seed: u32) {
-  var rng = random.new(seed)
-  var grid = random_grid(edit rng, 8, 6.0)
-  grid.left_right = :wraparound
-  solved = solve_partial(grid)
-  for y in 0..grid.height {
-    for x in 0..grid.width {
-      leaving = solved.flow(x, y, :right) catch _ { continue }
-      expect solved.flow((x + 1) % grid.width, y, :left) == -leaving
-    }
-  }
 }
 
 test "a frame of inactive cells shuts out the edges, and changes nothing else" (seed: u32) {

@@ -1,0 +1,35 @@
+// Random grids, for the tests in this folder.
+import multigrid { Edge, Edges, Fixed, Free, Grid, Position }
+import random { Rng }
+
+fn random_edge(edit rng: Rng) -> Edge {
+  if rng.chance(0.25) { :fixed(rng.normal()) } else { :insulated }
+}
+
+fn random_edges(edit rng: Rng) -> Edges {
+  if rng.chance(0.4) { :wraparound } else { :walls(random_edge(edit rng), random_edge(edit rng)) }
+}
+
+// Conductivities span `decades` powers of ten, and a few are 0. Sources are whole numbers, so that
+// an insulated island often balances.
+pub fn random_grid(edit rng: Rng, longest_side: Int, decades: F64) -> Grid {
+  inactive_share = 0.5 * rng.float()
+  fixed_share = if rng.chance(0.5) { 0.0 } else { 0.3 * rng.float() }
+  var grid = Grid.of(rng.between(1, longest_side), rng.between(1, longest_side), (_, _) => {
+    conductivity = if rng.chance(0.03) { 0.0 } else { F64(10).pow(decades * (rng.float() - 0.5)) }
+    if rng.chance(inactive_share) { return :inactive }
+    if rng.chance(fixed_share) { return :fixed(Fixed { value: rng.normal(), conductivity }) }
+    :free(Free {
+      conductivity,
+      source: if rng.chance(0.3) { F64(rng.between(-1, 1)) } else { 0.0 },
+    })
+  })
+
+  grid.left_right = random_edges(edit rng)
+  grid.top_bottom = random_edges(edit rng)
+  grid
+}
+
+pub fn positions(grid: Grid) -> List<Position> {
+  List.filled_by(grid.cells.size, i => Position { x: i % grid.width, y: i / grid.width })
+}
