@@ -3,7 +3,10 @@ import math
 import ./bottlenecks
 import ./grid { Grid, Position, Side }
 import ./network { Link, Network }
-import ./wide { Wide }
+import ./wide { Tally, Wide }
+
+// How far rounding can move a flow, as a share of it, with room to spare.
+const flow_rounding = 4.0 * F64.epsilon()
 
 // A face between one of the island's cells and a fixed cell or edge.
 pub data Anchor { node: u32, value: F64, conductance: F64 }
@@ -76,24 +79,25 @@ pub data Balance {
 pub fn Equations.measure(self, field: [Wide]) -> Balance {
   require field.size == @sources.size, field.size > 0
 
-  var imbalances = copy @sources, traffic = @gross_source()
+  // In plain floats, a source would swallow a small leak before a large flow cancelled that source.
+  var sums = @sources.map(source => Tally { rounded: source }), traffic = @gross_source()
   var throughputs = List.filled(field.size, 0.0)
   for link in @network.links {
     flow = link.conductance * field[link.from].minus(field[link.to])
-    imbalances[link.from] -= flow
-    imbalances[link.to] += flow
+    sums[link.from].add(-flow)
+    sums[link.to].add(flow)
     throughputs[link.from] += flow.abs()
     throughputs[link.to] += flow.abs()
   }
 
   for anchor in @anchors {
     flow = anchor.conductance * field[anchor.node].minus(Wide { high: anchor.value })
-    imbalances[anchor.node] -= flow
+    sums[anchor.node].add(-flow)
     throughputs[anchor.node] += flow.abs()
     traffic += flow.abs()
   }
 
-  var gap = 0.0
+  var imbalances = sums.map(sum => sum.value()), gap = 0.0
   for node, imbalance in imbalances {
     if imbalance != 0.0 { gap = max(gap, imbalance.abs() / @bottlenecks[node]) }
   }
@@ -113,7 +117,7 @@ pub fn Equations.measure(self, field: [Wide]) -> Balance {
 
   // Chasing the rounding of large flows would steer every step, and small ones would never settle.
   for node, throughput in throughputs {
-    if imbalances[node].abs() <= F64.epsilon() * throughput { imbalances[node] = 0.0 }
+    if imbalances[node].abs() <= flow_rounding * throughput { imbalances[node] = 0.0 }
   }
 
   Balance { imbalances, total, residual }

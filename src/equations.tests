@@ -43,6 +43,13 @@ test "the residual sees a good conductor that's at the wrong level behind a poor
   expect measured(grid, [4.0, 5.0, 6.0, 6.0]).residual == 0.125
 }
 
+test "the residual sees a small leak from a cell whose source is cancelled by a large flow" {
+  var grid = drawn(["0.-+"])
+  grid.set(1, 0, :free(Free { conductivity: F64(1).ldexp(-70) }))
+  expect measured(grid, [0.0, 0.0, 1.0]).residual == 0.0
+  expect measured(grid, [1.0, 2.0, 3.0]).residual == 1.0 / 3.0
+}
+
 test "flows that overflow or vanish don't pass for a balance" {
   scale = each(1e200, 1e-200)
   var grid = Grid.filled(3, 1, :fixed(Fixed { value: 0.0, conductivity: scale }))
