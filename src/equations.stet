@@ -15,8 +15,8 @@ pub data Anchor { node: u32, value: F64, conductance: F64 }
 pub data Equations {
   sources: List<F64>,
   anchors: List<Anchor>,
-  // An insulated island could float at any level, so its network has one cell tied to 0. That isn't
-  // part of the problem, and the residual counts any flow through it as an imbalance.
+  // An insulated island could float at any level, so its network has one cell tied down. That
+  // isn't part of the problem, and the residual counts any flow through it as an imbalance.
   pin: Anchor?,
   network: Network,
   bottlenecks: List<F64>,

@@ -55,18 +55,15 @@ pub fn solve(take equations: Equations, options: Options) -> Attempt {
   claim if result.outcome is :unsolvable { result.field.is_empty() }
   claim (result.outcome is :converged) == ends_within(result.residuals, options.tolerance)
 
-  if not equations.is_insulated() { return iterate(equations, options) }
+  if equations.is_insulated() {
+    if not sources.are_balanced(equations.sources, options.balance_tolerance) {
+      return Attempt { outcome: :unsolvable, field: [], residuals: [] }
+    }
 
-  if not sources.are_balanced(equations.sources, options.balance_tolerance) {
-    return Attempt { outcome: :unsolvable, field: [], residuals: [] }
+    sources.even_out(edit equations.sources)
   }
 
-  sources.even_out(edit equations.sources)
-  var attempt = iterate(equations, options)
-  count = F64(attempt.field.size)
-  mean = math.sum_of(attempt.field, value => value.high / count)
-  for edit value in attempt.field { value = value.plus(-mean) }
-  attempt
+  iterate(equations, options)
 }
 
 pub spec fn ends_within(residuals: [F64], tolerance: F64) -> Bool {
@@ -81,7 +78,7 @@ fn iterate(equations: Equations, options: Options) -> Attempt {
   // Starting at a fixed value makes the result independent of an offset, and exact if it's level.
   start = equations.anchors.max_by(anchor => anchor.conductance)?.value else 0.0
   var field = List.filled(equations.sources.size, Wide { high: start })
-  var residuals = List<F64>()
+  var residuals = List<F64>(), pinned_at = Wide { high: 0.0 }
 
   var hierarchy = Hierarchy(equations.network), search = Search(field.size)
   loop {
@@ -95,13 +92,21 @@ fn iterate(equations: Equations, options: Options) -> Attempt {
     }
 
     if equations.pin is some(held) {
-      balance.imbalances[held.node] -= held.conductance * field[held.node].high
+      balance.imbalances[held.node] -= held.conductance * field[held.node].minus(pinned_at)
     }
 
     // The search multiplies imbalances together, so they're scaled to keep that in range.
     for edit imbalance in balance.imbalances { imbalance /= balance.total }
     distance = search.step(edit hierarchy, balance.imbalances) * balance.total
     for node, slope in search.direction { field[node] = field[node].plus(distance * slope) }
+
+    // Taking off the mean can round away small differences, so it's done before they're measured.
+    if equations.is_insulated() {
+      count = F64(field.size)
+      mean = math.sum_of(field, value => value.high / count)
+      for edit value in field { value = value.plus(-mean) }
+      pinned_at = pinned_at.plus(-mean)
+    }
   }
 }
 

@@ -1,6 +1,7 @@
-// Measures how far a solution is from the plain solver's.
-import multigrid { Position, Side, Solution }
-import ./plain { PlainSolution, contact }
+// Judges a solution by just the values and flows that a caller can ask for.
+import math { ExactSum }
+import multigrid { Grid, Island, Position, Side, Solution }
+import ./plain { PlainSolution, contact, contacts }
 import ./precise { Precise }
 
 pub data Errors {
@@ -34,6 +35,71 @@ pub fn errors_on(cells: [Position], solved: Solution, expected: PlainSolution) -
 
   Errors { value: share(value_error, range(levels)), flow: share(flow_error, traffic) }
 }
+
+// Works out an island's residual as README.md defines it, to see if that's the last one reported.
+// If the island is insulated, its sources have to add up to exactly 0.
+pub fn has_true_residual(island: Island, solved: Solution) -> Bool {
+  reported = island.residuals.last() else return false
+  grid = solved.grid
+  cells = island.cells
+  members = cells.map(at => at.y * grid.width + at.x)
+  bottlenecks = bottlenecks_of(grid, members)
+  var total = 0.0, gap = 0.0, traffic = 0.0, levels = List<Precise>()
+  for rank, at in cells {
+    var imbalance = ExactSum()
+    imbalance.add(plain.source(grid, members[rank]))
+    traffic += imbalance.value().abs()
+    levels.push(Precise(solved.value(at.x, at.y) else panic("the package has no value")))
+    for side in Side.all {
+      flow = solved.flow(at.x, at.y, side)
+      imbalance.add(-flow)
+      if contact(grid, members[rank], side)?.fixed_value is some(fixed_value) {
+        traffic += flow.abs()
+        levels.push(Precise(fixed_value))
+      }
+    }
+
+    total += imbalance.value().abs()
+    gap = max(gap, share(imbalance.value().abs(), bottlenecks.get(members[rank]) else 0.0))
+  }
+
+  // A caller's values are rounded, so their range is only known to their last digits.
+  blur = 2.0 * F64.epsilon() * levels[0].rounded.abs()
+  least = max(share(total, traffic), share(gap, range(levels) + blur))
+  most = max(share(total, traffic), share(gap, max(range(levels) - blur, 0.0)))
+  (1.0 - 1e-9) * min(least, 1.0) <= reported <= (1.0 + 1e-9) * min(most, 1.0)
+}
+
+// Widens paths from what's fixed, always at the widest that's waiting, as in Dijkstra's algorithm.
+fn bottlenecks_of(grid: Grid, members: [Int]) -> Map<Int, F64> {
+  var waiting = Heap<(F64, Int)>(), best_link = (0.0, members[0])
+  for member in members {
+    // A cell's contacts with what's fixed lie side by side, and count as one path.
+    var to_fixed = 0.0
+    for other in contacts(grid, member) {
+      if other.fixed_value is not none { to_fixed += other.conductance }
+      if other.conductance > best_link.0 { best_link = (other.conductance, member) }
+    }
+
+    if to_fixed > 0.0 { waiting.push((to_fixed, member), is_wider) }
+  }
+
+  if waiting.is_empty() { waiting.push(best_link, is_wider) }
+  var bottlenecks = Map<Int, F64>()
+  while waiting.pop(is_wider) is some((width, member)) {
+    if bottlenecks.has(member) { continue }
+    bottlenecks[member] = width
+    for other in contacts(grid, member) {
+      if other.cell is some(next) and other.fixed_value is none {
+        waiting.push((min(width, other.conductance), next), is_wider)
+      }
+    }
+  }
+
+  bottlenecks
+}
+
+fn is_wider(a: (F64, Int), b: (F64, Int)) -> Bool { a.0 > b.0 }
 
 fn range(levels: [Precise]) -> F64 {
   offsets = levels.map(level => level.minus(levels[0]).rounded)

@@ -45,7 +45,9 @@ test "the edges and the fixed cells take away just what the sources add" (seed: 
   var rng = random.new(seed)
   for decades in [0.0, 3.0, 6.0] {
     grid = solvable_grid(edit rng, 12, decades)
-    solved = solve(grid, Options { tolerance: 1e-12 })
+
+    // Sources that cancel can keep an island from so small a residual, but nothing may be lost.
+    solved = solve_partial(grid, Options { tolerance: 1e-12 })
 
     sources = List.filled_by(grid.cells.size, index => source(grid, index))
     fixed_cells = positions(grid).filter(at => grid.get(at.x, at.y) is :fixed(_))

@@ -1,7 +1,9 @@
 // Grids whose conductivities are far apart.
-import multigrid { Free, Grid, solve_partial }
-import ./comparison { errors_on }
+import multigrid { Free, Grid, Options, solve_partial }
+import random
+import ./comparison { errors_on, has_true_residual }
 import ./plain { solve_plainly }
+import ./samples { random_grid }
 
 // G is a good conductor and p a poor one. + and - are good ones with a source of 1 and -1.
 fn two_materials(rows: [Str]) -> Grid {
@@ -21,4 +23,27 @@ test "sources that cancel don't let a region pass as converged at the wrong leve
   solved = solve_partial(grid)
   errors = errors_on(solved.islands[0].cells, solved, solve_plainly(grid))
   expect solved.islands[0].outcome == :out_of_cycles or errors.value < 1e-7
+}
+
+test "an insulated island is judged by its flows after its mean is taken off" {
+  // This was once called converged, and then handed back with a residual of 4e-4.
+  conductivities = [[1e30, 1e30, 1e15, 1e30], [1.0, 1.0, 1e30, 1e30]]
+  sources = [[0.0, 0.0, 0.0, 1.0], [-1.0, 0.0, 0.0, 0.0]]
+  solved = solve_partial(Grid.of(4, 2, (x, y) => :free(Free {
+    conductivity: conductivities[y][x],
+    source: sources[y][x],
+  })))
+
+  expect has_true_residual(solved.islands[0], solved)
+}
+
+test "the last residual is that of the values and flows that the caller gets" (seed: u32) {
+  var rng = random.new(seed)
+  for decades in [3.0, 20.0, 40.0] {
+    grid = random_grid(edit rng, 10, decades)
+    solved = solve_partial(grid, Options { max_cycles: [0, 1, 2, 4, 8, 40][rng.below(6)] })
+    for island in solved.islands {
+      expect island.outcome is :unsolvable or has_true_residual(island, solved)
+    }
+  }
 }
