@@ -9,6 +9,12 @@ pub data Errors {
   flow: F64,   // The worst face's, as a share of all the flow that enters and leaves the island.
 }
 
+// A flow's error is at most the total imbalance. A value's can be some times the largest gap, since
+// the gaps add up along a path.
+pub fn Errors.are_within(self, tolerance: F64) -> Bool {
+  @value <= 10.0 * tolerance and @flow <= 1.01 * tolerance
+}
+
 // Both solvers have to have found values for the island.
 pub fn errors_on(cells: [Position], solved: Solution, expected: PlainSolution) -> Errors {
   grid = expected.grid
@@ -25,8 +31,12 @@ pub fn errors_on(cells: [Position], solved: Solution, expected: PlainSolution) -
     traffic += plain.source(grid, index).abs()
     for side in Side.all {
       flow = expected.flow(index, side) else panic("the plain solver has no flow")
-      flow_error = max(flow_error, (solved.flow(at.x, at.y, side) - flow).abs())
-      if contact(grid, index, side)?.fixed_value is some(fixed_value) {
+      other = contact(grid, index, side)
+
+      // Nor can the plain solver's flow be closer than the last digits of its values allow.
+      blur = 1e-30 * value.abs() * (other?.conductance else 0.0)
+      flow_error = max(flow_error, (solved.flow(at.x, at.y, side) - flow).abs() - blur)
+      if other?.fixed_value is some(fixed_value) {
         traffic += flow.abs()
         levels.push(Precise(fixed_value))
       }

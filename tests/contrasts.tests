@@ -3,7 +3,7 @@ import multigrid { Free, Grid, Options, solve_partial }
 import random
 import ./comparison { errors_on, has_true_residual }
 import ./plain { solve_plainly }
-import ./samples { random_grid }
+import ./samples { changed, random_grid }
 
 // G is a good conductor and p a poor one. + and - are good ones with a source of 1 and -1.
 fn two_materials(rows: [Str]) -> Grid {
@@ -14,6 +14,61 @@ fn two_materials(rows: [Str]) -> Grid {
     '-' => :free(Free { conductivity: 1e10, source: -1.0 })
     else => :free(Free { conductivity: 1e10 })
   })
+}
+
+// Makes each conductivity that isn't 0 one of two, which are `contrast` apart.
+fn sharpened(grid: Grid, contrast: F64) -> Grid {
+  changed(
+    grid,
+    was => if was > 1.0 { contrast.sqrt() } else { was.sign() / contrast.sqrt() },
+    was => was,
+  )
+}
+
+fn without_sinks(grid: Grid) -> Grid { changed(grid, was => was, was => was.abs()) }
+
+data Count { solvable: Int = 0, converged: Int = 0 }
+
+// Expects each island that's called converged to have the plain solver's values and flows.
+fn Count.compare(edit self, grid: Grid) {
+  solved = solve_partial(grid)
+  expected = solve_plainly(grid)
+  expect solved.islands.map(island => island.cells) == expected.islands.map(island => island.cells)
+  for number, island in solved.islands {
+    expect (island.outcome is :unsolvable) == not expected.islands[number].is_solvable
+    if island.outcome is :unsolvable { continue }
+
+    @solvable += 1
+    expect island.outcome.has_values()
+    if island.outcome is :converged {
+      @converged += 1
+      expect errors_on(island.cells, solved, expected).are_within(Options {}.tolerance)
+    }
+  }
+}
+
+test "conductivities spread over 20 powers of ten converge to the right answer" (seed: u32) {
+  var rng = random.new(seed), count = Count {}
+  count.compare(without_sinks(random_grid(edit rng, 24, 20.0)))
+  expect count.converged == count.solvable
+}
+
+test "two materials that are 1e12 apart converge to the right answer" (seed: u32) {
+  var rng = random.new(seed), count = Count {}
+  count.compare(without_sinks(sharpened(random_grid(edit rng, 24, 1.0), 1e12)))
+  expect count.converged == count.solvable
+}
+
+// Here a few islands need more digits than the solver keeps, as README.md says.
+test "with sinks, or two materials 1e20 apart, 99 in 100 islands converge, and none wrongly" {
+  is_sharp = each(false, true)
+  var rng = random.new(1), count = Count {}
+  for longest_side in List.filled(1500, 5) + List.filled(30, 24) {
+    grid = random_grid(edit rng, longest_side, 20.0)
+    count.compare(if is_sharp { sharpened(grid, 1e20) } else { grid })
+  }
+
+  expect count.solvable > 1000 and 100 * count.converged >= 99 * count.solvable
 }
 
 test "sources that cancel don't let a region pass as converged at the wrong level" {

@@ -1,7 +1,7 @@
 import multigrid { Cell, Edge, Edges, Fixed, Free, Grid, Options, Position, Side, solve_partial }
 import random
 import ./plain { solve_plainly }
-import ./samples { random_grid }
+import ./samples { changed, random_grid }
 
 test "the islands and the field agree with a plain solver's" (seed: u32) {
   var rng = random.new(seed)
@@ -106,15 +106,7 @@ test "a change of units changes no residual" (seed: u32) {
   var rng = random.new(seed)
   grid = random_grid(edit rng, 12, 3.0)
   scale = F64(1).ldexp(each(-600, 600))
-  var scaled = Grid.of(grid.width, grid.height, (x, y) => match grid.get(x, y) {
-    :inactive => :inactive
-    :fixed(fixed) => :fixed(Fixed { ..fixed, conductivity: fixed.conductivity * scale })
-    :free(free) =>
-      :free(Free { conductivity: free.conductivity * scale, source: free.source * scale })
-  })
-
-  scaled.left_right = grid.left_right
-  scaled.top_bottom = grid.top_bottom
+  scaled = changed(grid, conductivity => conductivity * scale, source => source * scale)
   expect solve_partial(scaled).residuals() == solve_partial(grid).residuals()
 }
 

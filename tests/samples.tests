@@ -30,6 +30,20 @@ pub fn random_grid(edit rng: Rng, longest_side: Int, decades: F64) -> Grid {
   grid
 }
 
+// The same grid with each cell's numbers changed.
+pub fn changed(grid: Grid, conductivity: fn(F64) -> F64, source: fn(F64) -> F64) -> Grid {
+  var other = Grid.of(grid.width, grid.height, (x, y) => match grid.get(x, y) {
+    :inactive => :inactive
+    :fixed(fixed) => :fixed(Fixed { ..fixed, conductivity: conductivity(fixed.conductivity) })
+    :free(free) =>
+      :free(Free { conductivity: conductivity(free.conductivity), source: source(free.source) })
+  })
+
+  other.left_right = grid.left_right
+  other.top_bottom = grid.top_bottom
+  other
+}
+
 pub fn positions(grid: Grid) -> List<Position> {
   List.filled_by(grid.cells.size, i => Position { x: i % grid.width, y: i / grid.width })
 }
