@@ -1,9 +1,17 @@
-// Times the solver on large, awkward grids, and checks that each takes few cycles. Its argument is
-// the length of a side.
-import multigrid { Cell, Fixed, Free, Grid }
+// Times the solver on large, awkward grids, and checks that each takes few cycles and gets the
+// right answer. Its argument is the length of a side.
+import math { ExactSum }
+import multigrid { Cell, Fixed, Free, Grid, Options, Position, Side, Solution }
 import random { Rng }
+import ../tests/comparison { errors_on, flows_follow_values, has_true_residual }
+import ../tests/plain { solve_plainly }
 
 const default_side = 700
+
+// The plain solver's time grows with the cube of a side, so it gets a smaller copy of each scene.
+const longest_plain_side = 120
+
+const tolerance = Options {}.tolerance
 
 table Scene  | most_cycles: Int {
   plate      | 22
@@ -66,6 +74,57 @@ fn grid_for(scene: Scene, side: Int) -> Grid {
   grid
 }
 
+// Whether the edges and the fixed cells take away what the sources add.
+fn is_conserved(solved: Solution) -> Bool {
+  var left_over = ExactSum(), traffic = 0.0
+  for index, cell in solved.grid.cells {
+    at = Position { x: index % solved.grid.width, y: index / solved.grid.width }
+    added = if cell is :fixed(_) {
+      solved.flow_out_of([at])
+    } else {
+      plain.source(solved.grid, index)
+    }
+
+    left_over.add(added)
+    traffic += added.abs()
+  }
+
+  for edge in Side.all {
+    left_over.add(-solved.flow_across(edge))
+    traffic += solved.flow_across(edge).abs()
+  }
+
+  left_over.value().abs() <= tolerance * traffic
+}
+
+fn agrees_with_plain_solver(grid: Grid) -> Bool {
+  solved = multigrid.solve(grid)
+  expected = solve_plainly(grid)
+  solved.islands.map(island => island.cells) == expected.islands.map(island => island.cells)
+    and solved.islands.all(
+      island => errors_on(island.cells, solved, expected).are_within(tolerance)
+    )
+}
+
+// Returns what's wrong, if anything is.
+fn fault_in(scene: Scene, solved: Solution) -> Text? {
+  if solved.residuals().size - 1 > scene.most_cycles {
+    return "should take at most {scene.most_cycles} cycles"
+  }
+
+  for island in solved.islands {
+    if not has_true_residual(island, solved) { return "should report the residual of its flows" }
+    if not flows_follow_values(island.cells, solved) {
+      return "should have flows that fit its field"
+    }
+  }
+
+  if not is_conserved(solved) { return "should have flows that add up to its sources" }
+
+  smaller = grid_for(scene, min(solved.grid.width, longest_plain_side))
+  if agrees_with_plain_solver(smaller) { none } else { "should agree with the plain solver" }
+}
+
 fn main() -> u8 {
   side = match Env.args() {
     [] => default_side
@@ -83,8 +142,8 @@ fn main() -> u8 {
     took = Clock.monotonic() - start
     cycles = solved.residuals().size - 1
     Console.print("{scene.name.pad_end(12)}{"{cycles}".pad_start(3)} cycles {took.ms()} ms")
-    if cycles > scene.most_cycles {
-      Log.line("{scene.name} should take at most {scene.most_cycles} cycles")
+    if fault_in(scene, solved) is some(fault) {
+      Console.print("{scene.name} {fault}")
       status = 1
     }
   }

@@ -80,6 +80,27 @@ pub fn has_true_residual(island: Island, solved: Solution) -> Bool {
   (1.0 - 1e-9) * min(least, 1.0) <= reported <= (1.0 + 1e-9) * min(most, 1.0)
 }
 
+// Whether each flow out of these cells is its conductance times the drop in value, as far as the
+// values' last digits can show. With a true residual, that makes the values a solution too.
+pub fn flows_follow_values(cells: [Position], solved: Solution) -> Bool {
+  cells.all(at => Side.all.all(side => flow_follows_values(at, side, solved)))
+}
+
+fn flow_follows_values(at: Position, side: Side, solved: Solution) -> Bool {
+  grid = solved.grid
+  flow = solved.flow(at.x, at.y, side) catch _ { return false }
+  other = contact(grid, at.y * grid.width + at.x, side) else return flow == 0.0
+  beyond = if other.cell is some(next) {
+    solved.value(next % grid.width, next / grid.width)
+  } else {
+    other.fixed_value
+  }
+
+  (some(from), some(to)) = (solved.value(at.x, at.y), beyond) else return false
+  blur = 4.0 * F64.epsilon() * (from.abs() + to.abs())
+  flow.is_near(other.conductance * (from - to), other.conductance * blur)
+}
+
 // Widens paths from what's fixed, always at the widest that's waiting, as in Dijkstra's algorithm.
 fn bottlenecks_of(grid: Grid, members: [Int]) -> Map<Int, F64> {
   var waiting = Heap<(F64, Int)>(), best_link = (0.0, members[0])

@@ -1,7 +1,7 @@
 // Grids whose conductivities are far apart.
 import multigrid { Free, Grid, Options, solve_partial }
 import random
-import ./comparison { errors_on, has_true_residual }
+import ./comparison { errors_on, flows_follow_values, has_true_residual }
 import ./plain { solve_plainly }
 import ./samples { changed, random_grid }
 
@@ -98,7 +98,8 @@ test "the last residual is that of the values and flows that the caller gets" (s
     grid = random_grid(edit rng, 10, decades)
     solved = solve_partial(grid, Options { max_cycles: [0, 1, 2, 4, 8, 40][rng.below(6)] })
     for island in solved.islands {
-      expect island.outcome is :unsolvable or has_true_residual(island, solved)
+      if island.outcome is :unsolvable { continue }
+      expect has_true_residual(island, solved) and flows_follow_values(island.cells, solved)
     }
   }
 }
