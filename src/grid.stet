@@ -92,6 +92,8 @@ internal fn Grid.index_of(self, at: Position) -> Int { at.y * @width + at.x }
 internal fn Grid.position_of(self, index: Int) -> Position {
   require 0 <= index < @cells.size
 
+  claim @has(result.x, result.y) and @index_of(result) == index
+
   Position { x: index % @width, y: index / @width }
 }
 
@@ -167,7 +169,18 @@ fn harmonic_mean(a: F64, b: F64) -> F64 {
   low * (2.0 / (1.0 + low / high))
 }
 
-spec fn Side.opposite(self) -> Side {
+// ### Words for claims
+
+pub spec fn Grid.is_free(self, at: Position) -> Bool {
+  @has(at.x, at.y) and @get(at.x, at.y) is :free(_)
+}
+
+// The free cell that flow can pass to from this free cell through that side, if there is one.
+pub spec fn Grid.free_neighbor(self, at: Position, side: Side) -> Position? {
+  if @is_free(at) and @face(at, side) is :cell(next, _) and @is_free(next) { next } else { none }
+}
+
+pub spec fn Side.opposite(self) -> Side {
   match self {
     :left => :right
     :right => :left
@@ -185,4 +198,12 @@ pub proof fn faces_are_mutual(grid: Grid, at: Position, side: Side) {
       and back == at
       and identical(same, conductance)
   }
+}
+
+// Each position has an index of its own.
+pub proof fn index_is_unique(grid: Grid, at: Position) {
+  require grid.has(at.x, at.y)
+
+  claim 0 <= grid.index_of(at) < grid.cells.size
+  claim grid.position_of(grid.index_of(at)) == at
 }

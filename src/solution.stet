@@ -30,7 +30,7 @@ pub fn of_grid(grid: Grid, options: Options) -> Solution {
   grid.validate()
   options.validate()
 
-  islands.Islands { members, ranks } = islands.find(grid)
+  islands.Islands { members, ranks, .. } = islands.find(grid)
   var found = List.filled<Wide?>(grid.cells.size, none), reports = List<Island>()
   for cells in take members {
     own = equations.of_island(grid, cells, ranks)
