@@ -4,6 +4,7 @@
 pub module
 
 import ./src/grid as grids
+import ./src/islands
 import ./src/iteration
 import ./src/solution
 
@@ -66,6 +67,9 @@ pub fn solve(grid: Grid, options: Options = Options {}) -> Solution
     }
   }
 
+  // So all that `solve_partial` claims of its result holds of this one too.
+  claim if succeeds { identical(result, solve_partial(grid, options)) }
+
   // It refuses no more than it has to, and leaves no unsolvable island out of its report.
   claim if solve_partial(grid, options) returns partial {
     succeeds == partial.islands.all(island => island.outcome is :converged)
@@ -91,6 +95,30 @@ pub fn solve_partial(grid: Grid, options: Options = Options {}) -> Solution
   claim if succeeds {
     every island in result.islands {
       (island.outcome is :converged) == iteration.ends_within(island.residuals, options.tolerance)
+    }
+  }
+
+  // It only refuses bad numbers.
+  claim succeeds == (grid.validate() succeeds and iteration.are_valid(options))
+
+  // `islands.find` claims that these are just the connected sets of free cells.
+  claim if succeeds {
+    identical(result.islands.map(island => island.cells), islands.find(grid).members)
+  }
+
+  claim if succeeds {
+    every island in result.islands { solution.is_judged_rightly(grid, island, options) }
+  }
+
+  // The caller is never handed a value on an unsolvable island, and always is on one that
+  // converged.
+  claim if succeeds {
+    every island in result.islands {
+      every at in island.cells {
+        grid.is_free(at)
+          and (result.value(at.x, at.y) is none) == (island.outcome is :unsolvable | :out_of_range)
+          and identical(result.field()[at.y * grid.width + at.x], result.value(at.x, at.y))
+      }
     }
   }
 

@@ -23,9 +23,15 @@ pub data Equations {
 }
 
 pub fn of_island(grid: Grid, cells: [Position], ranks: [u32]) -> Equations {
+  claim identical(result.sources, grid.sources_of(cells))
+  claim result.is_insulated() == grid.insulates(cells)
+
   var sources = List.filled(cells.size, 0.0), links = List<Link>(), anchors = List<Anchor>()
   links.reserve(2 * cells.size)
   for rank, at in cells {
+    invariant sources.size == cells.size
+    invariant anchors.is_empty() == grid.insulates(cells[..rank])
+
     node = u32(rank)
     :free(free) = grid.get(at.x, at.y) else panic("an island has only free cells")
     sources[node] = free.source

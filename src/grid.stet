@@ -180,6 +180,29 @@ pub spec fn Grid.free_neighbor(self, at: Position, side: Side) -> Position? {
   if @is_free(at) and @face(at, side) is :cell(next, _) and @is_free(next) { next } else { none }
 }
 
+// Whether flow can pass between this cell and a fixed cell or edge through that side.
+pub spec fn Grid.leads_to_fixed(self, at: Position, side: Side) -> Bool {
+  @has(at.x, at.y) and match @face(at, side) {
+    :closed => false
+    :edge(_, _) => true
+    :cell(next, _) => @get(next.x, next.y) is :fixed(_)
+  }
+}
+
+pub spec fn Grid.insulates(self, cells: [Position]) -> Bool {
+  every at in cells {
+    every side in Side.all { not @leads_to_fixed(at, side) }
+  }
+}
+
+pub spec fn Grid.sources_of(self, cells: [Position]) -> [F64] {
+  cells.map(at => if @has(at.x, at.y) and @get(at.x, at.y) is :free(free) {
+    free.source
+  } else {
+    0.0
+  })
+}
+
 pub spec fn Side.opposite(self) -> Side {
   match self {
     :left => :right

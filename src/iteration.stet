@@ -28,6 +28,12 @@ InvalidOption is Shown {
   }
 }
 
+pub spec fn are_valid(options: Options) -> Bool {
+  0.0 <= options.tolerance <= F64.max_value()
+    and options.max_cycles >= 0
+    and 0.0 <= options.balance_tolerance <= 1.0
+}
+
 internal fn Options.validate(self) fails InvalidOption {
   if not (@tolerance.is_finite() and @tolerance >= 0.0) { fail :tolerance }
   if @max_cycles < 0 { fail :max_cycles }
@@ -52,7 +58,7 @@ pub fn solve(take equations: Equations, options: Options) -> Attempt {
   claim (result.outcome is :unsolvable)
     == (equations.anchors.is_empty()
       and not sources.are_balanced(equations.sources, options.balance_tolerance))
-  claim if result.outcome is :unsolvable { result.field.is_empty() }
+  claim result.field.size == if result.outcome is :unsolvable { 0 } else { equations.sources.size }
   claim (result.outcome is :converged) == ends_within(result.residuals, options.tolerance)
 
   if equations.is_insulated() {
@@ -71,7 +77,7 @@ pub spec fn ends_within(residuals: [F64], tolerance: F64) -> Bool {
 }
 
 fn iterate(equations: Equations, options: Options) -> Attempt {
-  claim result.outcome is not :unsolvable
+  claim result.outcome is not :unsolvable and result.field.size == equations.sources.size
   claim (result.outcome is :converged) == ends_within(result.residuals, options.tolerance)
   claim identical(result.residuals.last(), some(equations.measure(result.field).residual))
 

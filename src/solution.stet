@@ -4,6 +4,7 @@ import ./equations
 import ./grid { Grid, Position, Side }
 import ./islands
 import ./iteration { Options, Outcome }
+import ./sources
 import ./wide { Wide }
 
 // Free cells that flow can pass between without crossing a fixed cell, and how they fared.
@@ -23,28 +24,70 @@ pub type Solution {
   pub readonly islands: List<Island>,  // In the reading order of their first cells.
   found: List<Wide?>,                  // Each cell's value, if it's a free cell that has one.
 } where found.size == grid.cells.size
+  claim every island in @islands { has_its_values(@grid, @found, island) }
 
 pub fn of_grid(grid: Grid, options: Options) -> Solution {
   claim if succeeds { identical(result.grid, grid) }
+  claim if succeeds {
+    identical(result.islands.map(island => island.cells), islands.find(grid).members)
+  }
+
+  claim if succeeds {
+    every island in result.islands { is_judged_rightly(grid, island, options) }
+  }
 
   grid.validate()
   options.validate()
 
   islands.Islands { members, ranks, .. } = islands.find(grid)
   var found = List.filled<Wide?>(grid.cells.size, none), reports = List<Island>()
-  for cells in take members {
+  spec all = islands.find(grid)
+  for number, cells in take members {
+    invariant found.size == grid.cells.size and reports.size == number
+    invariant every k, island in reports { identical(island.cells, all.members[k]) }
+    invariant every island in reports { is_judged_rightly(grid, island, options) }
+    invariant every island in reports { has_its_values(grid, found, island) }
+    invariant every k in number..all.members.size {
+      every at in all.members[k] { found[grid.index_of(at)] is none }
+    }
+
     own = equations.of_island(grid, cells, ranks)
     is_insulated = own.is_insulated()
     net_source = own.net_source()
     iteration.Attempt { outcome, field, residuals } = iteration.solve(own, options)
-    if outcome.has_values() {
-      for rank, at in cells { found[grid.index_of(at)] = field[rank] }
-    }
-
+    if outcome.has_values() { store(grid, cells, field, edit found) }
     reports.push(Island { cells, outcome, is_insulated, net_source, residuals })
   }
 
   Solution { grid, islands: reports, found }
+}
+
+fn store(grid: Grid, cells: [Position], field: [Wide], edit found: [Wide?]) {
+  proved require found.size == grid.cells.size, field.size == cells.size
+  proved require every at in cells { grid.has(at.x, at.y) }
+
+  claim every at in cells { found[grid.index_of(at)] is not none }
+  claim every index in 0..found.size {
+    identical(found[index], (old found)[index]) or any at in cells { grid.index_of(at) == index }
+  }
+
+  for rank, at in cells { found[grid.index_of(at)] = field[rank] }
+}
+
+// Whether it's called unsolvable just if it touches nothing fixed and its sources don't balance.
+pub spec fn is_judged_rightly(grid: Grid, island: Island, options: Options) -> Bool {
+  island.is_insulated == grid.insulates(island.cells)
+    and (island.outcome is :unsolvable)
+      == (island.is_insulated
+        and not sources.are_balanced(grid.sources_of(island.cells), options.balance_tolerance))
+}
+
+spec fn has_its_values(grid: Grid, found: [Wide?], island: Island) -> Bool {
+  every at in island.cells {
+    grid.is_free(at)
+      and 0 <= grid.index_of(at) < found.size
+      and (found[grid.index_of(at)] is not none) == island.outcome.has_values()
+  }
 }
 
 // Returns none for an inactive cell, and for one whose island is unsolvable or out of range.
@@ -53,6 +96,11 @@ pub fn Solution.value(self, x: Int, y: Int) -> F64? {
 
   claim if @grid.get(x, y) is :fixed(fixed) { identical(result, some(fixed.value)) }
   claim if @grid.get(x, y) is :inactive { result is none }
+  claim every island in @islands {
+    if island.cells.has(Position { x, y }) {
+      (result is none) == (island.outcome is :unsolvable | :out_of_range)
+    }
+  }
 
   @wide_value(@grid.index_of(Position { x, y }))?.high
 }
@@ -65,6 +113,13 @@ pub fn Solution.field(self) -> List<F64?> {
       :inactive => result[index] is none
       :fixed(fixed) => identical(result[index], some(fixed.value))
       :free(_) => true
+    }
+  }
+
+  claim every island in @islands {
+    every at in island.cells {
+      identical(result[@grid.index_of(at)], @value(at.x, at.y))
+        and (result[@grid.index_of(at)] is none) == (island.outcome is :unsolvable | :out_of_range)
     }
   }
 
