@@ -67,6 +67,12 @@ pub fn solve(grid: Grid, options: Options = Options {}) -> Solution
     }
   }
 
+  claim if succeeds {
+    every island in result.islands {
+      result.residual_on(island) is some(residual) and residual <= options.tolerance
+    }
+  }
+
   // So all that `solve_partial` claims of its result holds of this one too.
   claim if succeeds { identical(result, solve_partial(grid, options)) }
 
@@ -95,6 +101,15 @@ pub fn solve_partial(grid: Grid, options: Options = Options {}) -> Solution
   claim if succeeds {
     every island in result.islands {
       (island.outcome is :converged) == iteration.ends_within(island.residuals, options.tolerance)
+    }
+  }
+
+  // That last residual is the one of the field that the caller gets.
+  claim if succeeds {
+    every island in result.islands {
+      if island.outcome is :converged | :out_of_cycles {
+        identical(island.residuals.last(), result.residual_on(island))
+      }
     }
   }
 

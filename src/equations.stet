@@ -3,6 +3,7 @@ import math
 import ./bottlenecks
 import ./grid { Grid, Position, Side }
 import ./network { Link, Network }
+import ./sources as sourcing
 import ./wide { Tally, Wide }
 
 // How far rounding can move a flow, as a share of it, with room to spare.
@@ -64,6 +65,15 @@ fn pin_for(links: [Link]) -> Anchor? {
 }
 
 pub fn Equations.is_insulated(self) -> Bool { @anchors.is_empty() }
+
+// An insulated island's sources each give up their share of any remainder.
+pub fn Equations.evened_out(take self) -> Equations {
+  claim result.sources.size == @sources.size
+  claim if not @is_insulated() { identical(result, self) }
+
+  if @is_insulated() { sourcing.even_out(edit @sources) }
+  self
+}
 
 // What the sources add up to, rounded only once.
 pub fn Equations.net_source(self) -> F64 { math.exact_sum(@sources) }

@@ -60,16 +60,21 @@ pub fn solve(take equations: Equations, options: Options) -> Attempt {
       and not sources.are_balanced(equations.sources, options.balance_tolerance))
   claim result.field.size == if result.outcome is :unsolvable { 0 } else { equations.sources.size }
   claim (result.outcome is :converged) == ends_within(result.residuals, options.tolerance)
-
-  if equations.is_insulated() {
-    if not sources.are_balanced(equations.sources, options.balance_tolerance) {
-      return Attempt { outcome: :unsolvable, field: [], residuals: [] }
-    }
-
-    sources.even_out(edit equations.sources)
+  claim if result.outcome is not :unsolvable {
+    identical(result.residuals.last(), residual_of(equations, result.field))
   }
 
-  iterate(equations, options)
+  if equations.is_insulated()
+      and not sources.are_balanced(equations.sources, options.balance_tolerance) {
+    return Attempt { outcome: :unsolvable, field: [], residuals: [] }
+  }
+
+  iterate(equations.evened_out(), options)
+}
+
+// Only claims call this. It's optional so that they needn't show that it returns.
+pub fn residual_of(equations: Equations, field: [Wide]) -> F64? {
+  equations.evened_out().measure(field).residual
 }
 
 pub spec fn ends_within(residuals: [F64], tolerance: F64) -> Bool {

@@ -36,6 +36,14 @@ pub fn of_grid(grid: Grid, options: Options) -> Solution {
     every island in result.islands { is_judged_rightly(grid, island, options) }
   }
 
+  claim if succeeds {
+    every island in result.islands {
+      if island.outcome.has_values() {
+        identical(island.residuals.last(), result.residual_on(island))
+      }
+    }
+  }
+
   grid.validate()
   options.validate()
 
@@ -47,6 +55,7 @@ pub fn of_grid(grid: Grid, options: Options) -> Solution {
     invariant every k, island in reports { identical(island.cells, all.members[k]) }
     invariant every island in reports { is_judged_rightly(grid, island, options) }
     invariant every island in reports { has_its_values(grid, found, island) }
+    invariant every island in reports { is_measured(grid, found, island) }
     invariant every k in number..all.members.size {
       every at in all.members[k] { found[grid.index_of(at)] is none }
     }
@@ -55,7 +64,23 @@ pub fn of_grid(grid: Grid, options: Options) -> Solution {
     is_insulated = own.is_insulated()
     net_source = own.net_source()
     iteration.Attempt { outcome, field, residuals } = iteration.solve(own, options)
-    if outcome.has_values() { store(grid, cells, field, edit found) }
+    spec before = found
+    if outcome.has_values() {
+      store(grid, cells, field, edit found)
+      prove identical(values_at(grid, found, cells), field)
+      prove identical(residuals.last(), residual_of(grid, cells, field))
+    }
+
+    prove every island in reports {
+      every at in island.cells {
+        identical(found[grid.index_of(at)], before[grid.index_of(at)])
+      }
+    }
+
+    prove every island in reports {
+      identical(values_at(grid, found, island.cells), values_at(grid, before, island.cells))
+    }
+
     reports.push(Island { cells, outcome, is_insulated, net_source, residuals })
   }
 
@@ -65,8 +90,11 @@ pub fn of_grid(grid: Grid, options: Options) -> Solution {
 fn store(grid: Grid, cells: [Position], field: [Wide], edit found: [Wide?]) {
   proved require found.size == grid.cells.size, field.size == cells.size
   proved require every at in cells { grid.has(at.x, at.y) }
+  proved require every i, a in cells {
+    every j, b in cells { i == j or grid.index_of(a) != grid.index_of(b) }
+  }
 
-  claim every at in cells { found[grid.index_of(at)] is not none }
+  claim every rank, at in cells { identical(found[grid.index_of(at)], some(field[rank])) }
   claim every index in 0..found.size {
     identical(found[index], (old found)[index]) or any at in cells { grid.index_of(at) == index }
   }
@@ -80,6 +108,33 @@ pub spec fn is_judged_rightly(grid: Grid, island: Island, options: Options) -> B
     and (island.outcome is :unsolvable)
       == (island.is_insulated
         and not sources.are_balanced(grid.sources_of(island.cells), options.balance_tolerance))
+}
+
+// What the finest grid's equations make of the very numbers that `value` and `flow` read.
+pub spec fn Solution.residual_on(self, island: Island) -> F64? {
+  residual_of(@grid, island.cells, values_at(@grid, @found, island.cells))
+}
+
+spec fn is_measured(grid: Grid, found: [Wide?], island: Island) -> Bool {
+  if island.outcome.has_values() {
+    identical(
+      island.residuals.last(),
+      residual_of(grid, island.cells, values_at(grid, found, island.cells)),
+    )
+  }
+}
+
+spec fn values_at(grid: Grid, found: [Wide?], cells: [Position]) -> [Wide] {
+  cells.map(at => if found.get(grid.index_of(at)) is some(some(value)) {
+    value
+  } else {
+    Wide { high: 0.0 }
+  })
+}
+
+// Like `iteration.residual_of`, this is only for claims.
+fn residual_of(grid: Grid, cells: [Position], field: [Wide]) -> F64? {
+  iteration.residual_of(equations.of_island(grid, cells, islands.find(grid).ranks), field)
 }
 
 spec fn has_its_values(grid: Grid, found: [Wide?], island: Island) -> Bool {
@@ -96,6 +151,7 @@ pub fn Solution.value(self, x: Int, y: Int) -> F64? {
 
   claim if @grid.get(x, y) is :fixed(fixed) { identical(result, some(fixed.value)) }
   claim if @grid.get(x, y) is :inactive { result is none }
+  claim if @grid.get(x, y) is :free(_) { identical(result, @found[y * @grid.width + x]?.high) }
   claim every island in @islands {
     if island.cells.has(Position { x, y }) {
       (result is none) == (island.outcome is :unsolvable | :out_of_range)
@@ -168,12 +224,30 @@ pub fn Solution.flow(self, x: Int, y: Int, side: Side) -> F64 fails NoValue {
 
   claim if @grid.get(x, y) is :inactive { succeeds and result == 0.0 }
 
+  // It comes from the same numbers as the values do, and is missing just if one of those is.
+  spec own = @wide_value(y * @grid.width + x)
+  claim match @grid.face(Position { x, y }, side) {
+    :closed => succeeds and result == 0.0
+    :edge(value, conductance) => fails == (@value(x, y) is none)
+      and if succeeds {
+        identical(some(result), flow_between(own, Wide { high: value }, conductance))
+      }
+    :cell(next, conductance) => fails == (@value(x, y) is none or @value(next.x, next.y) is none)
+      and if succeeds {
+        identical(some(result), flow_between(own, @wide_value(@grid.index_of(next)), conductance))
+      }
+  }
+
   at = Position { x, y }
   match @grid.face(at, side) {
     :closed => 0.0
     :edge(value, conductance) => conductance * @needed_value(at).minus(Wide { high: value })
     :cell(next, conductance) => conductance * @needed_value(at).minus(@needed_value(next))
   }
+}
+
+spec fn flow_between(from: Wide?, to: Wide?, conductance: F64) -> F64? {
+  conductance * (try from).minus(try to)
 }
 
 fn Solution.needed_value(self, cell: Position) -> Wide fails NoValue {
