@@ -27,11 +27,17 @@ pub fn of_island(grid: Grid, cells: [Position], ranks: [u32]) -> Equations {
   claim identical(result.sources, grid.sources_of(cells))
   claim result.is_insulated() == grid.insulates(cells)
 
+  // The links and anchors are the island's faces, with the conductances that `flow` uses.
+  claim identical(result.network.links, links_of(grid, cells, ranks, cells.size))
+  claim identical(result.anchors, anchors_of(grid, cells, cells.size))
+
   var sources = List.filled(cells.size, 0.0), links = List<Link>(), anchors = List<Anchor>()
   links.reserve(2 * cells.size)
   for rank, at in cells {
     invariant sources.size == cells.size
     invariant anchors.is_empty() == grid.insulates(cells[..rank])
+    invariant identical(links, links_of(grid, cells, ranks, rank))
+    invariant identical(anchors, anchors_of(grid, cells, rank))
 
     node = u32(rank)
     :free(free) = grid.get(at.x, at.y) else panic("an island has only free cells")
@@ -159,4 +165,50 @@ fn Equations.range(self, field: [Wide]) -> F64 {
 
 fn share(part: F64, whole: F64) -> F64 {
   if part == 0.0 { 0.0 } else { part / whole }
+}
+
+// ### Words for claims
+
+// The faces between the first `count` cells and later ones.
+spec fn links_of(grid: Grid, cells: [Position], ranks: [u32], count: Int) -> [Link] {
+  decreases count
+
+  node = u32.of(count - 1) else return []
+  at = cells.get(node) else return []
+  links_of(grid, cells, ranks, node)
+    + link_at(grid, ranks, node, at, :left)
+    + link_at(grid, ranks, node, at, :right)
+    + link_at(grid, ranks, node, at, :top)
+    + link_at(grid, ranks, node, at, :bottom)
+}
+
+spec fn link_at(grid: Grid, ranks: [u32], node: u32, at: Position, side: Side) -> [Link] {
+  next = grid.free_neighbor(at, side) else return []
+  :cell(_, conductance) = grid.face(at, side) else return []
+  to = ranks.get(grid.index_of(next)) else return []
+  if to > node { [Link { from: node, to, conductance }] } else { [] }
+}
+
+// The faces between the first `count` cells and what's fixed.
+spec fn anchors_of(grid: Grid, cells: [Position], count: Int) -> [Anchor] {
+  decreases count
+
+  node = u32.of(count - 1) else return []
+  at = cells.get(node) else return []
+  anchors_of(grid, cells, node)
+    + anchor_at(grid, node, at, :left)
+    + anchor_at(grid, node, at, :right)
+    + anchor_at(grid, node, at, :top)
+    + anchor_at(grid, node, at, :bottom)
+}
+
+spec fn anchor_at(grid: Grid, node: u32, at: Position, side: Side) -> [Anchor] {
+  if not grid.leads_to_fixed(at, side) { return [] }
+  match grid.face(at, side) {
+    :edge(value, conductance) => [Anchor { node, value, conductance }]
+    :cell(next, conductance) if grid.get(next.x, next.y) is :fixed(fixed) => [
+      Anchor { node, value: fixed.value, conductance },
+    ]
+    else => []
+  }
 }

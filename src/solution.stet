@@ -102,49 +102,6 @@ fn store(grid: Grid, cells: [Position], field: [Wide], edit found: [Wide?]) {
   for rank, at in cells { found[grid.index_of(at)] = field[rank] }
 }
 
-// Whether it's called unsolvable just if it touches nothing fixed and its sources don't balance.
-pub spec fn is_judged_rightly(grid: Grid, island: Island, options: Options) -> Bool {
-  island.is_insulated == grid.insulates(island.cells)
-    and (island.outcome is :unsolvable)
-      == (island.is_insulated
-        and not sources.are_balanced(grid.sources_of(island.cells), options.balance_tolerance))
-}
-
-// What the finest grid's equations make of the very numbers that `value` and `flow` read.
-pub spec fn Solution.residual_on(self, island: Island) -> F64? {
-  residual_of(@grid, island.cells, values_at(@grid, @found, island.cells))
-}
-
-spec fn is_measured(grid: Grid, found: [Wide?], island: Island) -> Bool {
-  if island.outcome.has_values() {
-    identical(
-      island.residuals.last(),
-      residual_of(grid, island.cells, values_at(grid, found, island.cells)),
-    )
-  }
-}
-
-spec fn values_at(grid: Grid, found: [Wide?], cells: [Position]) -> [Wide] {
-  cells.map(at => if found.get(grid.index_of(at)) is some(some(value)) {
-    value
-  } else {
-    Wide { high: 0.0 }
-  })
-}
-
-// Like `iteration.residual_of`, this is only for claims.
-fn residual_of(grid: Grid, cells: [Position], field: [Wide]) -> F64? {
-  iteration.residual_of(equations.of_island(grid, cells, islands.find(grid).ranks), field)
-}
-
-spec fn has_its_values(grid: Grid, found: [Wide?], island: Island) -> Bool {
-  every at in island.cells {
-    grid.is_free(at)
-      and 0 <= grid.index_of(at) < found.size
-      and (found[grid.index_of(at)] is not none) == island.outcome.has_values()
-  }
-}
-
 // Returns none for an inactive cell, and for one whose island is unsolvable or out of range.
 pub fn Solution.value(self, x: Int, y: Int) -> F64? {
   require @grid.has(x, y)
@@ -246,10 +203,6 @@ pub fn Solution.flow(self, x: Int, y: Int, side: Side) -> F64 fails NoValue {
   }
 }
 
-spec fn flow_between(from: Wide?, to: Wide?, conductance: F64) -> F64? {
-  conductance * (try from).minus(try to)
-}
-
 fn Solution.needed_value(self, cell: Position) -> Wide fails NoValue {
   @wide_value(@grid.index_of(cell)) else fail NoValue { cell }
 }
@@ -286,4 +239,53 @@ pub fn Solution.flow_out_of(self, cells: [Position]) -> F64 fails NoValue {
   }
 
   total.value()
+}
+
+// ### Words for claims
+
+// Whether it's called unsolvable just if it touches nothing fixed and its sources don't balance.
+pub spec fn is_judged_rightly(grid: Grid, island: Island, options: Options) -> Bool {
+  island.is_insulated == grid.insulates(island.cells)
+    and (island.outcome is :unsolvable)
+      == (island.is_insulated
+        and not sources.are_balanced(grid.sources_of(island.cells), options.balance_tolerance))
+}
+
+// What the finest grid's equations make of the very numbers that `value` and `flow` read.
+pub spec fn Solution.residual_on(self, island: Island) -> F64? {
+  residual_of(@grid, island.cells, values_at(@grid, @found, island.cells))
+}
+
+spec fn is_measured(grid: Grid, found: [Wide?], island: Island) -> Bool {
+  if island.outcome.has_values() {
+    identical(
+      island.residuals.last(),
+      residual_of(grid, island.cells, values_at(grid, found, island.cells)),
+    )
+  }
+}
+
+spec fn values_at(grid: Grid, found: [Wide?], cells: [Position]) -> [Wide] {
+  cells.map(at => if found.get(grid.index_of(at)) is some(some(value)) {
+    value
+  } else {
+    Wide { high: 0.0 }
+  })
+}
+
+// Like `iteration.residual_of`, this is only for claims.
+fn residual_of(grid: Grid, cells: [Position], field: [Wide]) -> F64? {
+  iteration.residual_of(equations.of_island(grid, cells, islands.find(grid).ranks), field)
+}
+
+spec fn has_its_values(grid: Grid, found: [Wide?], island: Island) -> Bool {
+  every at in island.cells {
+    grid.is_free(at)
+      and 0 <= grid.index_of(at) < found.size
+      and (found[grid.index_of(at)] is not none) == island.outcome.has_values()
+  }
+}
+
+spec fn flow_between(from: Wide?, to: Wide?, conductance: F64) -> F64? {
+  conductance * (try from).minus(try to)
 }
