@@ -83,6 +83,18 @@ test "an island that's out of range gets no values" {
   expect solve_partial(grid).field() == [0.0, none]
 }
 
+test "an island is out of range if the flows through just its poorest conductor vanish" {
+  // The middle cell belongs at 5e-30, and was once called converged at a tenth of that.
+  var grid = drawn(["0.0", "#.#", "#0#"])
+  grid.set(2, 0, :fixed(Fixed { value: 2e-30 }))
+  grid.set(1, 2, :fixed(Fixed { value: 9e-30 }))
+  grid.set(1, 1, :free(Free { conductivity: 1e-270 }))
+  expect solve(grid).value(1, 1) is some(value) and value.is_near(5e-30, 1e-37)
+
+  grid.set(1, 1, :free(Free { conductivity: 1e-300 }))
+  expect solve_partial(grid).islands[0].outcome == :out_of_range
+}
+
 test "the overall residuals are the worst island's" {
   solved = solve_partial(drawn(["+#0.9#0.....", "######.#..+.", "######.....9"]))
   expect solved.islands.map(island => island.residuals.size)[..2] == [0, 2]

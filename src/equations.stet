@@ -131,10 +131,12 @@ pub fn Equations.measure(self, field: [Wide]) -> Balance {
   range = max(@range(field), gap)
 
   // Flows that overflowed, or that vanished though the values differ, would pass for a balance.
+  // They vanish first in the narrowest bottleneck.
+  faintest = min(traffic, range * (@bottlenecks.min() else 0.0))
   is_in_range = total.is_finite()
     and traffic.is_finite()
     and range.is_finite()
-    and (traffic >= F64.smallest_normal() or range == 0.0)
+    and (faintest >= F64.smallest_normal() or range == 0.0)
   residual = if is_in_range { max(share(total, traffic), share(gap, range)) } else { F64.nan() }
 
   // Chasing the rounding of large flows would steer every step, and small ones would never settle.
