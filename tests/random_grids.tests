@@ -92,6 +92,32 @@ test "an island's answer is the same to the last bit without the others" (seed: 
   }
 }
 
+test "an island that fails changes no bit of the others' answers" (seed: u32) {
+  var rng = random.new(seed)
+  grid = random_grid(edit rng, 12, 3.0)
+  options = Options { max_cycles: each(3, 200) }
+  before = solve_partial(grid, options)
+  spoiled = rng.choice(before.islands) else return
+
+  // Its values now overflow, or it's unsolvable.
+  var hostile = copy grid
+  for at in spoiled.cells {
+    :free(free) = grid.get(at.x, at.y) else panic("an island has only free cells")
+    hostile.set(at.x, at.y, :free(Free { conductivity: 1e-9 * free.conductivity, source: 1e308 }))
+  }
+
+  after = solve_partial(hostile, options)
+  for number, island in before.islands {
+    if island.cells == spoiled.cells {
+      expect after.islands[number].outcome
+        == if island.is_insulated { :unsolvable } else { :out_of_range }
+    } else {
+      expect after.islands[number] == island
+      for at in island.cells { expect after.value(at.x, at.y) == before.value(at.x, at.y) }
+    }
+  }
+}
+
 test "the overall residual is the worst that stopping at that cycle would leave" (seed: u32) {
   var rng = random.new(seed)
   grid = random_grid(edit rng, 12, 3.0)
