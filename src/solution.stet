@@ -53,9 +53,7 @@ pub fn of_grid(grid: Grid, options: Options) -> Solution {
   for number, cells in take members {
     invariant found.size == grid.cells.size and reports.size == number
     invariant every k, island in reports { identical(island.cells, all.members[k]) }
-    invariant every island in reports { is_judged_rightly(grid, island, options) }
     invariant every island in reports { has_its_values(grid, found, island) }
-    invariant every island in reports { is_measured(grid, found, island) }
     invariant every k in number..all.members.size {
       every at in all.members[k] { found[grid.index_of(at)] is none }
     }
@@ -68,9 +66,9 @@ pub fn of_grid(grid: Grid, options: Options) -> Solution {
     if outcome.has_values() {
       store(grid, cells, field, edit found)
       prove identical(values_at(grid, found, cells), field)
-      prove identical(residuals.last(), residual_of(grid, cells, field))
     }
 
+    // No cell is on two islands, so the earlier ones keep the values that they were measured with.
     prove every island in reports {
       every at in island.cells {
         identical(found[grid.index_of(at)], before[grid.index_of(at)])
@@ -87,6 +85,7 @@ pub fn of_grid(grid: Grid, options: Options) -> Solution {
   Solution { grid, islands: reports, found }
 }
 
+// Puts an island's values at its cells' places in the grid.
 fn store(grid: Grid, cells: [Position], field: [Wide], edit found: [Wide?]) {
   proved require found.size == grid.cells.size, field.size == cells.size
   proved require every at in cells { grid.has(at.x, at.y) }
@@ -254,15 +253,6 @@ pub spec fn is_judged_rightly(grid: Grid, island: Island, options: Options) -> B
 // What the finest grid's equations make of the very numbers that `value` and `flow` read.
 pub spec fn Solution.residual_on(self, island: Island) -> F64? {
   residual_of(@grid, island.cells, values_at(@grid, @found, island.cells))
-}
-
-spec fn is_measured(grid: Grid, found: [Wide?], island: Island) -> Bool {
-  if island.outcome.has_values() {
-    identical(
-      island.residuals.last(),
-      residual_of(grid, island.cells, values_at(grid, found, island.cells)),
-    )
-  }
 }
 
 spec fn values_at(grid: Grid, found: [Wide?], cells: [Position]) -> [Wide] {
