@@ -223,6 +223,24 @@ pub proof fn faces_are_mutual(grid: Grid, at: Position, side: Side) {
   }
 }
 
+// A cell that conducts has a face to each neighbor that does too, and to a fixed edge. It has no
+// others.
+pub proof fn faces_join_conductors(grid: Grid, at: Position, side: Side) {
+  require grid.has(at.x, at.y), grid.get(at.x, at.y).conductivity() > 0.0
+
+  spec x = at.x + if side is :left { -1 } else if side is :right { 1 } else { 0 }
+  spec y = at.y + if side is :top { -1 } else if side is :bottom { 1 } else { 0 }
+  spec wall = if 0 <= x < grid.width and 0 <= y < grid.height { none } else { grid.edge(side) }
+  spec next = Position { x: x.floor_mod(grid.width), y: y.floor_mod(grid.height) }
+  spec is_joined = wall is none and next != at and grid.get(next.x, next.y).conductivity() > 0.0
+
+  claim match grid.face(at, side) {
+    :cell(other, _) => is_joined and other == next
+    :edge(value, _) => wall is some(:fixed(held)) and identical(held, value)
+    :closed => not is_joined and wall is not some(:fixed(_))
+  }
+}
+
 // Each position has an index of its own.
 pub proof fn index_is_unique(grid: Grid, at: Position) {
   require grid.has(at.x, at.y)

@@ -30,6 +30,7 @@ pub spec fn lists_once(
     }
 }
 
+// Whether the cell at that index is where its number and rank say.
 pub spec fn is_listed(
   grid: Grid,
   members: [List<Position>],
@@ -165,6 +166,8 @@ inline fn join(grid: Grid, index: Int, side: Side, edit sets: UnionFind) {
   if grid.get(next.x, next.y) is :free(_) { _ = sets.union(index, grid.index_of(next)) }
 }
 
+// ### Words for the proof of `first_cells`
+
 spec fn is_joined(grid: Grid, sets: UnionFind, at: Position, side: Side) -> Bool {
   if grid.free_neighbor(at, side) is some(next) {
     sets.smallest_in_set(grid.index_of(at)) == sets.smallest_in_set(grid.index_of(next))
@@ -178,6 +181,7 @@ spec fn has_first(grid: Grid, sets: UnionFind, index: Int) -> Bool {
     and if grid.cells[index] is :free(_) { grid.cells[first] is :free(_) }
 }
 
+// Whether each set keeps to one side of every split that no flow crosses.
 spec fn joins_no_more(grid: Grid, sets: UnionFind) -> Bool {
   every parts: List<Bool> {
     if follows_flow(grid, parts) {
