@@ -64,7 +64,9 @@ A cell's *imbalance* is its source less the net flow out of it. An island's resi
 
 Values are kept to about 32 digits, and the flows and the residual come from those. So they stay accurate where the floats that `value` returns are too close to subtract.
 
-Conductivities within one island can differ by a factor of about 1e20. The exception is a region whose own sources cancel, behind something that conducts 1e8 times less or worse. The sources' last digits then decide its level, so it may not converge without a looser tolerance.
+Conductivities within one island can differ by a factor of about 1e20, though near that limit an island may need more digits than are kept. It then runs out of cycles, and may converge with a looser tolerance. In tests on random grids, that happens in two cases:
+- A region's own sources cancel, behind something that conducts 1e8 times less or worse. The last digits of its flows then decide its level. With a tighter tolerance, a smaller contrast is enough.
+- Two materials that are 1e16 or more apart meet with nothing in between. At 1e20, up to 3 islands in 1,000 don't converge, most often where the values are large beside their range.
 
 ## Speed
 Coarser levels are made by merging strongly linked cells, so they follow thin walls and changes of material. Each cycle is a K-cycle with Gauss-Seidel smoothing, inside a conjugate-gradient step. On one core, a million cells take about 300 MB, and:
@@ -78,12 +80,19 @@ Coarser levels are made by merging strongly linked cells, so they follow thin wa
 Nine million cells take about as many cycles. test/large_grids.stet times these and more.
 
 ## What's proved
+These hold for every call that returns. Indexes are checked at run time.
 - Every fixed cell's value comes back bit for bit.
 - An inactive cell gets no value, and no face leads into or out of it.
-- Two neighbors agree about the conductance between them, even around a wraparound edge.
-- An island is called converged exactly when its last residual is within the tolerance, and that residual is measured on its finest grid's final field, before an insulated island's mean is taken off. The measuring itself is only tested.
-- An island's equations are called unsolvable exactly when they touch nothing fixed and their sources don't balance. Finding the islands, setting up their equations and adding up their sources are only tested.
-- `solve` succeeds exactly when every island of the partial solution converges, and `Unsolvable` lists every island that was found unsolvable.
+- A cell that conducts has a face to just its neighbors that conduct and to a fixed edge. Two neighbors agree about the conductance between them, even around a wraparound edge. That it's their harmonic mean is only tested.
+- The islands are just the connected sets of free cells: each free cell is on exactly one, no face joins two, and none could be split. Their order is only tested.
+- An island is called unsolvable exactly when none of its cells has a face to anything fixed, and the sources that you gave them don't balance. The arithmetic that decides whether they balance is only tested.
+- `value` and `field` give nothing on an island that's unsolvable or out of range, and a value for each cell of any other. A flow through a face fails exactly when a value beside it is missing.
+- An island is called converged exactly when its last residual is within the tolerance. That residual is measured from the very numbers that `value` and `flow` read, with each of the island's faces on the finest grid counted once. The measuring itself is only tested, and so is the sharing out of an insulated island's remainder, which comes before it.
+- `solve_partial` fails only if `Grid.validate` does or an option is out of its range. `solve` returns the same solution, and succeeds exactly when every island of it converges. `Unsolvable` lists every unsolvable island.
 
 ## What's only tested
-That the cycles converge, and to the right field, is tested against textbook answers and against a plain direct solver on random grids. So are the islands' cells. Other tests on random grids check that flows add up to the sources, and that neither an inactive frame nor another island changes a single bit of an answer. Indexes are checked at run time.
+- **That the cycles converge, and to the right values and flows.** They're compared with textbook answers, and with a plain direct solver that keeps 31 digits. That's done on random grids of up to 24 by 24 with contrasts of up to 1e20, and on each awkward grid of test/large_grids.stet at 120 by 120.
+- **That the residual is what this page says.** It's worked out again from `value` and `flow` alone, on random grids with contrasts of up to 1e40, and on the awkward grids at 700 by 700. Those tests also check that each flow fits the values beside it.
+- **That nothing is lost.** What leaves a cell is exactly what enters its neighbor, and the flows of the edges and the fixed cells add up to the sources. `flow_across` and `flow_out_of` are compared with the plain solver.
+- **That islands are independent.** Neither an inactive frame nor another island, even one that fails, changes a single bit of an answer.
+- **Whether sources balance,** against whole numbers of any size, and **`residuals()`,** against runs that are stopped after each cycle.
