@@ -4,7 +4,7 @@ import ./bottlenecks
 import ./grid { Grid, Position, Side }
 import ./network { Link, Network }
 import ./sources as sourcing
-import ./wide { Tally, Wide }
+import ./wide { Wide, add_rounded }
 
 // How far rounding can move a flow, as a share of it, with room to spare.
 const flow_rounding = 4.0 * F64.epsilon()
@@ -21,6 +21,7 @@ pub data Equations {
   pin: Anchor?,
   network: Network,
   bottlenecks: List<F64>,
+  narrowest: F64,  // The least of those.
 }
 
 pub fn of_island(grid: Grid, cells: [Position], ranks: [u32]) -> Equations {
@@ -61,7 +62,15 @@ pub fn of_island(grid: Grid, cells: [Position], ranks: [u32]) -> Equations {
   if pin is some(held) { grounds[held.node] = held.conductance }
 
   network = Network(links, grounds)
-  Equations { sources, anchors, pin, bottlenecks: bottlenecks.find(network), network }
+  widths = bottlenecks.find(network)
+  Equations {
+    sources,
+    anchors,
+    pin,
+    network,
+    narrowest: widths.min() else 0.0,
+    bottlenecks: widths,
+  }
 }
 
 // Only the rounding of the sources passes through a pin, and the best conductor feels that least.
@@ -102,24 +111,26 @@ pub fn Equations.measure(self, field: [Wide]) -> Balance {
   require field.size == @sources.size, field.size > 0
 
   // In plain floats, a source would swallow a small leak before a large flow cancelled that source.
-  var sums = @sources.map(source => Tally { rounded: source }), traffic = @gross_source()
-  var throughputs = List.filled(field.size, 0.0)
+  var imbalances = copy @sources, traffic = @gross_source()
+  var lost = List.filled(field.size, 0.0), throughputs = List.filled(field.size, 0.0)
   for link in @network.links {
     flow = link.conductance * field[link.from].minus(field[link.to])
-    sums[link.from].add(-flow)
-    sums[link.to].add(flow)
+    lost[link.from] += add_rounded(edit imbalances[link.from], -flow)
+    lost[link.to] += add_rounded(edit imbalances[link.to], flow)
     throughputs[link.from] += flow.abs()
     throughputs[link.to] += flow.abs()
   }
 
   for anchor in @anchors {
     flow = anchor.conductance * field[anchor.node].minus(Wide { high: anchor.value })
-    sums[anchor.node].add(-flow)
+    lost[anchor.node] += add_rounded(edit imbalances[anchor.node], -flow)
     throughputs[anchor.node] += flow.abs()
     traffic += flow.abs()
   }
 
-  var imbalances = sums.map(sum => sum.value()), gap = 0.0
+  for node, rest in lost { imbalances[node] += rest }
+
+  var gap = 0.0
   for node, imbalance in imbalances {
     if imbalance != 0.0 { gap = max(gap, imbalance.abs() / @bottlenecks[node]) }
   }
@@ -132,7 +143,7 @@ pub fn Equations.measure(self, field: [Wide]) -> Balance {
 
   // Flows that overflowed, or that vanished though the values differ, would pass for a balance.
   // They vanish first in the narrowest bottleneck.
-  faintest = min(traffic, range * (@bottlenecks.min() else 0.0))
+  faintest = min(traffic, range * @narrowest)
   is_in_range = total.is_finite()
     and traffic.is_finite()
     and range.is_finite()

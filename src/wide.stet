@@ -13,16 +13,12 @@ pub inline fn Wide.plus(self, x: F64) -> Wide {
 
 pub inline fn Wide.minus(self, other: Wide) -> F64 { (@high - other.high) + (@low - other.low) }
 
-// A running sum of a few floats, which keeps what rounding loses.
-pub data Tally { rounded: F64, lost: F64 = 0.0 }
-
-pub inline fn Tally.add(edit self, x: F64) {
-  sum = exact_sum(@rounded, x)
-  @rounded = sum.high
-  @lost += sum.low
+// Adds x to a float, and returns what rounding lost.
+pub inline fn add_rounded(edit total: F64, x: F64) -> F64 {
+  sum = exact_sum(total, x)
+  total = sum.high
+  sum.low
 }
-
-pub inline fn Tally.value(self) -> F64 { @rounded + @lost }
 
 // Knuth's two-sum. The order of these steps is what recovers the rounding error.
 inline fn exact_sum(a: F64, b: F64) -> Wide {
@@ -37,9 +33,8 @@ test "a change far below the last digit is kept" {
   expect start.plus(1e-25).plus(-300.0) == Wide { high: 1e-25 }
 }
 
-test "a tally keeps a small term between two large ones" {
-  var tally = Tally { rounded: 1.0 }
-  tally.add(1e-25)
-  tally.add(-1.0)
-  expect tally.value() == 1e-25
+test "a small term that's lost beside a large one is handed back" {
+  var total = 1.0
+  expect add_rounded(edit total, 1e-25) == 1e-25 and total == 1.0
+  expect add_rounded(edit total, -1.0) == 0.0 and total == 0.0
 }
