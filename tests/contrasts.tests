@@ -1,5 +1,5 @@
 // Grids whose conductivities are far apart.
-import multigrid { Free, Grid, Options, solve_partial }
+import multigrid { Free, Grid, Options, solve, solve_partial }
 import random
 import ./comparison { errors_on, flows_follow_values, has_true_residual }
 import ./plain { solve_plainly }
@@ -78,6 +78,31 @@ test "sources that cancel don't let a region pass as converged at the wrong leve
   solved = solve_partial(grid)
   errors = errors_on(solved.islands[0].cells, solved, solve_plainly(grid))
   expect solved.islands[0].outcome == :out_of_cycles or errors.value < 1e-7
+}
+
+test "a source and a sink in a good conductor settle inside a poor one" {
+  poor = each(1e-8, 1e-12, 1e-16)
+  var grid = Grid.of(40, 40, (x, y) => :free(Free {
+    conductivity: if 10 <= x < 30 and 10 <= y < 30 { 1.0 } else { poor },
+  }))
+
+  grid.set(12, 13, :free(Free { source: 1.0 }))
+  grid.set(25, 22, :free(Free { source: -1.0 }))
+  grid.left_right = :walls(:fixed(0.0), :fixed(0.0))
+  var count = Count {}
+  count.compare(grid)
+  expect count.converged == 1
+}
+
+test "what rounding leaves of the sources doesn't pass into a dead end" {
+  conductivities = [1.0, 1.0, 1.0, each(1e-10, 1e-16), 2.0, 2.0]
+  sources = [0.1, 0.2, -0.3, 0.0, 0.0, 0.0]
+  solved = solve(Grid.of(6, 1, (x, _) => :free(Free {
+    conductivity: conductivities[x],
+    source: sources[x],
+  })))
+
+  expect solved.value(5, 0) is some(value) and value.is_near(-0.7 / 6.0, 1e-8)
 }
 
 test "an insulated island is judged by its flows after its mean is taken off" {

@@ -1,5 +1,5 @@
 import math { tau }
-import multigrid { Fixed, Free, Grid, NoValue, Position, Side, solve, solve_partial }
+import multigrid { Fixed, Free, Grid, NoValue, Options, Position, Side, solve, solve_partial }
 import ../src/pictures { drawn }
 
 test "layers in series pass the flow that their resistances allow" {
@@ -13,6 +13,13 @@ test "layers in series pass the flow that their resistances allow" {
   expect solved.flow_across(:right).is_near(expected, 1e-7)
   expect solved.flow_across(:left).is_near(-expected, 1e-7)
   expect solved.flow_across(:top) == 0.0 and solved.flow_across(:bottom) == 0.0
+}
+
+test "a long, evenly heated bar passes all of its heat to its cold end" {
+  // The default tolerance is as hard for two million cells as this one is for these.
+  var grid = Grid.filled(10_000, 1, :free(Free { conductivity: 3.0, source: 0.1 }))
+  grid.left_right = :walls(:fixed(0.0), :insulated)
+  expect solve(grid, Options { tolerance: 1e-12 }).flow_across(:left).is_near(1000.0, 2e-9)
 }
 
 test "an edge's flow is the sum over each of its own cells" {
