@@ -1,3 +1,5 @@
+import math { ExactSum }
+import random
 import ./grid { Fixed, Free }
 import ./pictures { drawn, first_island }
 
@@ -55,4 +57,41 @@ test "flows that overflow or vanish don't pass for a balance" {
   var grid = Grid.filled(3, 1, :fixed(Fixed { value: 0.0, conductivity: scale }))
   grid.set(1, 0, :free(Free { conductivity: scale }))
   expect measured(grid, [scale]).residual.is_nan()
+}
+
+// Each node's source less the net flow out of it, rounded only once.
+fn exact_imbalances(island: Equations, field: [Wide]) -> List<F64> {
+  var sums = List.filled(field.size, ExactSum())
+  for node, source in island.sources { sums[node].add(source) }
+  for link in island.network.links {
+    (from, to) = (field[link.from], field[link.to])
+    for part in [from.high, from.low, -to.high, -to.low] {
+      sums[link.from].add_product(-link.conductance, part)
+      sums[link.to].add_product(link.conductance, part)
+    }
+  }
+
+  for anchor in island.anchors {
+    for part in [field[anchor.node].high, field[anchor.node].low, -anchor.value] {
+      sums[anchor.node].add_product(-anchor.conductance, part)
+    }
+  }
+
+  sums.map(sum => sum.value())
+}
+
+test "an imbalance keeps as many digits as the values do" (seed: u32) {
+  var rng = random.new(seed)
+  var grid = Grid.of(4, 4, (_, _) => :free(Free { conductivity: 0.5 + rng.float() }))
+  grid.left_right = :walls(:fixed(rng.float()), :fixed(rng.float()))
+  field = List.filled_by(16, _ => Wide { high: rng.float() }.plus(1e-16 * rng.float()))
+
+  // These sources balance the field but for their last digits.
+  var island = first_island(grid)
+  island.sources = exact_imbalances(island, field).map(imbalance => -imbalance)
+
+  found = island.measure(field).imbalances
+  for node, expected in exact_imbalances(island, field) {
+    expect found[node].is_near(expected, 1e-30)
+  }
 }

@@ -1,4 +1,5 @@
 // Grids whose conductivities are far apart.
+import math
 import multigrid { Free, Grid, Options, solve, solve_partial }
 import random
 import ./comparison { errors_on, flows_follow_values, has_true_residual }
@@ -25,8 +26,6 @@ fn sharpened(grid: Grid, contrast: F64) -> Grid {
   )
 }
 
-fn without_sinks(grid: Grid) -> Grid { changed(grid, was => was, was => was.abs()) }
-
 data Count { solvable: Int = 0, converged: Int = 0 }
 
 // Expects each island that's called converged to have the plain solver's values and flows.
@@ -49,14 +48,43 @@ fn Count.compare(edit self, grid: Grid) {
 
 test "conductivities spread over 20 powers of ten converge to the right answer" (seed: u32) {
   var rng = random.new(seed), count = Count {}
-  count.compare(without_sinks(random_grid(edit rng, 24, 20.0)))
+  count.compare(random_grid(edit rng, 24, 20.0))
   expect count.converged == count.solvable
 }
 
 test "two materials that are 1e12 apart converge to the right answer" (seed: u32) {
   var rng = random.new(seed), count = Count {}
-  count.compare(without_sinks(sharpened(random_grid(edit rng, 24, 1.0), 1e12)))
+  count.compare(sharpened(random_grid(edit rng, 24, 1.0), 1e12))
   expect count.converged == count.solvable
+}
+
+test "a conductor whose own sources cancel settles behind any poor one" (seed: u32) {
+  var rng = random.new(seed), count = Count {}
+  poor = F64(10).pow(-16.0 * rng.float())
+  var grid = Grid.of(6, 6, (x, _) => :free(Free {
+    conductivity: (0.5 + rng.float()) * if x < 2 { poor } else { 1.0 },
+  }))
+
+  source = rng.normal()
+  grid.set(rng.between(2, 5), rng.between(0, 2), :free(Free { source }))
+  grid.set(rng.between(2, 5), rng.between(3, 5), :free(Free { source: -source }))
+  grid.left_right = :walls(each(:insulated, :fixed(0.0)), :insulated)
+  count.compare(grid)
+  expect count.converged == 1
+}
+
+test "nothing flows into a dead end, whatever remainder the sources are forgiven" (seed: u32) {
+  var rng = random.new(seed)
+  var sources = List.filled_by(rng.between(1, 6), _ => rng.normal())
+  sources.push(each(0.0, 1e-13, 1e-3) * sources[0] - math.sum(sources))
+
+  // The dead end is a poor conductor, and then the island's best.
+  cells = sources.map(source => Free { source })
+    + [F64(10).pow(-16.0 * rng.float()), 2.0, 2.0].map(conductivity => Free { conductivity })
+  grid = Grid.of(cells.size, 1, (x, _) => :free(cells[x]))
+  field = solve(grid, Options { balance_tolerance: 1e-2 }).field().filter_map(value => value)
+  range = (field.max() else 0.0) - (field.min() else 0.0)
+  expect field[cells.size - 1].is_near(field[sources.size - 1], 1e-7 * range)
 }
 
 // Here a few islands need more digits than the solver keeps, as README.md says.
