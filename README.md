@@ -64,9 +64,7 @@ A cell's *imbalance* is its source less the net flow out of it. An island's resi
 
 Values are kept to about 32 digits, and the flows and the residual come from those. So they stay accurate where the floats that `value` returns are too close to subtract.
 
-Conductivities within one island can differ by a factor of about 1e20, though near that limit an island may need more digits than are kept. It then runs out of cycles, and may converge with a looser tolerance. In tests on random grids, that happens in two cases:
-- A region's own sources cancel, behind something that conducts 1e8 times less or worse. The last digits of its flows then decide its level. With a tighter tolerance, a smaller contrast is enough.
-- Two materials that are 1e16 or more apart meet with nothing in between. At 1e20, up to 3 islands in 1,000 don't converge, most often where the values are large beside their range.
+Conductivities within one island can differ by a factor of about 1e20, though near that limit an island may need more digits than are kept. It then runs out of cycles, and may converge with a looser tolerance. With two materials 1e20 apart, about 1 island in 1,000 on random grids does, where the values are large beside their range.
 
 ## Speed
 Coarser levels are made by merging strongly linked cells, so they follow thin walls and changes of material. Each cycle is a K-cycle with Gauss-Seidel smoothing, inside a conjugate-gradient step. On one core, a million cells take about 300 MB, and:
@@ -92,7 +90,7 @@ These hold for every call that returns. Indexes are checked at run time.
 
 ## What's only tested
 - **That the cycles converge, and to the right values and flows.** They're compared with textbook answers, and with a plain direct solver that keeps 31 digits. That's done on random grids of up to 24 by 24 with contrasts of up to 1e20, and on each awkward grid of test/large_grids.stet at 120 by 120.
-- **That the residual is what this page says.** It's worked out again from `value` and `flow` alone, on random grids with contrasts of up to 1e40, and on the awkward grids at 700 by 700. Those tests also check that each flow fits the values beside it.
+- **That the residual is what this page says.** It's worked out again from `value` and `flow` alone, as far as their last digits can show, on random grids with contrasts of up to 1e40, and on the awkward grids at 700 by 700. Those tests also check that each flow fits the values beside it.
 - **That nothing is lost.** What leaves a cell is exactly what enters its neighbor, and the flows of the edges and the fixed cells add up to the sources. `flow_across` and `flow_out_of` are compared with the plain solver.
 - **That islands are independent.** Neither an inactive frame nor another island, even one that fails, changes a single bit of an answer.
 - **Whether sources balance,** against whole numbers of any size, and **`residuals()`,** against runs that are stopped after each cycle.

@@ -6,15 +6,14 @@ import ./network { Link, Network }
 import ./sources as sourcing
 import ./wide { Wide, add_rounded }
 
-// How far rounding can move a flow, as a share of it, with room to spare.
-const flow_rounding = 4.0 * F64.epsilon()
-
 // A face between one of the island's cells and a fixed cell or edge.
 pub data Anchor { node: u32, value: F64, conductance: F64 }
 
 // A node is one of the island's cells, by its rank.
 pub data Equations {
   sources: List<F64>,
+  // The share of its size that each source has yet to give up, which is too small for its float.
+  leftover_share: F64 = 0.0,
   anchors: List<Anchor>,
   // An insulated island could float at any level, so its network has one cell tied down. That
   // isn't part of the problem, and the residual counts any flow through it as an imbalance.
@@ -86,7 +85,11 @@ pub fn Equations.evened_out(take self) -> Equations {
   claim result.sources.size == @sources.size
   claim if not @is_insulated() { identical(result, self) }
 
-  if @is_insulated() { sourcing.even_out(edit @sources) }
+  if @is_insulated() {
+    sourcing.even_out(edit @sources)
+    @leftover_share = sourcing.remainder_share(@sources)
+  }
+
   self
 }
 
@@ -110,22 +113,20 @@ pub data Balance {
 pub fn Equations.measure(self, field: [Wide]) -> Balance {
   require field.size == @sources.size, field.size > 0
 
-  // In plain floats, a source would swallow a small leak before a large flow cancelled that source.
+  // The flows and their sums keep as many digits as the values do. Rounded to floats, they'd leave
+  // imbalances that no cycle could remove, and a source would swallow a small leak.
   var imbalances = copy @sources, traffic = @gross_source()
-  var lost = List.filled(field.size, 0.0), throughputs = List.filled(field.size, 0.0)
+  var lost = @sources.map(source => -source.abs() * @leftover_share)
   for link in @network.links {
-    flow = link.conductance * field[link.from].minus(field[link.to])
-    lost[link.from] += add_rounded(edit imbalances[link.from], -flow)
-    lost[link.to] += add_rounded(edit imbalances[link.to], flow)
-    throughputs[link.from] += flow.abs()
-    throughputs[link.to] += flow.abs()
+    flow = field[link.from].scaled_minus(field[link.to], link.conductance)
+    lost[link.from] += add_rounded(edit imbalances[link.from], -flow.high) - flow.low
+    lost[link.to] += add_rounded(edit imbalances[link.to], flow.high) + flow.low
   }
 
   for anchor in @anchors {
-    flow = anchor.conductance * field[anchor.node].minus(Wide { high: anchor.value })
-    lost[anchor.node] += add_rounded(edit imbalances[anchor.node], -flow)
-    throughputs[anchor.node] += flow.abs()
-    traffic += flow.abs()
+    flow = field[anchor.node].scaled_minus(Wide { high: anchor.value }, anchor.conductance)
+    lost[anchor.node] += add_rounded(edit imbalances[anchor.node], -flow.high) - flow.low
+    traffic += flow.high.abs()
   }
 
   for node, rest in lost { imbalances[node] += rest }
@@ -149,12 +150,6 @@ pub fn Equations.measure(self, field: [Wide]) -> Balance {
     and range.is_finite()
     and (faintest >= F64.smallest_normal() or range == 0.0)
   residual = if is_in_range { max(share(total, traffic), share(gap, range)) } else { F64.nan() }
-
-  // Chasing the rounding of large flows would steer every step, and small ones would never settle.
-  for node, throughput in throughputs {
-    if imbalances[node].abs() <= flow_rounding * throughput { imbalances[node] = 0.0 }
-  }
-
   Balance { imbalances, total, residual }
 }
 

@@ -11,14 +11,14 @@ pub fn are_balanced(sources: [F64], tolerance: F64) -> Bool {
   tolerance > 0.0 and remainder_share(sources).abs() <= tolerance
 }
 
-// Takes what they add up to out of them, in proportion to their sizes.
+// Takes what they add up to out of them, in proportion to their sizes, as far as floats can.
 pub fn even_out(edit sources: [F64]) {
   share = remainder_share(sources)
   for edit source in sources { source -= source.abs() * share }
 }
 
 // Their sum over the sum of their sizes, which is from -1 to 1.
-fn remainder_share(sources: [F64]) -> F64 {
+pub fn remainder_share(sources: [F64]) -> F64 {
   largest = sources.max_by(source => source.abs()) else 0.0
   if largest == 0.0 { return 0.0 }
 

@@ -13,6 +13,15 @@ pub inline fn Wide.plus(self, x: F64) -> Wide {
 
 pub inline fn Wide.minus(self, other: Wide) -> F64 { (@high - other.high) + (@low - other.low) }
 
+// `factor * self.minus(other)`, without rounding it to one float.
+pub inline fn Wide.scaled_minus(self, other: Wide, factor: F64) -> Wide {
+  // The lows may cancel what the highs leave, so that's done before anything is multiplied.
+  highs = exact_sum(@high, -other.high)
+  difference = exact_sum(highs.high, highs.low + (@low - other.low))
+  product = factor * difference.high
+  exact_sum(product, factor.mul_add(difference.high, -product) + factor * difference.low)
+}
+
 // Adds x to a float, and returns what rounding lost.
 pub inline fn add_rounded(edit total: F64, x: F64) -> F64 {
   sum = exact_sum(total, x)

@@ -54,30 +54,45 @@ pub fn has_true_residual(island: Island, solved: Solution) -> Bool {
   cells = island.cells
   members = cells.map(at => at.y * grid.width + at.x)
   bottlenecks = bottlenecks_of(grid, members)
-  var total = 0.0, gap = 0.0, traffic = 0.0, levels = List<Precise>()
+  var lower = Misfit {}, upper = Misfit {}, traffic = 0.0, levels = List<Precise>()
   for rank, at in cells {
-    var imbalance = ExactSum()
+    var imbalance = ExactSum(), rounding = 0.0
     imbalance.add(plain.source(grid, members[rank]))
     traffic += imbalance.value().abs()
     levels.push(Precise(solved.value(at.x, at.y) else panic("the package has no value")))
     for side in Side.all {
       flow = solved.flow(at.x, at.y, side)
       imbalance.add(-flow)
+      rounding += 2.0 * F64.epsilon() * flow.abs()
       if contact(grid, members[rank], side)?.fixed_value is some(fixed_value) {
         traffic += flow.abs()
         levels.push(Precise(fixed_value))
       }
     }
 
-    total += imbalance.value().abs()
-    gap = max(gap, share(imbalance.value().abs(), bottlenecks.get(members[rank]) else 0.0))
+    // A caller's flows are rounded, so an imbalance is only known to their last digits.
+    bottleneck = bottlenecks.get(members[rank]) else 0.0
+    lower.add(max(imbalance.value().abs() - rounding, 0.0), bottleneck)
+    upper.add(imbalance.value().abs() + rounding, bottleneck)
   }
 
-  // A caller's values are rounded, so their range is only known to their last digits.
+  // So are the values, and their range.
   blur = 2.0 * F64.epsilon() * levels[0].rounded.abs()
-  least = max(share(total, traffic), share(gap, range(levels) + blur))
-  most = max(share(total, traffic), share(gap, max(range(levels) - blur, 0.0)))
-  (1.0 - 1e-9) * min(least, 1.0) <= reported <= (1.0 + 1e-9) * min(most, 1.0)
+  least = lower.residual(traffic, range(levels) + blur)
+  most = upper.residual(traffic, max(range(levels) - blur, 0.0))
+  (1.0 - 1e-9) * least <= reported <= (1.0 + 1e-9) * most
+}
+
+// What the residual needs to know of the cells' imbalances.
+data Misfit { total: F64 = 0.0, gap: F64 = 0.0 }
+
+fn Misfit.add(edit self, imbalance: F64, bottleneck: F64) {
+  @total += imbalance
+  @gap = max(@gap, share(imbalance, bottleneck))
+}
+
+fn Misfit.residual(self, traffic: F64, value_range: F64) -> F64 {
+  min(max(share(@total, traffic), share(@gap, value_range)), 1.0)
 }
 
 // Whether each flow out of these cells is its conductance times the drop in value, as far as the

@@ -105,7 +105,7 @@ test "sources that cancel don't let a region pass as converged at the wrong leve
   grid.left_right = :wraparound
   solved = solve_partial(grid)
   errors = errors_on(solved.islands[0].cells, solved, solve_plainly(grid))
-  expect solved.islands[0].outcome == :out_of_cycles or errors.value < 1e-7
+  expect solved.islands[0].outcome == :converged and errors.value < 1e-7
 }
 
 test "a source and a sink in a good conductor settle inside a poor one" {
