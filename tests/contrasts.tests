@@ -1,6 +1,6 @@
 // Grids whose conductivities are far apart.
 import math
-import multigrid { Free, Grid, Options, solve, solve_partial }
+import multigrid { Fixed, Free, Grid, Options, solve, solve_partial }
 import random
 import ./comparison { errors_on, flows_follow_values, has_true_residual }
 import ./plain { solve_plainly }
@@ -131,6 +131,18 @@ test "what rounding leaves of the sources doesn't pass into a dead end" {
   })))
 
   expect solved.value(5, 0) is some(value) and value.is_near(-0.7 / 6.0, 1e-8)
+}
+
+test "a wide, poor conductor isn't called converged while its level is off" {
+  // A strip of good conductor carries nearly all the flow, and settles first.
+  grid = Grid.of(50, 50, (x, y) => match x {
+    0 => :fixed(Fixed { value: if y < 25 { 0.0 } else { 1.0 } })
+    1..=4 => :free(Free {})
+    else => :free(Free { conductivity: 1e-9, source: 4e-13 })
+  })
+
+  solved = solve(grid, Options { tolerance: 1e-3 })
+  expect errors_on(solved.islands[0].cells, solved, solve_plainly(grid)).value <= 1e-2
 }
 
 test "an insulated island is judged by its flows after its mean is taken off" {
