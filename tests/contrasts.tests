@@ -73,6 +73,32 @@ test "a conductor whose own sources cancel settles behind any poor one" (seed: u
   expect count.converged == 1
 }
 
+test "values are as right as the tolerance says, however many share a bottleneck" (seed: u32) {
+  var rng = random.new(seed)
+  (width, height) = each((1000, 1), (200, 4), (30, 30))
+  poor = F64(10).pow(-4.0 - 8.0 * rng.float())
+  source = poor * rng.normal() / F64(width * width)
+  good_width = rng.between(1, 4)
+
+  // The flow through the good columns dwarfs that through the rest.
+  var grid = Grid.of(
+    width,
+    height,
+    (x, _) => :free(
+      if x < good_width {
+        Free { source: rng.normal() }
+      } else {
+        Free { conductivity: poor, source }
+      }
+    ),
+  )
+
+  grid.left_right = :walls(:fixed(0.0), :insulated)
+  tolerance = F64(10).pow(-2.0 - 6.0 * rng.float())
+  solved = solve(grid, Options { tolerance })
+  expect errors_on(solved.islands[0].cells, solved, solve_plainly(grid)).are_within(tolerance)
+}
+
 test "nothing flows into a dead end, whatever remainder the sources are forgiven" (seed: u32) {
   var rng = random.new(seed)
   var sources = List.filled_by(rng.between(1, 6), _ => rng.normal())
