@@ -60,7 +60,7 @@ A number that isn't finite or a negative conductivity fails with `InvalidGrid`, 
 ### The residual
 A cell's *imbalance* is its source less the net flow out of it. An island's residual is the larger of two shares, both taken on the finest grid. Neither depends on your units, or on a constant that's added to every value.
 - All the imbalances together, against all the flow that enters and leaves the island.
-- The largest imbalance divided by that cell's bottleneck, against the island's range of values. The bottleneck is the smallest conductance on the cell's best path to something fixed, or on an insulated island to its best conductor. This keeps a region behind a poor conductor from passing while it's still wrong.
+- The sum of the imbalances, each divided by its cell's bottleneck, against the island's range of values. The bottleneck is the smallest conductance on the cell's best path to something fixed, or on an insulated island to its best conductor. This looks after a region behind a poor conductor, where little flows. It's an estimate of the values' error and not a bound: in tests, they're within ten times the tolerance, as a share of their range.
 
 Values are kept to about 32 digits, and the flows and the residual come from those. So they stay accurate where the floats that `value` returns are too close to subtract.
 

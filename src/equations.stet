@@ -108,8 +108,8 @@ pub data Balance {
 // The residual is the larger of two shares, so that it doesn't depend on units or on an offset.
 // One is the total imbalance, against all the flow that enters and leaves the island. That bounds
 // the error of every flow, but values behind a poor conductor can be far off while little flows.
-// So the other is the largest gap in value that would drive a cell's imbalance through its
-// bottleneck, against the range of values.
+// So the other takes the gap in value that would drive each cell's imbalance through its
+// bottleneck. Cells may share a bottleneck, so it sets the gaps' sum against the range of values.
 pub fn Equations.measure(self, field: [Wide]) -> Balance {
   require field.size == @sources.size, field.size > 0
 
@@ -133,7 +133,7 @@ pub fn Equations.measure(self, field: [Wide]) -> Balance {
 
   var gap = 0.0
   for node, imbalance in imbalances {
-    if imbalance != 0.0 { gap = max(gap, imbalance.abs() / @bottlenecks[node]) }
+    if imbalance != 0.0 { gap += imbalance.abs() / @bottlenecks[node] }
   }
 
   total = math.sum_of(imbalances, imbalance => imbalance.abs())

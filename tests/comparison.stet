@@ -9,8 +9,8 @@ pub data Errors {
   flow: F64,   // The worst face's, as a share of all the flow that enters and leaves the island.
 }
 
-// A flow's error is at most the total imbalance. A value's can be some times the largest gap, since
-// the gaps add up along a path.
+// A flow's error is at most the total imbalance. A value's can be some times the sum of the gaps,
+// since an imbalance passes through more than just its bottleneck.
 pub fn Errors.are_within(self, tolerance: F64) -> Bool {
   @value <= 10.0 * tolerance and @flow <= 1.01 * tolerance
 }
@@ -88,7 +88,7 @@ data Misfit { total: F64 = 0.0, gap: F64 = 0.0 }
 
 fn Misfit.add(edit self, imbalance: F64, bottleneck: F64) {
   @total += imbalance
-  @gap = max(@gap, share(imbalance, bottleneck))
+  @gap += share(imbalance, bottleneck)
 }
 
 fn Misfit.residual(self, traffic: F64, value_range: F64) -> F64 {
