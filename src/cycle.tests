@@ -1,3 +1,4 @@
+import ./network { Link }
 import ./samples { square }
 
 // How many cycles it takes to cut the imbalance a millionfold, with a source and a sink.
@@ -23,6 +24,13 @@ test "a larger grid takes hardly any more cycles" {
 test "the levels shrink to a single node" {
   hierarchy = Hierarchy(square(16, (_, _) => 1.0))
   expect level_sizes(hierarchy) == [256, 64, 16, 4, 1]
+}
+
+test "a wire that conducts as well as floats allow has few levels" {
+  links =
+    List.filled_by(999, i => Link { from: u32(i), to: u32(i + 1), conductance: F64.max_value() })
+  grounds = List.filled_by(1000, node => if node == 0 { 1.0 } else { 0.0 })
+  expect level_sizes(Hierarchy(Network(links, grounds))).size <= 10
 }
 
 fn level_sizes(hierarchy: Hierarchy) -> List<Int> {
