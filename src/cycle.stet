@@ -32,6 +32,9 @@ pub fn Hierarchy.new(take network: Network) -> Hierarchy {
 // `budget` is the size that this level could have, given how often a cycle visits it.
 // allow(may-not-terminate): Each level is smaller than the last, usually by three quarters.
 fn build(take network: Network, budget: F64) -> Hierarchy {
+  // However odd the numbers, the levels together take no more than 8 times the finest one's room.
+  claim result.node_count() <= 8 * network.size()
+
   smoothed = List.filled(network.size(), 0.0)
   if network.links.is_empty() { return Hierarchy { network, smoothed, below: none } }
 
@@ -114,4 +117,10 @@ pub fn Search.step(edit self, edit hierarchy: Hierarchy, imbalances: [F64]) -> F
 
   // A level that's already in balance has no direction to go in.
   if @energy == 0.0 { 0.0 } else { math.dot(@direction, imbalances) / @energy }
+}
+
+// ### Words for claims
+
+spec fn Hierarchy.node_count(self) -> Int {
+  @network.size() + if @below is some(below) { below.hierarchy.node_count() } else { 0 }
 }
