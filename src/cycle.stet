@@ -30,17 +30,20 @@ pub fn Hierarchy.new(take network: Network) -> Hierarchy {
 }
 
 // `budget` is the size that this level could have, given how often a cycle visits it.
-// allow(may-not-terminate): Each level is smaller than the last, usually by three quarters.
+// allow(deep-input): Each level is an eighth smaller or more, so there are fewer than 170.
 fn build(take network: Network, budget: F64) -> Hierarchy {
   // However odd the numbers, the levels together take no more than 8 times the finest one's room.
   claim result.node_count() <= 8 * network.size()
+  decreases network.size()
 
   smoothed = List.filled(network.size(), 0.0)
   if network.links.is_empty() { return Hierarchy { network, smoothed, below: none } }
 
   Coarsening { groups, coarse } = coarsen(network)
   size = coarse.size()
-  if not 0 < size < network.size() { return Hierarchy { network, smoothed, below: none } }
+
+  // A flat network always shrinks by more than an eighth, unless its conductances overflow.
+  if not 0 < 8 * size <= 7 * network.size() { return Hierarchy { network, smoothed, below: none } }
 
   may_step_twice = F64(size) <= budget / shrinkage_per_doubling
   below = Correction {
