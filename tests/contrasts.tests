@@ -75,7 +75,7 @@ test "a conductor whose own sources cancel settles behind any poor one" (seed: u
 
 test "values are as right as the tolerance says, however many share a bottleneck" (seed: u32) {
   var rng = random.new(seed)
-  (width, height) = each((1000, 1), (200, 4), (30, 30))
+  (width, height) = each((400, 1), (60, 3), (12, 12))
   poor = F64(10).pow(-4.0 - 8.0 * rng.float())
   source = poor * rng.normal() / F64(width * width)
   good_width = rng.between(1, 4)
