@@ -95,6 +95,14 @@ test "an island is out of range if the flows through just its poorest conductor 
   expect solve_partial(grid).islands[0].outcome == :out_of_range
 }
 
+test "an island that no number of cycles could bring into range isn't said to need more" {
+  // The values are too small, or each cell's conductances add up to too much.
+  (conductivity, source) = each((1e300, 1e-300), (5e307, 1e300))
+  var grid = Grid.filled(4, 4, :free(Free { conductivity, source }))
+  grid.left_right = :walls(:fixed(0.0), :insulated)
+  expect solve_partial(grid).islands[0].outcome == :out_of_range
+}
+
 test "the overall residuals are the worst island's" {
   solved = solve_partial(drawn(["+#0.9#0.....", "######.#..+.", "######.....9"]))
   expect solved.islands.map(island => island.residuals.size)[..2] == [0, 2]
