@@ -136,6 +136,31 @@ test "a change of units changes no residual" (seed: u32) {
   expect solve_partial(scaled).residuals() == solve_partial(grid).residuals()
 }
 
+test "in any units at all, an island gets the same answer or is out of range" (seed: u32) {
+  var rng = random.new(seed)
+  var grid = Grid.of(rng.between(1, 5), rng.between(1, 5), (_, _) => :free(Free {
+    conductivity: F64(rng.between(1, 7)),
+    source: F64(rng.between(1, 7)),
+  }))
+
+  grid.left_right = :walls(:fixed(0.0), :insulated)
+
+  // These powers of two keep every number exact.
+  stiffer = each(rng.between(-1074, 1021), rng.between(1015, 1021))
+  stronger = rng.between(-1074, 1021)
+  scaled = solve_partial(changed(grid, was => was.ldexp(stiffer), was => was.ldexp(stronger)))
+  if scaled.islands[0].outcome is :out_of_range {
+    expect [stiffer, stronger, stronger - stiffer].any(power => power.abs() > 1000)
+    return
+  }
+
+  expect scaled.islands[0].outcome == :converged
+  for index, expected in solve_plainly(grid).field() {
+    found = scaled.field()[index] else panic("it converged")
+    expect expected is some(value) and found.ldexp(stiffer - stronger).is_near(value, 1e-6 * value)
+  }
+}
+
 test "no numbers at all cause a panic, or a value that isn't finite" (
   cells: [Cell; 9],
   left_right: Edges,
