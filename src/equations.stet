@@ -143,12 +143,14 @@ pub fn Equations.measure(self, field: [Wide]) -> Balance {
   range = max(@range(field), gap)
 
   // Flows that overflowed, or that vanished though the values differ, would pass for a balance.
-  // They vanish first in the narrowest bottleneck.
-  faintest = min(traffic, range * @narrowest)
+  // They vanish first in the narrowest bottleneck. Nor could any cycle help if the values'
+  // differences vanish, or if a cell's conductances add up to infinity.
+  faintest = min(traffic, min(range, range * @narrowest))
+  is_level = range == 0.0 and total == 0.0
   is_in_range = total.is_finite()
     and traffic.is_finite()
     and range.is_finite()
-    and (faintest >= F64.smallest_normal() or range == 0.0)
+    and (is_level or (faintest >= F64.smallest_normal() and not @network.resistances.has(0.0)))
   residual = if is_in_range { max(share(total, traffic), share(gap, range)) } else { F64.nan() }
   Balance { imbalances, total, residual }
 }
