@@ -69,6 +69,27 @@ test "nothing flows into an inactive cell" {
   expect solved.flow(1, 1, each(Side.all)) == 0.0 and solved.flow(1, 0, :bottom) == 0.0
 }
 
+test "a flow whose numbers overflow isn't handed back" {
+  // A perfect conductor is held at the value of the edge beside it, so nothing really flows there.
+  var grid = drawn(["5+"])
+  grid.set(0, 0, :fixed(Fixed { value: 5.0, conductivity: F64.max_value() }))
+  grid.left_right = :walls(:fixed(5.0), :insulated)
+  solved = solve(grid)
+  expect solved.flow(0, 0, :left) fails
+  expect solved.flow_across(:left) fails
+  expect solved.flow_out_of([Position { x: 0, y: 0 }]) fails
+  expect solved.flow(0, 0, :right).is_near(-1.0, 1e-7)
+}
+
+test "nor is a sum of flows that overflows" {
+  var grid = Grid.filled(1, 2, :fixed(Fixed { value: 1e308, conductivity: 0.5 }))
+  grid.left_right = :walls(:fixed(0.0), :insulated)
+  solved = solve(grid)
+  expect solved.flow(0, 0, :left) == 1e308
+  expect solved.flow_across(:left) fails
+  expect solved.flow_out_of([Position { x: 0, y: 0 }, Position { x: 0, y: 1 }]) fails
+}
+
 test "an unsolvable island has no flows" {
   solved = solve_partial(drawn(["+.#0+"]))
   expect solved.flow(0, 0, :right) fails NoValue { cell: Position { x: 0, y: 0 } }
