@@ -178,6 +178,7 @@ NoValue is Shown {
 pub fn Solution.flow(self, x: Int, y: Int, side: Side) -> F64 fails NoValue {
   require @grid.has(x, y)
 
+  claim if succeeds { result.is_finite() }
   claim if @grid.get(x, y) is :inactive { succeeds and result == 0.0 }
 
   // It comes from the same numbers as the values do, and is missing just if one of those is.
@@ -209,6 +210,8 @@ fn Solution.needed_value(self, cell: Position) -> Wide fails NoValue {
 // The net flow that leaves the grid through one edge. If that edge wraps around, the same flow
 // comes in again at the opposite one.
 pub fn Solution.flow_across(self, edge: Side) -> F64 fails NoValue {
+  claim if succeeds { result.is_finite() }
+
   if @grid.cells.is_empty() { return 0.0 }
 
   var total = ExactSum()
@@ -230,6 +233,8 @@ pub fn Solution.flow_across(self, edge: Side) -> F64 fails NoValue {
 // gives off. A cell that's listed twice counts once.
 pub fn Solution.flow_out_of(self, cells: [Position]) -> F64 fails NoValue {
   require every at in cells { @grid.has(at.x, at.y) }
+
+  claim if succeeds { result.is_finite() }
 
   // The sum is exact, so the flows between two of these cells cancel.
   var total = ExactSum()
