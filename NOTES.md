@@ -22,5 +22,5 @@
 - In a partial solution, an island that ran out of cycles keeps the values that it had reached.
 - Sources that don't balance are unsolvable however large they are. If their sum is too large for a float, `net_source` is infinite.
 - An island is out of range if the flows through its narrowest bottleneck are too small for floats, even if its other flows aren't. So is one whose range of values is too small, or in which a cell's conductances add up to too much, unless nothing flows on it at all.
-- A fixed cell's flow to another fixed cell or a fixed edge is on no island, so nothing checks its range. If its numbers overflow, it comes back as infinite or NaN.
+- `flow_across` and `flow_out_of` fail if any flow that they add up does. For `flow_out_of`, that includes the flows between its own cells.
 - A grid may be empty. It may have at most 2^32 - 1 cells, because the solver numbers them in 32 bits.

@@ -49,7 +49,7 @@ An *island* is a set of free cells that flow can pass between without crossing a
 | `solved.islands` | Each island's `cells`, `outcome`, `is_insulated`, `net_source` and `residuals`. |
 | `solved.residuals()` | The worst island's residual at the start, and after each cycle. |
 
-A number that isn't finite or a negative conductivity fails with `InvalidGrid`, and a bad option with `InvalidOption`. A flow that needs a missing value fails with `NoValue`.
+A number that isn't finite or a negative conductivity fails with `InvalidGrid`, and a bad option with `InvalidOption`. A flow that needs a missing value fails with `NoValue`, and one that needs a number too large for a float with `Overflow`.
 
 | Option | Default | Meaning |
 |-|-|-|
@@ -84,7 +84,7 @@ These hold for every call that returns. Indexes are checked at run time.
 - A cell that conducts has a face to just its neighbors that conduct and to a fixed edge. Two neighbors agree about the conductance between them, even around a wraparound edge. That it's their harmonic mean is only tested.
 - The islands are just the connected sets of free cells: each free cell is on exactly one, no face joins two, and none could be split. Their order is only tested.
 - An island is called unsolvable exactly when none of its cells has a face to anything fixed, and the sources that you gave them don't balance. The arithmetic that decides whether they balance is only tested.
-- `value` and `field` give nothing on an island that's unsolvable or out of range, and a value for each cell of any other. A flow through a face fails exactly when a value beside it is missing.
+- `value` and `field` give nothing on an island that's unsolvable or out of range, and a value for each cell of any other. A flow through a face fails exactly when a value beside it is missing or its arithmetic overflows. That no flow or total comes back infinite or NaN is checked on every call.
 - An island is called converged exactly when its last residual is within the tolerance. That residual is measured from the very numbers that `value` and `flow` read, with each of the island's faces on the finest grid counted once. The measuring itself is only tested, and so is the sharing out of an insulated island's remainder, which comes before it.
 - `solve_partial` fails only if `Grid.validate` does or an option is out of its range. `solve` returns the same solution, and succeeds exactly when every island of it converges. `Unsolvable` lists every unsolvable island.
 

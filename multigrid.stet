@@ -25,6 +25,7 @@ pub type Outcome = iteration.Outcome
 pub type Solution = solution.Solution
 pub type Island = solution.Island
 pub type NoValue = solution.NoValue
+pub type Overflow = solution.Overflow
 
 // Every island that's insulated and whose sources don't balance.
 pub data Unsolvable { islands: List<Island> }

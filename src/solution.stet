@@ -174,33 +174,47 @@ NoValue is Shown {
   }
 }
 
+// A flow was asked for that's too large for a float, or whose conductance or drop in value is.
+pub data Overflow {}
+
+Overflow is Shown {
+  fn text(self) -> Text { "that flow needs a number that's too large for a float" }
+}
+
+fn in_range(flow: F64) -> F64 fails Overflow {
+  if flow.is_finite() { flow } else { fail Overflow {} }
+}
+
 // The flow that leaves a cell through one side, which is negative if it comes in.
-pub fn Solution.flow(self, x: Int, y: Int, side: Side) -> F64 fails NoValue {
+pub fn Solution.flow(self, x: Int, y: Int, side: Side) -> F64 fails NoValue | Overflow {
   require @grid.has(x, y)
 
   claim if succeeds { result.is_finite() }
   claim if @grid.get(x, y) is :inactive { succeeds and result == 0.0 }
 
-  // It comes from the same numbers as the values do, and is missing just if one of those is.
+  // It comes from the same numbers as the values do. It's missing just if one of those is, and is
+  // otherwise refused only if it isn't finite.
   spec own = @wide_value(y * @grid.width + x)
-  claim match @grid.face(Position { x, y }, side) {
-    :closed => succeeds and result == 0.0
-    :edge(value, conductance) => fails == (@value(x, y) is none)
-      and if succeeds {
-        identical(some(result), flow_between(own, Wide { high: value }, conductance))
-      }
-    :cell(next, conductance) => fails == (@value(x, y) is none or @value(next.x, next.y) is none)
-      and if succeeds {
-        identical(some(result), flow_between(own, @wide_value(@grid.index_of(next)), conductance))
-      }
+  spec expected = match @grid.face(Position { x, y }, side) {
+    :closed => some(0.0)
+    :edge(value, conductance) => flow_between(own, Wide { high: value }, conductance)
+    :cell(next, conductance) => flow_between(own, @wide_value(@grid.index_of(next)), conductance)
+  }
+
+  claim if succeeds { identical(some(result), expected) }
+  claim (fails Overflow) == (expected is some(flow) and not flow.is_finite())
+  claim (fails NoValue) == match @grid.face(Position { x, y }, side) {
+    :closed => false
+    :edge(_, _) => @value(x, y) is none
+    :cell(next, _) => @value(x, y) is none or @value(next.x, next.y) is none
   }
 
   at = Position { x, y }
-  match @grid.face(at, side) {
+  in_range(match @grid.face(at, side) {
     :closed => 0.0
     :edge(value, conductance) => conductance * @needed_value(at).minus(Wide { high: value })
     :cell(next, conductance) => conductance * @needed_value(at).minus(@needed_value(next))
-  }
+  })
 }
 
 fn Solution.needed_value(self, cell: Position) -> Wide fails NoValue {
@@ -209,7 +223,7 @@ fn Solution.needed_value(self, cell: Position) -> Wide fails NoValue {
 
 // The net flow that leaves the grid through one edge. If that edge wraps around, the same flow
 // comes in again at the opposite one.
-pub fn Solution.flow_across(self, edge: Side) -> F64 fails NoValue {
+pub fn Solution.flow_across(self, edge: Side) -> F64 fails NoValue | Overflow {
   claim if succeeds { result.is_finite() }
 
   if @grid.cells.is_empty() { return 0.0 }
@@ -226,12 +240,12 @@ pub fn Solution.flow_across(self, edge: Side) -> F64 fails NoValue {
     total.add(@flow(x, y, edge))
   }
 
-  total.value()
+  in_range(total.value())
 }
 
 // The net flow that leaves some cells across their outline, such as what a heater of fixed cells
 // gives off. A cell that's listed twice counts once.
-pub fn Solution.flow_out_of(self, cells: [Position]) -> F64 fails NoValue {
+pub fn Solution.flow_out_of(self, cells: [Position]) -> F64 fails NoValue | Overflow {
   require every at in cells { @grid.has(at.x, at.y) }
 
   claim if succeeds { result.is_finite() }
@@ -242,7 +256,7 @@ pub fn Solution.flow_out_of(self, cells: [Position]) -> F64 fails NoValue {
     for side in Side.all { total.add(@flow(at.x, at.y, side)) }
   }
 
-  total.value()
+  in_range(total.value())
 }
 
 // ### Words for claims

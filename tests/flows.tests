@@ -1,5 +1,7 @@
 import math { tau }
-import multigrid { Fixed, Free, Grid, NoValue, Options, Position, Side, solve, solve_partial }
+import multigrid {
+  Fixed, Free, Grid, NoValue, Options, Overflow, Position, Side, solve, solve_partial,
+}
 import ../src/pictures { drawn }
 
 test "layers in series pass the flow that their resistances allow" {
@@ -75,9 +77,9 @@ test "a flow whose numbers overflow isn't handed back" {
   grid.set(0, 0, :fixed(Fixed { value: 5.0, conductivity: F64.max_value() }))
   grid.left_right = :walls(:fixed(5.0), :insulated)
   solved = solve(grid)
-  expect solved.flow(0, 0, :left) fails
-  expect solved.flow_across(:left) fails
-  expect solved.flow_out_of([Position { x: 0, y: 0 }]) fails
+  expect solved.flow(0, 0, :left) fails Overflow {}
+  expect solved.flow_across(:left) fails Overflow {}
+  expect solved.flow_out_of([Position { x: 0, y: 0 }]) fails Overflow {}
   expect solved.flow(0, 0, :right).is_near(-1.0, 1e-7)
 }
 
@@ -86,8 +88,8 @@ test "nor is a sum of flows that overflows" {
   grid.left_right = :walls(:fixed(0.0), :insulated)
   solved = solve(grid)
   expect solved.flow(0, 0, :left) == 1e308
-  expect solved.flow_across(:left) fails
-  expect solved.flow_out_of([Position { x: 0, y: 0 }, Position { x: 0, y: 1 }]) fails
+  expect solved.flow_across(:left) fails Overflow {}
+  expect solved.flow_out_of([Position { x: 0, y: 0 }, Position { x: 0, y: 1 }]) fails Overflow {}
 }
 
 test "an unsolvable island has no flows" {
