@@ -79,14 +79,15 @@ Nine million cells take about as many cycles. test/large_grids.stet times these 
 
 ## What's proved
 These hold for every call that returns. Indexes are checked at run time.
-- Every fixed cell's value comes back bit for bit.
+- Every fixed cell's value comes back bit for bit, and `set` changes just the cell that it names. That `Grid.of` puts each cell in its place is only tested.
 - An inactive cell gets no value, and no face leads into or out of it.
-- A cell that conducts has a face to just its neighbors that conduct and to a fixed edge. Two neighbors agree about the conductance between them, even around a wraparound edge. That it's their harmonic mean is only tested.
+- A cell that conducts has a face to just its neighbors that conduct and to a fixed edge, with that edge's value. One that doesn't conduct has none. Two neighbors agree about the conductance between them, even around a wraparound edge. That it's their harmonic mean, or at an edge twice the cell's own, is only tested.
 - The islands are just the connected sets of free cells: each free cell is on exactly one, no face joins two, and none could be split. Their order is only tested.
-- An island is called unsolvable exactly when none of its cells has a face to anything fixed, and the sources that you gave them don't balance. The arithmetic that decides whether they balance is only tested.
+- An island is called unsolvable exactly when none of its cells has a face to anything fixed, and the sources that you gave them don't balance. `net_source` is the sum of those sources, rounded once. The arithmetic that decides whether they balance is only tested.
 - `value` and `field` give nothing on an island that's unsolvable or out of range, and a value for each cell of any other. A flow through a face fails exactly when a value beside it is missing or its arithmetic overflows. That no flow or total comes back infinite or NaN is checked on every call.
 - An island is called converged exactly when its last residual is within the tolerance. That residual is measured from the very numbers that `value` and `flow` read, with each of the island's faces on the finest grid counted once. The measuring itself is only tested, and so is the sharing out of an insulated island's remainder, which comes before it.
-- `solve_partial` fails only if `Grid.validate` does or an option is out of its range. `solve` returns the same solution, and succeeds exactly when every island of it converges. `Unsolvable` lists every unsolvable island.
+- `solve_partial` fails exactly when a number in the grid isn't finite, a conductivity is negative or an option is out of its range. `solve` returns the same solution, and succeeds exactly when every island of it converges. `Unsolvable` lists just the unsolvable islands, and `NotConverged` just those that didn't converge.
+- The coarser levels have at most seven times as many nodes together as the island has cells, whatever its numbers are.
 
 ## What's only tested
 - **That the cycles converge, and to the right values and flows.** They're compared with textbook answers, and with a plain direct solver that keeps 31 digits. That's done on random grids of up to 24 by 24 with contrasts of up to 1e20, and on each awkward grid of test/large_grids.stet at 120 by 120.

@@ -77,13 +77,17 @@ pub fn solve(grid: Grid, options: Options = Options {}) -> Solution
   // So all that `solve_partial` claims of its result holds of this one too.
   claim if succeeds { identical(result, solve_partial(grid, options)) }
 
-  // It refuses no more than it has to, and leaves no unsolvable island out of its report.
+  // It refuses no more than it has to, and each report lists just the islands that it's about.
   claim if solve_partial(grid, options) returns partial {
     succeeds == partial.islands.all(island => island.outcome is :converged)
       and (fails Unsolvable) == partial.islands.any(island => island.outcome is :unsolvable)
       and if fails Unsolvable(report) {
         identical(report.islands, partial.islands.filter(island => island.outcome is :unsolvable))
       }
+  }
+
+  claim if solve_partial(grid, options) returns partial and fails NotConverged(report) {
+    identical(report.islands, partial.islands.filter(island => island.outcome is not :converged))
   }
 
   solved = solve_partial(grid, options)

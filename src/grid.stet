@@ -82,6 +82,7 @@ pub fn Grid.set(edit self, x: Int, y: Int, cell: Cell) {
   require @has(x, y)
 
   claim identical(@get(x, y), cell)
+  claim every index, was in old @cells { index == y * @width + x or identical(@cells[index], was) }
 
   @cells[y * @width + x] = cell
 }
@@ -99,6 +100,11 @@ internal fn Grid.position_of(self, index: Int) -> Position {
 
 // Fails at the first number that no steady field could be found for.
 pub fn Grid.validate(self) fails InvalidGrid {
+  claim succeeds
+    == (are_finite(@left_right)
+      and are_finite(@top_bottom)
+      and every cell in @cells { is_valid(cell) })
+
   for side in Side.all {
     if @edge(side) is some(:fixed(value)) and not value.is_finite() { fail :edge_value(side) }
   }
@@ -171,6 +177,42 @@ fn harmonic_mean(a: F64, b: F64) -> F64 {
 
 // ### Words for claims
 
+spec fn are_finite(edges: Edges) -> Bool {
+  if edges is :walls(first, second) {
+    every edge in [first, second] {
+      if edge is :fixed(value) { value.is_finite() }
+    }
+  }
+}
+
+spec fn is_valid(cell: Cell) -> Bool {
+  match cell {
+    :inactive => true
+    :free(free) => 0.0 <= free.conductivity <= F64.max_value() and free.source.is_finite()
+    :fixed(fixed) => 0.0 <= fixed.conductivity <= F64.max_value() and fixed.value.is_finite()
+  }
+}
+
+spec fn conducts(cell: Cell) -> Bool {
+  (cell is :free(free) and free.conductivity > 0.0)
+    or (cell is :fixed(fixed) and fixed.conductivity > 0.0)
+}
+
+// The wall that lies between the grid and a position that's just outside it.
+spec fn wall_before(grid: Grid, x: Int, y: Int) -> Edge? {
+  if grid.left_right is :walls(left, right) {
+    if x < 0 { return left }
+    if x >= grid.width { return right }
+  }
+
+  if grid.top_bottom is :walls(top, bottom) {
+    if y < 0 { return top }
+    if y >= grid.height { return bottom }
+  }
+
+  none
+}
+
 pub spec fn Grid.is_free(self, at: Position) -> Bool {
   @has(at.x, at.y) and @get(at.x, at.y) is :free(_)
 }
@@ -223,18 +265,19 @@ pub proof fn faces_are_mutual(grid: Grid, at: Position, side: Side) {
   }
 }
 
-// A cell that conducts has a face to each neighbor that does too, and to a fixed edge. It has no
+// A cell that conducts has a face to each neighbor that does too, and to a fixed edge. There are no
 // others.
 pub proof fn faces_join_conductors(grid: Grid, at: Position, side: Side) {
-  require grid.has(at.x, at.y), grid.get(at.x, at.y).conductivity() > 0.0
+  require grid.has(at.x, at.y)
 
   spec x = at.x + if side is :left { -1 } else if side is :right { 1 } else { 0 }
   spec y = at.y + if side is :top { -1 } else if side is :bottom { 1 } else { 0 }
-  spec wall = if 0 <= x < grid.width and 0 <= y < grid.height { none } else { grid.edge(side) }
+  spec wall = wall_before(grid, x, y)
   spec next = Position { x: x.floor_mod(grid.width), y: y.floor_mod(grid.height) }
-  spec is_joined = wall is none and next != at and grid.get(next.x, next.y).conductivity() > 0.0
+  spec is_joined = wall is none and next != at and conducts(grid.get(next.x, next.y))
 
-  claim match grid.face(at, side) {
+  claim if not conducts(grid.get(at.x, at.y)) { grid.face(at, side) is :closed }
+  claim not conducts(grid.get(at.x, at.y)) or match grid.face(at, side) {
     :cell(other, _) => is_joined and other == next
     :edge(value, _) => wall is some(:fixed(held)) and identical(held, value)
     :closed => not is_joined and wall is not some(:fixed(_))

@@ -261,9 +261,11 @@ pub fn Solution.flow_out_of(self, cells: [Position]) -> F64 fails NoValue | Over
 
 // ### Words for claims
 
-// Whether it's called unsolvable just if it touches nothing fixed and its sources don't balance.
+// Whether it's called unsolvable just if it touches nothing fixed and its sources don't balance,
+// and what they add up to is reported as it is.
 pub spec fn is_judged_rightly(grid: Grid, island: Island, options: Options) -> Bool {
   island.is_insulated == grid.insulates(island.cells)
+    and identical(island.net_source, math.exact_sum(grid.sources_of(island.cells)))
     and (island.outcome is :unsolvable)
       == (island.is_insulated
         and not sources.are_balanced(grid.sources_of(island.cells), options.balance_tolerance))
