@@ -5,6 +5,7 @@
 - **What is "each boundary"?** It's taken to mean each of the grid's four edges, and the outline of any cells that the caller names, such as the fixed cells of a heater. Flow from one fixed cell to another, or to a fixed edge, counts too.
 - **How exactly must sources balance?** 0.1 + 0.2 - 0.3 isn't 0 in floats, so a tiny remainder is allowed. The caller can set how much, even to none.
 - **What level does an insulated island have?** Any constant could be added to it, so its mean is set to 0.
+- **Are 32 digits enough?** An island with a very large contrast can run out of cycles, sooner if its values are large beside their range. README.md gives the limit. Keeping values relative to a fixed one would lift the second part, but not the first, and would take a third float for each cell.
 
 ## Rules that must always hold
 1. My fixed cells come back exactly as I gave them.

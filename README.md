@@ -47,7 +47,7 @@ An *island* is a set of free cells that flow can pass between without crossing a
 | `solved.flow_across(side)` | The flow that leaves the grid through one edge. |
 | `solved.flow_out_of(cells)` | The flow that leaves some cells, such as a heater's or an island's. |
 | `solved.islands` | Each island's `cells`, `outcome`, `is_insulated`, `net_source` and `residuals`. |
-| `solved.residuals()` | The worst island's residual at the start, and after each cycle. |
+| `solved.residuals()` | The worst residual at the start, and after each cycle, among the islands that have values. It's `[0]` if none has. |
 
 A number that isn't finite or a negative conductivity fails with `InvalidGrid`, and a bad option with `InvalidOption`. A flow that needs a missing value fails with `NoValue`, and one that needs a number too large for a float with `Overflow`.
 
@@ -64,7 +64,7 @@ A cell's *imbalance* is its source less the net flow out of it. An island's resi
 
 Values are kept to about 32 digits, and the flows and the residual come from those. So they stay accurate where the floats that `value` returns are too close to subtract.
 
-Conductivities within one island can differ by a factor of about 1e20, though near that limit an island may need more digits than are kept. It then runs out of cycles, and may converge with a looser tolerance. With two materials 1e20 apart, about 1 island in 1,000 on random grids does, where the values are large beside their range.
+Those digits limit the contrast between conductivities within one island. Multiply that contrast by the island's number of cells, and by how many times larger its values are than their range. At the default tolerance, the product can be about 1e23. So a thousand cells with values from 0 to 1 allow a contrast of 1e20, and a hundred thousand with values from 300 to 301 allow 3e15. Beyond that, an island may run out of cycles, and far beyond it the values that it had reached can be far off. Loosen the tolerance, or take a constant off every fixed value.
 
 ## Speed
 Coarser levels are made by merging strongly linked cells, so they follow thin walls and changes of material. Each cycle is a K-cycle with Gauss-Seidel smoothing, inside a conjugate-gradient step. On one core, a million cells take about 300 MB, and:
@@ -90,8 +90,8 @@ These hold for every call that returns. Indexes are checked at run time.
 - The coarser levels have at most seven times as many nodes together as the island has cells, whatever its numbers are.
 
 ## What's only tested
-- **That the cycles converge, and to the right values and flows.** They're compared with textbook answers, and with a plain direct solver that keeps 31 digits. That's done on random grids of up to 24 by 24 with contrasts of up to 1e20, and on each awkward grid of test/large_grids.stet at 120 by 120.
-- **That the residual is what this page says.** It's worked out again from `value` and `flow` alone, as far as their last digits can show, on random grids with contrasts of up to 1e40, and on the awkward grids at 700 by 700. Those tests also check that each flow fits the values beside it.
+- **That the cycles converge, and to the right values and flows.** They're compared with textbook answers, and with a plain direct solver that keeps 31 digits. That's done on random grids of up to 24 by 24 with contrasts of up to 1e20, and on each awkward grid of test/large_grids.stet at 120 by 120. The limit on contrast comes from tests too.
+- **That the residual is what this page says.** It's worked out again from `value` and `flow` alone, as far as their last digits can show, on random grids with contrasts of up to 1e40, and on the awkward grids at 700 by 700. Those tests also check that each flow fits the values beside it. The imbalances are compared with exact sums.
 - **That nothing is lost.** What leaves a cell is exactly what enters its neighbor, and the flows of the edges and the fixed cells add up to the sources. `flow_across` and `flow_out_of` are compared with the plain solver.
 - **That islands are independent.** Neither an inactive frame nor another island, even one that fails, changes a single bit of an answer.
 - **Whether sources balance,** against whole numbers of any size, and **`residuals()`,** against runs that are stopped after each cycle.

@@ -13,6 +13,7 @@ const longest_plain_side = 120
 
 const tolerance = Options {}.tolerance
 
+// These limits are for the default side. At another, a scene may rightly take a few more cycles.
 table Scene  | most_cycles: Int {
   plate      | 22
   torus      | 22

@@ -114,7 +114,7 @@ test "nothing flows into a dead end, whatever remainder the sources are forgiven
 }
 
 // Here a few islands need more digits than the solver keeps, as README.md says.
-test "with sinks, or two materials 1e20 apart, 99 in 100 islands converge, and none wrongly" {
+test "at contrasts of 1e20, 99 in 100 islands converge, and none wrongly" {
   is_sharp = each(false, true)
   var rng = random.new(1), count = Count {}
   for longest_side in List.filled(1500, 5) + List.filled(30, 24) {
@@ -123,6 +123,32 @@ test "with sinks, or two materials 1e20 apart, 99 in 100 islands converge, and n
   }
 
   expect count.solvable > 1000 and 100 * count.converged >= 99 * count.solvable
+}
+
+test "an island converges as long as it needs no more digits than README.md says" (seed: u32) {
+  var rng = random.new(seed)
+  contrast = each(1e16, 1e20)
+  solved = solve_partial(sharpened(random_grid(edit rng, each(5, 24), 1.0), contrast))
+  for island in solved.islands {
+    if island.outcome is :unsolvable { continue }
+
+    values = island.cells.filter_map(at => solved.value(at.x, at.y))
+    (some(lowest), some(highest)) = (values.min(), values.max()) else panic("it has no values")
+    expect island.outcome is :converged
+      or contrast * F64(values.size) * max(-lowest, highest) > 1e23 * (highest - lowest)
+  }
+}
+
+test "a plate with inclusions converges right up to that limit" {
+  (contrast, base) = each((1e20, 0.0), (3e17, 300.0))
+  var grid = Grid.of(32, 32, (x, y) => :free(Free {
+    conductivity: if x % 23 > 5 and y % 17 > 3 { contrast } else { 1.0 },
+  }))
+
+  grid.left_right = :walls(:fixed(base + 1.0), :fixed(base))
+  var count = Count {}
+  count.compare(grid)
+  expect count.converged == 1
 }
 
 test "sources that cancel don't let a region pass as converged at the wrong level" {
