@@ -87,7 +87,7 @@ These hold for every call that returns. Indexes are checked at run time.
 - `value` and `field` give nothing on an island that's unsolvable or out of range, and a value for each cell of any other. A flow through a face fails exactly when a value beside it is missing or its arithmetic overflows. That no flow or total comes back infinite or NaN is checked on every call.
 - An island is called converged exactly when its last residual is within the tolerance. That residual is measured from the very numbers that `value` and `flow` read, with each of the island's faces on the finest grid counted once. The measuring itself is only tested, and so is the sharing out of an insulated island's remainder, which comes before it.
 - `solve_partial` fails exactly when a number in the grid isn't finite, a conductivity is negative or an option is out of its range. `solve` returns the same solution, and succeeds exactly when every island of it converges. `Unsolvable` lists just the unsolvable islands, and `NotConverged` just those that didn't converge.
-- The coarser levels have at most seven times as many nodes together as the island has cells, whatever its numbers are.
+- The coarser levels together have at most seven times as many nodes as the finest, whatever the numbers are.
 
 ## What's only tested
 - **That the cycles converge, and to the right values and flows.** They're compared with textbook answers, and with a plain direct solver that keeps 31 digits. That's done on random grids of up to 24 by 24 with contrasts of up to 1e20, and on each awkward grid of test/large_grids.stet at 120 by 120. The limit on contrast comes from tests too.
