@@ -12,7 +12,9 @@ pub type Grid = grids.Grid
 pub type Cell = grids.Cell
 pub type Free = grids.Free
 pub type Fixed = grids.Fixed
-pub type Edge = grids.Edge
+pub type Exchange = grids.Exchange
+pub type Surface = grids.Surface
+pub type Edge = grids.Surface  // The surface of a wall.
 pub type Edges = grids.Edges
 pub type Side = grids.Side
 pub type Position = grids.Position

@@ -6,7 +6,7 @@ import ./network { Link, Network }
 import ./sources as sourcing
 import ./wide { Wide, add_rounded }
 
-// A face between one of the island's cells and a fixed cell or edge.
+// A face between one of the island's cells and a fixed cell, or a held or ambient value.
 pub data Anchor { node: u32, value: F64, conductance: F64 }
 
 // A node is one of the island's cells, by its rank.
@@ -45,7 +45,7 @@ pub fn of_island(grid: Grid, cells: [Position], ranks: [u32]) -> Equations {
     for side in Side.all {
       match grid.face(at, side) {
         :closed => {}
-        :edge(value, conductance) => anchors.push(Anchor { node, value, conductance })
+        :outside(value, conductance) => anchors.push(Anchor { node, value, conductance })
         :cell(next, conductance) => if grid.get(next.x, next.y) is :fixed(fixed) {
           anchors.push(Anchor { node, value: fixed.value, conductance })
         } else if ranks[grid.index_of(next)] > node {
@@ -215,7 +215,7 @@ spec fn anchors_of(grid: Grid, cells: [Position], count: Int) -> [Anchor] {
 spec fn anchor_at(grid: Grid, node: u32, at: Position, side: Side) -> [Anchor] {
   if not grid.leads_to_fixed(at, side) { return [] }
   match grid.face(at, side) {
-    :edge(value, conductance) => [Anchor { node, value, conductance }]
+    :outside(value, conductance) => [Anchor { node, value, conductance }]
     :cell(next, conductance) if grid.get(next.x, next.y) is :fixed(fixed) => [
       Anchor { node, value: fixed.value, conductance },
     ]

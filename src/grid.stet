@@ -14,15 +14,18 @@ pub data Fixed { value: F64, conductivity: F64 = 1.0 }
 // An inactive cell holds no numbers, so it has none that could leak into an answer.
 pub type Cell = inactive | free(Free) | fixed(Fixed)
 
-// A fixed edge's value applies on the grid's outline, half a cell from the nearest centers.
-pub type Edge = insulated | fixed(F64)
+// A way to the surroundings, which passes the coefficient times the drop to the ambient value.
+pub data Exchange { coefficient: F64, ambient: F64 }
+
+// What covers a cell's exposed side, which is half a cell from its center.
+pub type Surface = insulated | fixed(F64) | film(Exchange)
 
 // Two opposite edges, with the left or top one first. One can't wrap around without the other.
-pub type Edges = wraparound | walls(Edge, Edge)
+pub type Edges = wraparound | walls(Surface, Surface)
 
-// What a cell exchanges flow with on one side: a cell or a fixed edge's value, and the conductance
-// on the way there.
-pub type Face = closed | cell(Position, F64) | edge(F64, F64)
+// What a cell exchanges flow with on one side: a cell or a held or ambient value, and the
+// conductance on the way there.
+pub type Face = closed | cell(Position, F64) | outside(F64, F64)
 
 pub type InvalidGrid =
   | size(Int, Int)
@@ -30,6 +33,7 @@ pub type InvalidGrid =
   | source(Position)
   | fixed_value(Position)
   | edge_value(Side)
+  | edge_surface(Side)  // Any other number of a wall's.
 
 InvalidGrid is Shown {
   fn text(self) -> Text {
@@ -40,9 +44,12 @@ InvalidGrid is Shown {
       :source(at) => "the source at ({at.x}, {at.y}) isn't finite"
       :fixed_value(at) => "the fixed value at ({at.x}, {at.y}) isn't finite"
       :edge_value(side) => "the value of the {side.name} edge isn't finite"
+      :edge_surface(side) => "the surface of the {side.name} edge {has_bad_number}"
     }
   }
 }
+
+const has_bad_number = "has a negative coefficient or a number that isn't finite"
 
 // The solver numbers cells in 32 bits.
 pub const max_cells = (1 << 32) - 1
@@ -101,12 +108,14 @@ internal fn Grid.position_of(self, index: Int) -> Position {
 // Fails at the first number that no steady field could be found for.
 pub fn Grid.validate(self) fails InvalidGrid {
   claim succeeds
-    == (are_finite(@left_right)
-      and are_finite(@top_bottom)
+    == (are_valid(@left_right)
+      and are_valid(@top_bottom)
       and every cell in @cells { is_valid(cell) })
 
   for side in Side.all {
-    if @edge(side) is some(:fixed(value)) and not value.is_finite() { fail :edge_value(side) }
+    wall = @edge(side) else continue
+    if wall.has_good_numbers() { continue }
+    if wall is :fixed(_) { fail :edge_value(side) } else { fail :edge_surface(side) }
   }
 
   for index, cell in @cells {
@@ -118,8 +127,20 @@ pub fn Grid.validate(self) fails InvalidGrid {
   }
 }
 
+fn Surface.has_good_numbers(self) -> Bool {
+  match self {
+    :insulated => true
+    :fixed(value) => value.is_finite()
+    :film(film) => film.has_good_numbers()
+  }
+}
+
+fn Exchange.has_good_numbers(self) -> Bool {
+  @coefficient.is_finite() and @coefficient >= 0.0 and @ambient.is_finite()
+}
+
 // Returns none if that side wraps around.
-fn Grid.edge(self, side: Side) -> Edge? {
+fn Grid.edge(self, side: Side) -> Surface? {
   edges = if side is :left | :right { @left_right } else { @top_bottom }
   :walls(first, second) = edges else return none
   if side is :left | :top { first } else { second }
@@ -151,13 +172,24 @@ internal inline fn Grid.face(self, at: Position, side: Side) -> Face {
   if not own > 0.0 { return :closed }
 
   next = @step(at, side)
-  if not @has(next.x, next.y) {
-    return if @edge(side) is some(:fixed(value)) { :edge(value, 2.0 * own) } else { :closed }
-  }
+  if not @has(next.x, next.y) { return @edge(side)?.face(own) else :closed }
 
   // A grid that's one cell across wraps onto that same cell, which carries nothing.
   other = @get(next.x, next.y).conductivity()
   if next == at or not other > 0.0 { :closed } else { :cell(next, harmonic_mean(own, other)) }
+}
+
+// The face that it gives a cell that conducts.
+fn Surface.face(self, conductivity: F64) -> Face {
+  match self {
+    :insulated => :closed
+    :fixed(value) => :outside(value, 2.0 * conductivity)
+    :film(film) => if film.coefficient > 0.0 {
+      :outside(film.ambient, film_conductance(conductivity, film.coefficient))
+    } else {
+      :closed
+    }
+  }
 }
 
 fn Cell.conductivity(self) -> F64 {
@@ -175,14 +207,29 @@ fn harmonic_mean(a: F64, b: F64) -> F64 {
   low * (2.0 / (1.0 + low / high))
 }
 
+// The conductance of half a cell and a film in series. 1 / (1/(2k) + 1/h) could overflow on the
+// way.
+fn film_conductance(conductivity: F64, coefficient: F64) -> F64 {
+  ratio = 0.5 * (coefficient / conductivity)
+  if ratio <= 1.0 { coefficient / (1.0 + ratio) } else { 2.0 * conductivity / (1.0 + 1.0 / ratio) }
+}
+
 // ### Words for claims
 
-spec fn are_finite(edges: Edges) -> Bool {
-  if edges is :walls(first, second) {
-    every edge in [first, second] {
-      if edge is :fixed(value) { value.is_finite() }
-    }
+spec fn are_valid(edges: Edges) -> Bool {
+  if edges is :walls(first, second) { is_valid_surface(first) and is_valid_surface(second) }
+}
+
+spec fn is_valid_surface(surface: Surface) -> Bool {
+  match surface {
+    :insulated => true
+    :fixed(value) => value.is_finite()
+    :film(film) => is_valid_exchange(film)
   }
+}
+
+spec fn is_valid_exchange(exchange: Exchange) -> Bool {
+  0.0 <= exchange.coefficient <= F64.max_value() and exchange.ambient.is_finite()
 }
 
 spec fn is_valid(cell: Cell) -> Bool {
@@ -199,7 +246,7 @@ spec fn conducts(cell: Cell) -> Bool {
 }
 
 // The wall that lies between the grid and a position that's just outside it.
-spec fn wall_before(grid: Grid, x: Int, y: Int) -> Edge? {
+spec fn wall_before(grid: Grid, x: Int, y: Int) -> Surface? {
   if grid.left_right is :walls(left, right) {
     if x < 0 { return left }
     if x >= grid.width { return right }
@@ -213,6 +260,15 @@ spec fn wall_before(grid: Grid, x: Int, y: Int) -> Edge? {
   none
 }
 
+// The value that a surface lets flow pass to, if there is one.
+spec fn value_beyond(surface: Surface?) -> F64? {
+  match surface {
+    some(:fixed(value)) => value
+    some(:film(film)) if film.coefficient > 0.0 => film.ambient
+    else => none
+  }
+}
+
 pub spec fn Grid.is_free(self, at: Position) -> Bool {
   @has(at.x, at.y) and @get(at.x, at.y) is :free(_)
 }
@@ -222,11 +278,12 @@ pub spec fn Grid.free_neighbor(self, at: Position, side: Side) -> Position? {
   if @is_free(at) and @face(at, side) is :cell(next, _) and @is_free(next) { next } else { none }
 }
 
-// Whether flow can pass between this cell and a fixed cell or edge through that side.
+// Whether flow can pass between this cell and a fixed cell, or a held or ambient value, through
+// that side.
 pub spec fn Grid.leads_to_fixed(self, at: Position, side: Side) -> Bool {
   @has(at.x, at.y) and match @face(at, side) {
     :closed => false
-    :edge(_, _) => true
+    :outside(_, _) => true
     :cell(next, _) => @get(next.x, next.y) is :fixed(_)
   }
 }
@@ -265,8 +322,8 @@ pub proof fn faces_are_mutual(grid: Grid, at: Position, side: Side) {
   }
 }
 
-// A cell that conducts has a face to each neighbor that does too, and to a fixed edge. There are no
-// others.
+// A cell that conducts has a face to each neighbor that does too, and through a held surface or a
+// film. There are no others.
 pub proof fn faces_join_conductors(grid: Grid, at: Position, side: Side) {
   require grid.has(at.x, at.y)
 
@@ -279,8 +336,8 @@ pub proof fn faces_join_conductors(grid: Grid, at: Position, side: Side) {
   claim if not conducts(grid.get(at.x, at.y)) { grid.face(at, side) is :closed }
   claim not conducts(grid.get(at.x, at.y)) or match grid.face(at, side) {
     :cell(other, _) => is_joined and other == next
-    :edge(value, _) => wall is some(:fixed(held)) and identical(held, value)
-    :closed => not is_joined and wall is not some(:fixed(_))
+    :outside(value, _) => identical(value_beyond(wall), some(value))
+    :closed => not is_joined and value_beyond(wall) is none
   }
 }
 

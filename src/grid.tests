@@ -1,4 +1,4 @@
-import ./pictures { drawn }
+import ./pictures { drawn, film }
 
 const origin = Position { x: 0, y: 0 }
 
@@ -32,6 +32,17 @@ test "a bad number is refused, with its place" {
   expect grid.validate() fails :edge_value(:bottom)
 }
 
+fn bad_surfaces() -> List<Surface> {
+  not_finite = [F64.nan(), F64.infinity(), -F64.infinity()]
+  not_finite.flat_map(bad => [film(bad, 0.0), film(1.0, bad), film(0.0, bad)]) + [film(-1.0, 0.0)]
+}
+
+test "a wall with a bad number is refused, with its side" {
+  var grid = drawn([".."])
+  grid.left_right = :walls(film(0.0, 1.0), each(bad_surfaces()))
+  expect grid.validate() fails :edge_surface(:right)
+}
+
 test "a face between two materials has their harmonic mean" {
   grid = Grid.of(2, 1, (x, _) => :free(Free { conductivity: if x == 0 { 1.0 } else { 3.0 } }))
   expect grid.face(origin, :right) == :cell(Position { x: 1, y: 0 }, 1.5)
@@ -51,8 +62,17 @@ test "a fixed edge is half a cell away" {
   grid.left_right = :walls(:fixed(1.0), :fixed(2.0))
   grid.top_bottom = :walls(:fixed(3.0), :fixed(4.0))
   side = each(Side.all)
-  expect grid.face(origin, side) == :edge(F64(Int(side) + 1), 2.0)
+  expect grid.face(origin, side) == :outside(F64(Int(side) + 1), 2.0)
 }
+
+test "a film is in series with half a cell, and passes nothing without a coefficient" {
+  var grid = drawn(["."])
+  grid.left_right = :walls(film(6.0, 7.0), film(each(0.0, -0.0), 7.0))
+  expect grid.face(origin, :left) == :outside(7.0, 1.5) and grid.face(origin, :right) == :closed
+}
+
+expect film_conductance(1.5e308, 1.5e308) == 1e308
+expect film_conductance(1e308, 5e-324) == 5e-324 and film_conductance(5e-324, 1e308) == 1e-323
 
 test "a wraparound edge leads to the far side, but never to the same cell" {
   var grid = drawn(["..."])

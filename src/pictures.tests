@@ -1,6 +1,6 @@
 // Lets tests draw a grid as text.
 import ./equations { Equations, of_island }
-import ./grid { Cell, Fixed, Free, Grid }
+import ./grid { Cell, Exchange, Fixed, Free, Grid, Surface }
 import ./islands
 
 // # is inactive, a digit is fixed at that value, + and - have a source of 1 and -1, and . has none.
@@ -19,6 +19,8 @@ fn cell_for(mark: u8) -> Cell {
     else => :fixed(Fixed { value: F64(mark.to_digit(10) else panic("not a cell's mark")) })
   }
 }
+
+pub fn film(coefficient: F64, ambient: F64) -> Surface { :film(Exchange { coefficient, ambient }) }
 
 pub fn first_island(grid: Grid) -> Equations {
   found = islands.find(grid)

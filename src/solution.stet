@@ -11,8 +11,8 @@ import ./wide { Wide }
 pub data Island {
   cells: List<Position>,  // In reading order.
   outcome: Outcome,
-  // Whether it touches no fixed cell or edge. Its level is then arbitrary, and its mean is set
-  // to 0.
+  // Whether no flow can pass to a fixed cell, or a held or ambient value. Its level is then
+  // arbitrary, and its mean is set to 0.
   is_insulated: Bool,
   net_source: F64,
   // `residuals[n]` is the residual after n cycles. An unsolvable island has none.
@@ -197,7 +197,7 @@ pub fn Solution.flow(self, x: Int, y: Int, side: Side) -> F64 fails NoValue | Ov
   spec own = @wide_value(y * @grid.width + x)
   spec expected = match @grid.face(Position { x, y }, side) {
     :closed => some(0.0)
-    :edge(value, conductance) => flow_between(own, Wide { high: value }, conductance)
+    :outside(value, conductance) => flow_between(own, Wide { high: value }, conductance)
     :cell(next, conductance) => flow_between(own, @wide_value(@grid.index_of(next)), conductance)
   }
 
@@ -205,14 +205,14 @@ pub fn Solution.flow(self, x: Int, y: Int, side: Side) -> F64 fails NoValue | Ov
   claim (fails Overflow) == (expected is some(flow) and not flow.is_finite())
   claim (fails NoValue) == match @grid.face(Position { x, y }, side) {
     :closed => false
-    :edge(_, _) => @value(x, y) is none
+    :outside(_, _) => @value(x, y) is none
     :cell(next, _) => @value(x, y) is none or @value(next.x, next.y) is none
   }
 
   at = Position { x, y }
   in_range(match @grid.face(at, side) {
     :closed => 0.0
-    :edge(value, conductance) => conductance * @needed_value(at).minus(Wide { high: value })
+    :outside(value, conductance) => conductance * @needed_value(at).minus(Wide { high: value })
     :cell(next, conductance) => conductance * @needed_value(at).minus(@needed_value(next))
   })
 }

@@ -4,6 +4,17 @@ import multigrid { Grid, Island, Position, Side, Solution }
 import ./plain { PlainSolution, contact, contacts }
 import ./precise { Precise }
 
+// Whether it has just these values, row by row, to six places.
+pub fn has_field(solved: Solution, expected: [F64?]) -> Bool {
+  field = solved.field()
+  field.size == expected.size and every index, value in field { is_about(value, expected[index]) }
+}
+
+pub fn is_about(found: F64?, expected: F64?) -> Bool {
+  (some(a), some(b)) = (found, expected) else return found == expected
+  a.is_near(b, 1e-6)
+}
+
 pub data Errors {
   value: F64,  // The worst value's, as a share of the island's range of values.
   flow: F64,   // The worst face's, as a share of all the flow that enters and leaves the island.

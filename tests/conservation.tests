@@ -6,8 +6,8 @@ import ./plain { solve_plainly, source }
 import ./samples { positions, random_grid }
 
 // Takes the sources off any island that's unsolvable, so that every flow exists.
-fn solvable_grid(edit rng: Rng, longest_side: Int, decades: F64) -> Grid {
-  var grid = random_grid(edit rng, longest_side, decades)
+fn solvable_grid(edit rng: Rng, longest_side: Int, decades: F64, is_cooled: Bool) -> Grid {
+  var grid = random_grid(edit rng, longest_side, decades, is_cooled)
   for island in solve_plainly(grid).islands {
     if island.is_solvable { continue }
     for at in island.cells {
@@ -43,8 +43,9 @@ test "what leaves a cell is exactly what enters its neighbor" (seed: u32) {
 
 test "the edges and the fixed cells take away just what the sources add" (seed: u32) {
   var rng = random.new(seed)
+  is_cooled = each(false, true)
   for decades in [0.0, 3.0, 6.0] {
-    grid = solvable_grid(edit rng, 12, decades)
+    grid = solvable_grid(edit rng, 12, decades, is_cooled)
 
     // Sources that cancel can keep an island from so small a residual, but nothing may be lost.
     solved = solve_partial(grid, Options { tolerance: 1e-12 })
@@ -69,7 +70,7 @@ test "the edges and the fixed cells take away just what the sources add" (seed: 
 
 test "the flows across faces, edges and outlines agree with a plain solver's" (seed: u32) {
   var rng = random.new(seed)
-  grid = solvable_grid(edit rng, 12, 3.0)
+  grid = solvable_grid(edit rng, 12, 3.0, is_cooled: each(false, true))
   solved = solve(grid, Options { tolerance: 1e-12 })
   expected = solve_plainly(grid)
 

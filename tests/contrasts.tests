@@ -48,7 +48,7 @@ fn Count.compare(edit self, grid: Grid) {
 
 test "conductivities spread over 20 powers of ten converge to the right answer" (seed: u32) {
   var rng = random.new(seed), count = Count {}
-  count.compare(random_grid(edit rng, 24, 20.0))
+  count.compare(random_grid(edit rng, 24, 20.0, is_cooled: each(false, true)))
   expect count.converged == count.solvable
 }
 
@@ -211,8 +211,9 @@ test "an insulated island is judged by its flows after its mean is taken off" {
 
 test "the last residual is that of the values and flows that the caller gets" (seed: u32) {
   var rng = random.new(seed)
+  is_cooled = each(false, true)
   for decades in [3.0, 20.0, 40.0] {
-    grid = random_grid(edit rng, 10, decades)
+    grid = random_grid(edit rng, 10, decades, is_cooled)
     solved = solve_partial(grid, Options { max_cycles: [0, 1, 2, 4, 8, 40][rng.below(6)] })
     for island in solved.islands {
       if island.outcome is :unsolvable { continue }

@@ -1,9 +1,9 @@
 // A slow, plain solver for the tests and the script to compare with. It shares the package's data
 // types, and none of its code.
-import multigrid { Cell, Edge, Edges, Grid, Position, Side }
+import multigrid { Cell, Edges, Grid, Position, Side, Surface }
 import ./precise { Precise }
 
-// Another cell, or a fixed edge if `cell` is none.
+// Another cell, or the surroundings if `cell` is none.
 pub data Contact { cell: Int?, fixed_value: F64?, conductance: F64 }
 
 fn conductivity(cell: Cell) -> F64 {
@@ -23,9 +23,7 @@ pub fn contact(grid: Grid, index: Int, side: Side) -> Contact? {
   is_outside = x < 0 or y < 0 or x == grid.width or y == grid.height
   edges: Edges = if dx != 0 { grid.left_right } else { grid.top_bottom }
   if is_outside and edges is :walls(first, second) {
-    edge: Edge = if dx + dy < 0 { first } else { second }
-    :fixed(value) = edge else return none
-    return Contact { cell: none, fixed_value: value, conductance: 1.0 / half }
+    return contact_through(if dx + dy < 0 { first } else { second }, half)
   }
 
   other = y.floor_mod(grid.height) * grid.width + x.floor_mod(grid.width)
@@ -35,6 +33,16 @@ pub fn contact(grid: Grid, index: Int, side: Side) -> Contact? {
     fixed_value: if grid.cells[other] is :fixed(fixed) { fixed.value } else { none },
     conductance: 1.0 / (half + 0.5 / conductivity(grid.cells[other])),
   }
+}
+
+fn contact_through(surface: Surface, half: F64) -> Contact? {
+  (value, resistance) = match surface {
+    :fixed(held) => (held, half)
+    :film(film) if film.coefficient != 0.0 => (film.ambient, half + 1.0 / film.coefficient)
+    else => return none
+  }
+
+  Contact { cell: none, fixed_value: value, conductance: 1.0 / resistance }
 }
 
 pub fn contacts(grid: Grid, index: Int) -> List<Contact> {

@@ -5,8 +5,9 @@ import ./samples { changed, random_grid }
 
 test "the islands and the field agree with a plain solver's" (seed: u32) {
   var rng = random.new(seed)
+  is_cooled = each(false, true)
   for _ in 0..10 {
-    grid = random_grid(edit rng, 8, 3.0)
+    grid = random_grid(edit rng, 8, 3.0, is_cooled)
     plain = solve_plainly(grid)
     solved = solve_partial(grid, Options { tolerance: 1e-12 })
 

@@ -1,5 +1,5 @@
 // Random grids, for the tests in this folder.
-import multigrid { Edge, Edges, Fixed, Free, Grid, Position }
+import multigrid { Edge, Edges, Exchange, Fixed, Free, Grid, Position, Surface }
 import random { Rng }
 
 fn random_edge(edit rng: Rng) -> Edge {
@@ -12,7 +12,12 @@ fn random_edges(edit rng: Rng) -> Edges {
 
 // Conductivities span `decades` powers of ten, and a few are 0. Sources are whole numbers, so that
 // an insulated island often balances.
-pub fn random_grid(edit rng: Rng, longest_side: Int, decades: F64) -> Grid {
+pub fn random_grid(
+  edit rng: Rng,
+  longest_side: Int,
+  decades: F64,
+  is_cooled: Bool = false,
+) -> Grid {
   inactive_share = 0.5 * rng.float()
   fixed_share = if rng.chance(0.5) { 0.0 } else { 0.3 * rng.float() }
   var grid = Grid.of(rng.between(1, longest_side), rng.between(1, longest_side), (_, _) => {
@@ -27,7 +32,28 @@ pub fn random_grid(edit rng: Rng, longest_side: Int, decades: F64) -> Grid {
 
   grid.left_right = random_edges(edit rng)
   grid.top_bottom = random_edges(edit rng)
+  if is_cooled { add_surroundings(edit grid, edit rng, decades) }
   grid
+}
+
+// Coefficients span as much as conductivities do, and more of them are 0.
+fn random_exchange(edit rng: Rng, decades: F64) -> Exchange {
+  coefficient = if rng.chance(0.3) { 0.0 } else { F64(10).pow(decades * (rng.float() - 0.5)) }
+  Exchange { coefficient, ambient: rng.normal() }
+}
+
+fn random_surface(edit rng: Rng, decades: F64) -> Surface {
+  if rng.chance(0.4) { :film(random_exchange(edit rng, decades)) } else { random_edge(edit rng) }
+}
+
+fn add_surroundings(edit grid: Grid, edit rng: Rng, decades: F64) {
+  if grid.left_right is :walls(_, _) {
+    grid.left_right = :walls(random_surface(edit rng, decades), random_surface(edit rng, decades))
+  }
+
+  if grid.top_bottom is :walls(_, _) {
+    grid.top_bottom = :walls(random_surface(edit rng, decades), random_surface(edit rng, decades))
+  }
 }
 
 // The same grid with each cell's numbers changed.
