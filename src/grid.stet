@@ -34,6 +34,7 @@ pub type InvalidGrid =
   | fixed_value(Position)
   | edge_value(Side)
   | edge_surface(Side)  // Any other number of a wall's.
+  | outline
 
 InvalidGrid is Shown {
   fn text(self) -> Text {
@@ -45,6 +46,7 @@ InvalidGrid is Shown {
       :fixed_value(at) => "the fixed value at ({at.x}, {at.y}) isn't finite"
       :edge_value(side) => "the value of the {side.name} edge isn't finite"
       :edge_surface(side) => "the surface of the {side.name} edge {has_bad_number}"
+      :outline => "the surface of the outline {has_bad_number}"
     }
   }
 }
@@ -60,6 +62,7 @@ pub type Grid {
   pub readonly cells: List<Cell>,  // Row by row, from the top.
   pub left_right: Edges = :walls(:insulated, :insulated),
   pub top_bottom: Edges = :walls(:insulated, :insulated),
+  pub outline: Surface = :insulated,  // For the sides that face an inactive cell.
 } where cells.size <= max_cells, cells.size == width * height
 
 // Makes a grid with insulated edges, whose cells are `cell_at(x, y)`.
@@ -110,6 +113,7 @@ pub fn Grid.validate(self) fails InvalidGrid {
   claim succeeds
     == (are_valid(@left_right)
       and are_valid(@top_bottom)
+      and is_valid_surface(@outline)
       and every cell in @cells { is_valid(cell) })
 
   for side in Side.all {
@@ -117,6 +121,8 @@ pub fn Grid.validate(self) fails InvalidGrid {
     if wall.has_good_numbers() { continue }
     if wall is :fixed(_) { fail :edge_value(side) } else { fail :edge_surface(side) }
   }
+
+  if not @outline.has_good_numbers() { fail :outline }
 
   for index, cell in @cells {
     at = @position_of(index)
@@ -158,6 +164,24 @@ inline fn Grid.step(self, at: Position, side: Side) -> Position {
   }
 }
 
+// Whether an active cell faces an inactive one there, even around a wraparound edge.
+internal inline fn Grid.is_on_outline(self, at: Position, side: Side) -> Bool {
+  require @has(at.x, at.y)
+
+  next = @step(at, side)
+  @get(at.x, at.y) is not :inactive and @has(next.x, next.y) and @get(next.x, next.y) is :inactive
+}
+
+// Returns none unless it's an active cell's side that faces a wall or an inactive cell.
+internal inline fn Grid.surface(self, at: Position, side: Side) -> Surface? {
+  require @has(at.x, at.y)
+
+  next = @step(at, side)
+  if @get(at.x, at.y) is :inactive { return none }
+  if not @has(next.x, next.y) { return @edge(side) }
+  if @is_on_outline(at, side) { @outline } else { none }
+}
+
 // All flow passes through faces, so this alone decides what's connected to what.
 internal inline fn Grid.face(self, at: Position, side: Side) -> Face {
   require @has(at.x, at.y)
@@ -171,10 +195,10 @@ internal inline fn Grid.face(self, at: Position, side: Side) -> Face {
   own = @get(at.x, at.y).conductivity()
   if not own > 0.0 { return :closed }
 
-  next = @step(at, side)
-  if not @has(next.x, next.y) { return @edge(side)?.face(own) else :closed }
+  if @surface(at, side) is some(surface) { return surface.face(own) }
 
   // A grid that's one cell across wraps onto that same cell, which carries nothing.
+  next = @step(at, side)
   other = @get(next.x, next.y).conductivity()
   if next == at or not other > 0.0 { :closed } else { :cell(next, harmonic_mean(own, other)) }
 }
@@ -332,12 +356,20 @@ pub proof fn faces_join_conductors(grid: Grid, at: Position, side: Side) {
   spec wall = wall_before(grid, x, y)
   spec next = Position { x: x.floor_mod(grid.width), y: y.floor_mod(grid.height) }
   spec is_joined = wall is none and next != at and conducts(grid.get(next.x, next.y))
+  spec is_outline = wall is none and grid.get(next.x, next.y) is :inactive
+  spec surface = if is_outline { some(grid.outline) } else { wall }
+
+  claim if grid.get(at.x, at.y) is :inactive {
+    not grid.is_on_outline(at, side) and grid.surface(at, side) is none
+  } else {
+    grid.is_on_outline(at, side) == is_outline and identical(grid.surface(at, side), surface)
+  }
 
   claim if not conducts(grid.get(at.x, at.y)) { grid.face(at, side) is :closed }
   claim not conducts(grid.get(at.x, at.y)) or match grid.face(at, side) {
     :cell(other, _) => is_joined and other == next
-    :outside(value, _) => identical(value_beyond(wall), some(value))
-    :closed => not is_joined and value_beyond(wall) is none
+    :outside(value, _) => identical(value_beyond(surface), some(value))
+    :closed => not is_joined and value_beyond(surface) is none
   }
 }
 

@@ -37,9 +37,12 @@ fn bad_surfaces() -> List<Surface> {
   not_finite.flat_map(bad => [film(bad, 0.0), film(1.0, bad), film(0.0, bad)]) + [film(-1.0, 0.0)]
 }
 
-test "a wall with a bad number is refused, with its side" {
+test "a surface with a bad number is refused, with its place" {
   var grid = drawn([".."])
-  grid.left_right = :walls(film(0.0, 1.0), each(bad_surfaces()))
+  bad = each(bad_surfaces())
+  grid.outline = each(bad, :fixed(F64.nan()))
+  expect grid.validate() fails :outline
+  grid.left_right = :walls(film(0.0, 1.0), bad)
   expect grid.validate() fails :edge_surface(:right)
 }
 

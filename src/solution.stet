@@ -222,7 +222,7 @@ fn Solution.needed_value(self, cell: Position) -> Wide fails NoValue {
 }
 
 // The net flow that leaves the grid through one edge. If that edge wraps around, the same flow
-// comes in again at the opposite one.
+// comes in again at the opposite one. A side on the outline doesn't count.
 pub fn Solution.flow_across(self, edge: Side) -> F64 fails NoValue | Overflow {
   claim if succeeds { result.is_finite() }
 
@@ -237,14 +237,29 @@ pub fn Solution.flow_across(self, edge: Side) -> F64 fails NoValue | Overflow {
       :bottom => (along, @grid.height - 1)
     }
 
-    total.add(@flow(x, y, edge))
+    if not @grid.is_on_outline(Position { x, y }, edge) { total.add(@flow(x, y, edge)) }
   }
 
   in_range(total.value())
 }
 
-// The net flow that leaves some cells across their outline, such as what a heater of fixed cells
-// gives off. A cell that's listed twice counts once.
+// The net flow that leaves through all the sides that face an inactive cell.
+pub fn Solution.flow_across_outline(self) -> F64 fails NoValue | Overflow {
+  claim if succeeds { result.is_finite() }
+
+  var total = ExactSum()
+  for index in 0..@grid.cells.size {
+    at = @grid.position_of(index)
+    for side in Side.all {
+      if @grid.is_on_outline(at, side) { total.add(@flow(at.x, at.y, side)) }
+    }
+  }
+
+  in_range(total.value())
+}
+
+// The net flow that leaves some cells, such as what a heater of fixed cells gives off. A cell that's
+// listed twice counts once.
 pub fn Solution.flow_out_of(self, cells: [Position]) -> F64 fails NoValue | Overflow {
   require every at in cells { @grid.has(at.x, at.y) }
 

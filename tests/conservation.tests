@@ -2,7 +2,7 @@
 import math
 import multigrid { Free, Grid, Options, Position, Side, solve, solve_partial }
 import random { Rng }
-import ./plain { solve_plainly, source }
+import ./plain { is_on_outline, solve_plainly, source }
 import ./samples { positions, random_grid }
 
 // Takes the sources off any island that's unsolvable, so that every flow exists.
@@ -41,7 +41,7 @@ test "what leaves a cell is exactly what enters its neighbor" (seed: u32) {
   }
 }
 
-test "the edges and the fixed cells take away just what the sources add" (seed: u32) {
+test "the edges, the outline and the fixed cells take away just what the sources add" (seed: u32) {
   var rng = random.new(seed)
   is_cooled = each(false, true)
   for decades in [0.0, 3.0, 6.0] {
@@ -52,13 +52,13 @@ test "the edges and the fixed cells take away just what the sources add" (seed: 
 
     sources = List.filled_by(grid.cells.size, index => source(grid, index))
     fixed_cells = positions(grid).filter(at => grid.get(at.x, at.y) is :fixed(_))
-    var taken: List<F64> = [-solved.flow_out_of(fixed_cells)]
+    var taken: List<F64> = [-solved.flow_out_of(fixed_cells), solved.flow_across_outline()]
     for edge in Side.all { taken.push(solved.flow_across(edge)) }
 
     var traffic = math.sum_of(sources, added => added.abs())
-    for at in positions(grid) {
+    for index, at in positions(grid) {
       for side in Side.all {
-        if fixed_cells.has(at) or is_on_edge(grid, at, side) {
+        if fixed_cells.has(at) or is_on_edge(grid, at, side) or is_on_outline(grid, index, side) {
           traffic += solved.flow(at.x, at.y, side).abs()
         }
       }
@@ -74,14 +74,19 @@ test "the flows across faces, edges and outlines agree with a plain solver's" (s
   solved = solve(grid, Options { tolerance: 1e-12 })
   expected = solve_plainly(grid)
 
-  var across = [0.0; 4], chosen = List<Position>(), out_of_chosen = 0.0
+  var across = [0.0; 4], across_outline = 0.0, chosen = List<Position>(), out_of_chosen = 0.0
   for index, at in positions(grid) {
     is_chosen = rng.chance(0.5)
     if is_chosen { chosen.push(at) }
     for side in Side.all {
       flow = expected.flow(index, side) else panic("every island is solvable")
       expect solved.flow(at.x, at.y, side).is_near(flow, 1e-9)
-      if is_on_edge(grid, at, side) { across[Int(side)] += flow }
+      if is_on_outline(grid, index, side) {
+        across_outline += flow
+      } else if is_on_edge(grid, at, side) {
+        across[Int(side)] += flow
+      }
+
       if is_chosen { out_of_chosen += flow }
     }
   }
@@ -90,5 +95,6 @@ test "the flows across faces, edges and outlines agree with a plain solver's" (s
     expect solved.flow_across(edge).is_near(across[Int(edge)], 1e-9)
   }
 
+  expect solved.flow_across_outline().is_near(across_outline, 1e-9)
   expect solved.flow_out_of(chosen).is_near(out_of_chosen, 1e-9)
 }

@@ -14,19 +14,41 @@ fn conductivity(cell: Cell) -> F64 {
   }
 }
 
-// A step crosses half of this cell, and then half of the next or none of an edge.
-pub fn contact(grid: Grid, index: Int, side: Side) -> Contact? {
-  if conductivity(grid.cells[index]) == 0.0 { return none }
-  half = 0.5 / conductivity(grid.cells[index])
+// What a step from a cell's center comes to.
+type Beyond = wall(Surface) | cell(Int)
+
+fn step(grid: Grid, index: Int, side: Side) -> Beyond {
   (dx, dy) = [(-1, 0), (1, 0), (0, -1), (0, 1)][Int(side)]
   (x, y) = (index % grid.width + dx, index / grid.width + dy)
   is_outside = x < 0 or y < 0 or x == grid.width or y == grid.height
   edges: Edges = if dx != 0 { grid.left_right } else { grid.top_bottom }
   if is_outside and edges is :walls(first, second) {
-    return contact_through(if dx + dy < 0 { first } else { second }, half)
+    return :wall(if dx + dy < 0 { first } else { second })
   }
 
-  other = y.floor_mod(grid.height) * grid.width + x.floor_mod(grid.width)
+  :cell(y.floor_mod(grid.height) * grid.width + x.floor_mod(grid.width))
+}
+
+pub fn is_on_outline(grid: Grid, index: Int, side: Side) -> Bool {
+  grid.cells[index] is not :inactive
+    and step(grid, index, side) is :cell(other)
+    and grid.cells[other] is :inactive
+}
+
+// Returns none unless the side is exposed.
+pub fn surface_on(grid: Grid, index: Int, side: Side) -> Surface? {
+  if is_on_outline(grid, index, side) { return grid.outline }
+  if grid.cells[index] is not :inactive and step(grid, index, side) is :wall(wall) { return wall }
+  none
+}
+
+// A step crosses half of this cell, and then half of the next or a surface.
+pub fn contact(grid: Grid, index: Int, side: Side) -> Contact? {
+  if conductivity(grid.cells[index]) == 0.0 { return none }
+  half = 0.5 / conductivity(grid.cells[index])
+  if surface_on(grid, index, side) is some(surface) { return contact_through(surface, half) }
+
+  :cell(other) = step(grid, index, side) else panic("a wall is exposed")
   if other == index or conductivity(grid.cells[other]) == 0.0 { return none }
   Contact {
     cell: other,

@@ -1,7 +1,7 @@
 import multigrid { Cell, Edge, Edges, Fixed, Free, Grid, Options, Position, Side, solve_partial }
 import random
 import ./plain { solve_plainly }
-import ./samples { changed, random_grid }
+import ./samples { changed, random_grid, random_surface }
 
 test "the islands and the field agree with a plain solver's" (seed: u32) {
   var rng = random.new(seed)
@@ -73,6 +73,28 @@ test "a frame of inactive cells shuts out the edges, and changes nothing else" (
   expect alone.residuals() == in_frame.residuals()
   for y in 0..inner.height {
     for x in 0..inner.width { expect alone.value(x, y) == in_frame.value(x + 1, y + 1) }
+  }
+}
+
+test "an outline acts just as walls with the same surface do" (seed: u32) {
+  var rng = random.new(seed)
+  var inner = random_grid(edit rng, 12, 3.0)
+  var framed = Grid.of(inner.width + 1, inner.height + 1, (x, y) => {
+    if inner.has(x, y) { inner.get(x, y) } else { :inactive }
+  })
+
+  surface = random_surface(edit rng, 3.0)
+  inner.left_right = :walls(surface, surface)
+  inner.top_bottom = :walls(surface, surface)
+  inner.outline = surface
+  framed.left_right = :wraparound
+  framed.top_bottom = :wraparound
+  framed.outline = surface
+
+  (alone, in_frame) = (solve_partial(inner), solve_partial(framed))
+  expect alone.islands == in_frame.islands
+  for y in 0..inner.height {
+    for x in 0..inner.width { expect alone.value(x, y) == in_frame.value(x, y) }
   }
 }
 

@@ -42,11 +42,12 @@ fn random_exchange(edit rng: Rng, decades: F64) -> Exchange {
   Exchange { coefficient, ambient: rng.normal() }
 }
 
-fn random_surface(edit rng: Rng, decades: F64) -> Surface {
+pub fn random_surface(edit rng: Rng, decades: F64) -> Surface {
   if rng.chance(0.4) { :film(random_exchange(edit rng, decades)) } else { random_edge(edit rng) }
 }
 
 fn add_surroundings(edit grid: Grid, edit rng: Rng, decades: F64) {
+  if rng.chance(0.5) { grid.outline = random_surface(edit rng, decades) }
   if grid.left_right is :walls(_, _) {
     grid.left_right = :walls(random_surface(edit rng, decades), random_surface(edit rng, decades))
   }

@@ -1,5 +1,5 @@
 // Films, inflows and held values on the sides that face a wall or an inactive cell.
-import multigrid { Solution, solve }
+import multigrid { Free, Grid, NoValue, Options, Overflow, Side, solve, solve_partial }
 import ../src/pictures { drawn, film }
 import ./comparison { has_field }
 
@@ -11,3 +11,51 @@ test "a bar between two films" {
   expect solved.flow_across(:left).is_near(-20.0, 1e-6)
   expect solved.flow_across(:right).is_near(20.0, 1e-6)
 }
+
+// The first cell has a source of 6, and the outline has a film.
+fn cooled_row(row: Str) -> Grid {
+  var grid = drawn([row])
+  grid.set(0, 0, :free(Free { source: 6.0 }))
+  grid.outline = film(2.0, 20.0)
+  grid
+}
+
+test "a film on the outline cools each island by itself" {
+  solved = solve(cooled_row(".#."))
+  expect solved.islands.size == 2 and has_field(solved, [26.0, none, 20.0])
+  expect solved.flow_across_outline().is_near(6.0, 1e-6)
+  expect solved.flow(1, 0, each(Side.all)) == 0.0
+}
+
+test "flow reaches the outline around a wraparound edge" {
+  var grid = cooled_row(".#.")
+  grid.left_right = :wraparound
+  solved = solve(grid)
+  expect solved.islands.size == 1 and has_field(solved, [24.0, none, 22.0])
+  expect solved.flow_across(:left).is_near(2.0, 1e-6)
+  expect solved.flow_across_outline().is_near(6.0, 1e-6)
+}
+
+test "a side on the outline never counts as flow across an edge" {
+  var grid = cooled_row(".#")
+  grid.left_right = :wraparound
+  solved = solve(grid)
+  expect has_field(solved, [23.0, none])
+  expect solved.flow(0, 0, :left).is_near(3.0, 1e-6)
+    and solved.flow(0, 0, :right).is_near(3.0, 1e-6)
+  expect solved.flow_across_outline().is_near(6.0, 1e-6)
+  expect solved.flow_across(each(Side.all)) == 0.0
+}
+
+test "the outline has no flow if a value beside it is missing, or if its sum overflows" {
+  var grid = cooled_row(".#")
+  grid.set(0, 0, :free(Free { source: 1e300, conductivity: 1e-300 }))
+  expect solve_partial(grid).flow_across_outline() fails NoValue { .. }
+
+  grid = drawn(["0#0"])
+  grid.outline = film(2.0, 1e308)
+  expect solve(grid).flow(0, 0, :right) == -1e308
+  expect solve(grid).flow_across_outline() fails Overflow {}
+}
+
+expect solve(Grid.filled(0, 3, :inactive)).flow_across_outline() == 0.0
