@@ -35,6 +35,8 @@ pub type InvalidGrid =
   | edge_value(Side)
   | edge_surface(Side)  // Any other number of a wall's.
   | outline
+  | surface(Position, Side)
+  | not_exposed(Position, Side)
 
 InvalidGrid is Shown {
   fn text(self) -> Text {
@@ -47,6 +49,10 @@ InvalidGrid is Shown {
       :edge_value(side) => "the value of the {side.name} edge isn't finite"
       :edge_surface(side) => "the surface of the {side.name} edge {has_bad_number}"
       :outline => "the surface of the outline {has_bad_number}"
+      :surface(at, side) =>
+        "the surface of the {side.name} side of ({at.x}, {at.y}) {has_bad_number}"
+      :not_exposed(at, side) =>
+        "the {side.name} side of ({at.x}, {at.y}) has a surface, but isn't exposed"
     }
   }
 }
@@ -63,6 +69,7 @@ pub type Grid {
   pub left_right: Edges = :walls(:insulated, :insulated),
   pub top_bottom: Edges = :walls(:insulated, :insulated),
   pub outline: Surface = :insulated,  // For the sides that face an inactive cell.
+  pub readonly surfaces: Map<(Position, Side), Surface> = Map(),  // Those of single sides.
 } where cells.size <= max_cells, cells.size == width * height
 
 // Makes a grid with insulated edges, whose cells are `cell_at(x, y)`.
@@ -97,6 +104,21 @@ pub fn Grid.set(edit self, x: Int, y: Int, cell: Cell) {
   @cells[y * @width + x] = cell
 }
 
+// Gives one side a surface in place of its wall's or the outline's, or with none takes it away
+// again. The side has to be exposed by the time that the grid is solved.
+pub fn Grid.set_surface(edit self, x: Int, y: Int, side: Side, surface: Surface?) {
+  require @has(x, y)
+
+  spec named = (Position { x, y }, side)
+  claim identical(@surfaces.get(named), surface)
+  claim every other: (Position, Side) {
+    other == named or identical(@surfaces.get(other), (old @surfaces).get(other))
+  }
+
+  key = (Position { x, y }, side)
+  if surface is some(own) { @surfaces[key] = own } else { @surfaces.swap_remove(key) }
+}
+
 // Where a cell is in `cells`, and in any other list that has an item for each cell.
 internal fn Grid.index_of(self, at: Position) -> Int { at.y * @width + at.x }
 
@@ -114,6 +136,9 @@ pub fn Grid.validate(self) fails InvalidGrid {
     == (are_valid(@left_right)
       and are_valid(@top_bottom)
       and is_valid_surface(@outline)
+      and (every key, surface in @surfaces {
+        is_valid_surface(surface) and @has(key.0.x, key.0.y) and @surface(key.0, key.1) is not none
+      })
       and every cell in @cells { is_valid(cell) })
 
   for side in Side.all {
@@ -123,6 +148,11 @@ pub fn Grid.validate(self) fails InvalidGrid {
   }
 
   if not @outline.has_good_numbers() { fail :outline }
+
+  for (at, side), surface in @surfaces {
+    if not @has(at.x, at.y) or @surface(at, side) is none { fail :not_exposed(at, side) }
+    if not surface.has_good_numbers() { fail :surface(at, side) }
+  }
 
   for index, cell in @cells {
     at = @position_of(index)
@@ -178,8 +208,9 @@ internal inline fn Grid.surface(self, at: Position, side: Side) -> Surface? {
 
   next = @step(at, side)
   if @get(at.x, at.y) is :inactive { return none }
-  if not @has(next.x, next.y) { return @edge(side) }
-  if @is_on_outline(at, side) { @outline } else { none }
+  if @has(next.x, next.y) and @get(next.x, next.y) is not :inactive { return none }
+  if @surfaces.get((at, side)) is some(own) { return own }
+  if @has(next.x, next.y) { @outline } else { @edge(side) }
 }
 
 // All flow passes through faces, so this alone decides what's connected to what.
@@ -357,7 +388,12 @@ pub proof fn faces_join_conductors(grid: Grid, at: Position, side: Side) {
   spec next = Position { x: x.floor_mod(grid.width), y: y.floor_mod(grid.height) }
   spec is_joined = wall is none and next != at and conducts(grid.get(next.x, next.y))
   spec is_outline = wall is none and grid.get(next.x, next.y) is :inactive
-  spec surface = if is_outline { some(grid.outline) } else { wall }
+  spec usual = if is_outline { some(grid.outline) } else { wall }
+  spec surface = if usual is not none and grid.surfaces.get((at, side)) is some(own) {
+    some(own)
+  } else {
+    usual
+  }
 
   claim if grid.get(at.x, at.y) is :inactive {
     not grid.is_on_outline(at, side) and grid.surface(at, side) is none

@@ -40,11 +40,38 @@ fn bad_surfaces() -> List<Surface> {
 test "a surface with a bad number is refused, with its place" {
   var grid = drawn([".."])
   bad = each(bad_surfaces())
+  grid.set_surface(1, 0, :top, bad)
+  expect grid.validate() fails :surface(Position { x: 1, y: 0 }, :top)
   grid.outline = each(bad, :fixed(F64.nan()))
   expect grid.validate() fails :outline
   grid.left_right = :walls(film(0.0, 1.0), bad)
   expect grid.validate() fails :edge_surface(:right)
 }
+
+test "a single side's surface is refused while that side isn't exposed" {
+  var grid = drawn([".#"])
+  grid.set_surface(0, 0, :right, each(Surface.insulated, film(1.0, 0.0)))
+  expect grid.validate() succeeds
+
+  grid.set(1, 0, each(Cell.free(Free {}), :free(Free { conductivity: 0.0 })))
+  expect grid.validate() fails :not_exposed(origin, :right)
+  grid.set_surface(0, 0, :right, none)
+  expect grid.validate() succeeds
+
+  grid.set_surface(0, 0, :top, :insulated)
+  grid.top_bottom = :wraparound
+  expect grid.validate() fails :not_exposed(origin, :top)
+}
+
+test "no side of an inactive cell is exposed" {
+  var grid = drawn(["#.", "##"])
+  side = each(Side.all)
+  grid.set_surface(0, 0, side, :fixed(1.0))
+  expect grid.validate() fails :not_exposed(origin, side)
+}
+
+expect "{InvalidGrid.not_exposed(Position { x: 2, y: 1 }, :top)}"
+  == "the top side of (2, 1) has a surface, but isn't exposed"
 
 test "a face between two materials has their harmonic mean" {
   grid = Grid.of(2, 1, (x, _) => :free(Free { conductivity: if x == 0 { 1.0 } else { 3.0 } }))

@@ -258,8 +258,8 @@ pub fn Solution.flow_across_outline(self) -> F64 fails NoValue | Overflow {
   in_range(total.value())
 }
 
-// The net flow that leaves some cells, such as what a heater of fixed cells gives off. A cell that's
-// listed twice counts once.
+// The net flow that leaves some cells, such as what a heater of fixed cells gives off. A cell
+// that's listed twice counts once.
 pub fn Solution.flow_out_of(self, cells: [Position]) -> F64 fails NoValue | Overflow {
   require every at in cells { @grid.has(at.x, at.y) }
 

@@ -35,8 +35,10 @@ pub fn is_on_outline(grid: Grid, index: Int, side: Side) -> Bool {
     and grid.cells[other] is :inactive
 }
 
-// Returns none unless the side is exposed.
+// Returns none unless the side is exposed. The grid has to be valid.
 pub fn surface_on(grid: Grid, index: Int, side: Side) -> Surface? {
+  at = Position { x: index % grid.width, y: index / grid.width }
+  if grid.surfaces.get((at, side)) is some(own) { return own }
   if is_on_outline(grid, index, side) { return grid.outline }
   if grid.cells[index] is not :inactive and step(grid, index, side) is :wall(wall) { return wall }
   none

@@ -1,6 +1,7 @@
 // Random grids, for the tests in this folder.
-import multigrid { Edge, Edges, Exchange, Fixed, Free, Grid, Position, Surface }
+import multigrid { Edge, Edges, Exchange, Fixed, Free, Grid, Position, Side, Surface }
 import random { Rng }
+import ./plain { surface_on }
 
 fn random_edge(edit rng: Rng) -> Edge {
   if rng.chance(0.25) { :fixed(rng.normal()) } else { :insulated }
@@ -54,6 +55,15 @@ fn add_surroundings(edit grid: Grid, edit rng: Rng, decades: F64) {
 
   if grid.top_bottom is :walls(_, _) {
     grid.top_bottom = :walls(random_surface(edit rng, decades), random_surface(edit rng, decades))
+  }
+
+  single_share = if rng.chance(0.5) { 0.0 } else { 0.3 * rng.float() }
+  for index, at in positions(grid) {
+    for side in Side.all {
+      if surface_on(grid, index, side) is not none and rng.chance(single_share) {
+        grid.set_surface(at.x, at.y, side, random_surface(edit rng, decades))
+      }
+    }
   }
 }
 

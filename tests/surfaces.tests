@@ -36,6 +36,25 @@ test "flow reaches the outline around a wraparound edge" {
   expect solved.flow_across_outline().is_near(6.0, 1e-6)
 }
 
+test "a single side's surface overrides the outline's" {
+  var grid = cooled_row(".#.")
+  grid.left_right = :wraparound
+  grid.set_surface(2, 0, :left, :fixed(0.0))
+  solved = solve(grid)
+  expect has_field(solved, [15.6, none, 5.2])
+  expect solved.flow_across_outline().is_near(6.0, 1e-6)
+}
+
+test "a single side's surface overrides its wall's, and its flow crosses that edge" {
+  var grid = drawn(["+", "."])
+  grid.left_right = :walls(:fixed(5.0), :insulated)
+  grid.set_surface(0, 0, :left, :insulated)
+  grid.set_surface(0, 1, :left, film(2.0, 1.0))
+  solved = solve(grid)
+  expect has_field(solved, [3.0, 2.0])
+  expect solved.flow_across(:left).is_near(1.0, 1e-6) and solved.flow_across_outline() == 0.0
+}
+
 test "a side on the outline never counts as flow across an edge" {
   var grid = cooled_row(".#")
   grid.left_right = :wraparound
