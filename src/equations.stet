@@ -11,7 +11,9 @@ pub data Anchor { node: u32, value: F64, conductance: F64 }
 
 // A node is one of the island's cells, by its rank.
 pub data Equations {
+  // Each node's own source, and then the inflows. Adding those to their nodes' would round them.
   sources: List<F64>,
+  inlets: List<u32>,  // Each inflow's node.
   // The share of its size that each source has yet to give up, which is too small for its float.
   leftover_share: F64 = 0.0,
   anchors: List<Anchor>,
@@ -25,16 +27,19 @@ pub data Equations {
 
 pub fn of_island(grid: Grid, cells: [Position], ranks: [u32]) -> Equations {
   claim identical(result.sources, grid.sources_of(cells))
-  claim result.is_insulated() == grid.insulates(cells)
+  claim identical(result.inlets, grid.inflows_of(cells, cells.size).map(inflow => inflow.0))
+  claim result.size() == cells.size and result.is_insulated() == grid.insulates(cells)
 
   // The links and anchors are the island's faces, with the conductances that `flow` uses.
   claim identical(result.network.links, links_of(grid, cells, ranks, cells.size))
   claim identical(result.anchors, anchors_of(grid, cells, cells.size))
 
   var sources = List.filled(cells.size, 0.0), links = List<Link>(), anchors = List<Anchor>()
+  var inflows = List<(u32, F64)>()
   links.reserve(2 * cells.size)
   for rank, at in cells {
     invariant sources.size == cells.size
+    invariant identical(inflows, grid.inflows_of(cells, rank))
     invariant anchors.is_empty() == grid.insulates(cells[..rank])
     invariant identical(links, links_of(grid, cells, ranks, rank))
     invariant identical(anchors, anchors_of(grid, cells, rank))
@@ -45,6 +50,7 @@ pub fn of_island(grid: Grid, cells: [Position], ranks: [u32]) -> Equations {
     for side in Side.all {
       match grid.face(at, side) {
         :closed => {}
+        :inflow(amount) => inflows.push((node, amount))
         :outside(value, conductance) => anchors.push(Anchor { node, value, conductance })
         :cell(next, conductance) => if grid.get(next.x, next.y) is :fixed(fixed) {
           anchors.push(Anchor { node, value: fixed.value, conductance })
@@ -63,7 +69,8 @@ pub fn of_island(grid: Grid, cells: [Position], ranks: [u32]) -> Equations {
   network = Network(links, grounds)
   widths = bottlenecks.find(network)
   Equations {
-    sources,
+    sources: sources + inflows.map(inflow => inflow.1),
+    inlets: inflows.map(inflow => inflow.0),
     anchors,
     pin,
     network,
@@ -78,11 +85,14 @@ fn pin_for(links: [Link]) -> Anchor? {
   Anchor { node: best.from, value: 0.0, conductance: best.conductance }
 }
 
+// How many nodes there are.
+pub fn Equations.size(self) -> Size { @network.size() }
+
 pub fn Equations.is_insulated(self) -> Bool { @anchors.is_empty() }
 
 // An insulated island's sources each give up their share of any remainder.
 pub fn Equations.evened_out(take self) -> Equations {
-  claim result.sources.size == @sources.size
+  claim result.sources.size == @sources.size and result.size() == @size()
   claim if not @is_insulated() { identical(result, self) }
 
   if @is_insulated() {
@@ -99,8 +109,25 @@ pub fn Equations.net_source(self) -> F64 { math.exact_sum(@sources) }
 // What they add up to without their signs.
 fn Equations.gross_source(self) -> F64 { math.sum_of(@sources, source => source.abs()) }
 
+// What each node's source and inflows add up to, as a float and the rest that's too small for it.
+fn Equations.gains(self) -> (List<F64>, List<F64>) {
+  var gains = copy @sources[..@size()]
+  var rests = gains.map(source => -source.abs() * @leftover_share)
+  for number, node in @inlets {
+    inflow = @sources[@size() + number]
+    sum = Wide { high: gains[node] }
+      .plus(rests[node])
+      .plus(inflow)
+      .plus(-inflow.abs() * @leftover_share)
+    gains[node] = sum.high
+    rests[node] = sum.low
+  }
+
+  (gains, rests)
+}
+
 pub data Balance {
-  imbalances: List<F64>,  // Each node's source, less the net flow out of it.
+  imbalances: List<F64>,  // Each node's source and inflows, less the net flow out of it.
   total: F64,             // Their sum, without their signs.
   residual: F64,          // NaN if the island's numbers are too large or too small for floats.
 }
@@ -111,12 +138,12 @@ pub data Balance {
 // So the other takes the gap in value that would drive each cell's imbalance through its
 // bottleneck. Cells may share a bottleneck, so it sets the gaps' sum against the range of values.
 pub fn Equations.measure(self, field: [Wide]) -> Balance {
-  require field.size == @sources.size, field.size > 0
+  require field.size == @size(), field.size > 0
 
   // The flows and their sums keep as many digits as the values do. Rounded to floats, they'd leave
   // imbalances that no cycle could remove, and a source would swallow a small leak.
-  var imbalances = copy @sources, traffic = @gross_source()
-  var lost = @sources.map(source => -source.abs() * @leftover_share)
+  var (imbalances, lost) = @gains()
+  var traffic = @gross_source()
   for link in @network.links {
     flow = field[link.from].scaled_minus(field[link.to], link.conductance)
     lost[link.from] += add_rounded(edit imbalances[link.from], -flow.high) - flow.low
@@ -155,7 +182,7 @@ pub fn Equations.measure(self, field: [Wide]) -> Balance {
   Balance { imbalances, total, residual }
 }
 
-// The highest value less the lowest, among the island's cells and the fixed values beside them.
+// The highest value less the lowest, among the island's cells and their anchors.
 fn Equations.range(self, field: [Wide]) -> F64 {
   var lowest = 0.0, highest = 0.0
   for value in field {

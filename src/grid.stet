@@ -17,15 +17,16 @@ pub type Cell = inactive | free(Free) | fixed(Fixed)
 // A way to the surroundings, which passes the coefficient times the drop to the ambient value.
 pub data Exchange { coefficient: F64, ambient: F64 }
 
-// What covers a cell's exposed side, which is half a cell from its center.
-pub type Surface = insulated | fixed(F64) | film(Exchange)
+// What covers a cell's exposed side, which is half a cell from its center. An inflow is the flow
+// that comes in there, whatever the cell's value.
+pub type Surface = insulated | fixed(F64) | film(Exchange) | inflow(F64)
 
 // Two opposite edges, with the left or top one first. One can't wrap around without the other.
 pub type Edges = wraparound | walls(Surface, Surface)
 
 // What a cell exchanges flow with on one side: a cell or a held or ambient value, and the
-// conductance on the way there.
-pub type Face = closed | cell(Position, F64) | outside(F64, F64)
+// conductance on the way there, or else just a flow that comes in.
+pub type Face = closed | cell(Position, F64) | outside(F64, F64) | inflow(F64)
 
 pub type InvalidGrid =
   | size(Int, Int)
@@ -166,7 +167,7 @@ pub fn Grid.validate(self) fails InvalidGrid {
 fn Surface.has_good_numbers(self) -> Bool {
   match self {
     :insulated => true
-    :fixed(value) => value.is_finite()
+    :fixed(number) | :inflow(number) => number.is_finite()
     :film(film) => film.has_good_numbers()
   }
 }
@@ -244,6 +245,7 @@ fn Surface.face(self, conductivity: F64) -> Face {
     } else {
       :closed
     }
+    :inflow(amount) => :inflow(amount)
   }
 }
 
@@ -280,6 +282,7 @@ spec fn is_valid_surface(surface: Surface) -> Bool {
     :insulated => true
     :fixed(value) => value.is_finite()
     :film(film) => is_valid_exchange(film)
+    :inflow(amount) => amount.is_finite()
   }
 }
 
@@ -337,7 +340,7 @@ pub spec fn Grid.free_neighbor(self, at: Position, side: Side) -> Position? {
 // that side.
 pub spec fn Grid.leads_to_fixed(self, at: Position, side: Side) -> Bool {
   @has(at.x, at.y) and match @face(at, side) {
-    :closed => false
+    :closed | :inflow(_) => false
     :outside(_, _) => true
     :cell(next, _) => @get(next.x, next.y) is :fixed(_)
   }
@@ -349,12 +352,35 @@ pub spec fn Grid.insulates(self, cells: [Position]) -> Bool {
   }
 }
 
+// Each cell's own source, and then each inflow as a source of its own.
 pub spec fn Grid.sources_of(self, cells: [Position]) -> [F64] {
+  @own_sources_of(cells) + @inflows_of(cells, cells.size).map(inflow => inflow.1)
+}
+
+pub spec fn Grid.own_sources_of(self, cells: [Position]) -> [F64] {
   cells.map(at => if @has(at.x, at.y) and @get(at.x, at.y) is :free(free) {
     free.source
   } else {
     0.0
   })
+}
+
+// The inflows of the first `count` cells, each after its cell's rank.
+pub spec fn Grid.inflows_of(self, cells: [Position], count: Int) -> [(u32, F64)] {
+  claim result.size <= if 0 <= count <= 1 << 32 { 4 * count } else { 0 }
+  decreases count
+
+  rank = u32.of(count - 1) else return []
+  at = cells.get(rank) else return []
+  @inflows_of(cells, rank)
+    + @inflow_at(rank, at, :left)
+    + @inflow_at(rank, at, :right)
+    + @inflow_at(rank, at, :top)
+    + @inflow_at(rank, at, :bottom)
+}
+
+spec fn Grid.inflow_at(self, rank: u32, at: Position, side: Side) -> [(u32, F64)] {
+  if @has(at.x, at.y) and @face(at, side) is :inflow(amount) { [(rank, amount)] } else { [] }
 }
 
 pub spec fn Side.opposite(self) -> Side {
@@ -377,8 +403,8 @@ pub proof fn faces_are_mutual(grid: Grid, at: Position, side: Side) {
   }
 }
 
-// A cell that conducts has a face to each neighbor that does too, and through a held surface or a
-// film. There are no others.
+// A cell that conducts has a face to each neighbor that does too, and through a held surface, a
+// film or an inflow. There are no others.
 pub proof fn faces_join_conductors(grid: Grid, at: Position, side: Side) {
   require grid.has(at.x, at.y)
 
@@ -405,7 +431,8 @@ pub proof fn faces_join_conductors(grid: Grid, at: Position, side: Side) {
   claim not conducts(grid.get(at.x, at.y)) or match grid.face(at, side) {
     :cell(other, _) => is_joined and other == next
     :outside(value, _) => identical(value_beyond(surface), some(value))
-    :closed => not is_joined and value_beyond(surface) is none
+    :inflow(amount) => surface is some(:inflow(given)) and identical(given, amount)
+    :closed => not is_joined and value_beyond(surface) is none and surface is not some(:inflow(_))
   }
 }
 

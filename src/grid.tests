@@ -34,7 +34,8 @@ test "a bad number is refused, with its place" {
 
 fn bad_surfaces() -> List<Surface> {
   not_finite = [F64.nan(), F64.infinity(), -F64.infinity()]
-  not_finite.flat_map(bad => [film(bad, 0.0), film(1.0, bad), film(0.0, bad)]) + [film(-1.0, 0.0)]
+  not_finite.flat_map(bad => [film(bad, 0.0), film(1.0, bad), film(0.0, bad), :inflow(bad)])
+    + [film(-1.0, 0.0)]
 }
 
 test "a surface with a bad number is refused, with its place" {

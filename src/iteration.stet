@@ -53,12 +53,12 @@ pub fn Outcome.has_values(self) -> Bool { self is :converged | :out_of_cycles }
 pub data Attempt { outcome: Outcome, field: List<Wide>, residuals: List<F64> }
 
 pub fn solve(take equations: Equations, options: Options) -> Attempt {
-  require equations.sources.size > 0
+  require equations.size() > 0
 
   claim (result.outcome is :unsolvable)
     == (equations.anchors.is_empty()
       and not sources.are_balanced(equations.sources, options.balance_tolerance))
-  claim result.field.size == if result.outcome is :unsolvable { 0 } else { equations.sources.size }
+  claim result.field.size == if result.outcome is :unsolvable { 0 } else { equations.size() }
   claim (result.outcome is :converged) == ends_within(result.residuals, options.tolerance)
   claim if result.outcome is not :unsolvable {
     identical(result.residuals.last(), residual_of(equations, result.field))
@@ -82,13 +82,13 @@ pub spec fn ends_within(residuals: [F64], tolerance: F64) -> Bool {
 }
 
 fn iterate(equations: Equations, options: Options) -> Attempt {
-  claim result.outcome is not :unsolvable and result.field.size == equations.sources.size
+  claim result.outcome is not :unsolvable and result.field.size == equations.size()
   claim (result.outcome is :converged) == ends_within(result.residuals, options.tolerance)
   claim identical(result.residuals.last(), some(equations.measure(result.field).residual))
 
   // Starting at a fixed value makes the result independent of an offset, and exact if it's level.
   start = equations.anchors.max_by(anchor => anchor.conductance)?.value else 0.0
-  var field = List.filled(equations.sources.size, Wide { high: start })
+  var field = List.filled(equations.size(), Wide { high: start })
   var residuals = List<F64>(), pinned_at = Wide { high: 0.0 }
 
   var hierarchy = Hierarchy(equations.network), search = Search(field.size)

@@ -14,7 +14,7 @@ pub data Island {
   // Whether no flow can pass to a fixed cell, or a held or ambient value. Its level is then
   // arbitrary, and its mean is set to 0.
   is_insulated: Bool,
-  net_source: F64,
+  net_source: F64,  // The sum of its sources and inflows.
   // `residuals[n]` is the residual after n cycles. An unsolvable island has none.
   residuals: List<F64>,
 }
@@ -197,6 +197,7 @@ pub fn Solution.flow(self, x: Int, y: Int, side: Side) -> F64 fails NoValue | Ov
   spec own = @wide_value(y * @grid.width + x)
   spec expected = match @grid.face(Position { x, y }, side) {
     :closed => some(0.0)
+    :inflow(amount) => some(-amount)
     :outside(value, conductance) => flow_between(own, Wide { high: value }, conductance)
     :cell(next, conductance) => flow_between(own, @wide_value(@grid.index_of(next)), conductance)
   }
@@ -204,7 +205,7 @@ pub fn Solution.flow(self, x: Int, y: Int, side: Side) -> F64 fails NoValue | Ov
   claim if succeeds { identical(some(result), expected) }
   claim (fails Overflow) == (expected is some(flow) and not flow.is_finite())
   claim (fails NoValue) == match @grid.face(Position { x, y }, side) {
-    :closed => false
+    :closed | :inflow(_) => false
     :outside(_, _) => @value(x, y) is none
     :cell(next, _) => @value(x, y) is none or @value(next.x, next.y) is none
   }
@@ -212,6 +213,7 @@ pub fn Solution.flow(self, x: Int, y: Int, side: Side) -> F64 fails NoValue | Ov
   at = Position { x, y }
   in_range(match @grid.face(at, side) {
     :closed => 0.0
+    :inflow(amount) => -amount
     :outside(value, conductance) => conductance * @needed_value(at).minus(Wide { high: value })
     :cell(next, conductance) => conductance * @needed_value(at).minus(@needed_value(next))
   })

@@ -39,7 +39,7 @@ pub fn errors_on(cells: [Position], solved: Solution, expected: PlainSolution) -
     // A float can't be closer than its last digit.
     value_error = max(value_error, (value - level.rounded).abs() - F64.epsilon() * value.abs())
 
-    traffic += plain.source(grid, index).abs()
+    traffic += math.sum_of(plain.gains(grid, index), gain => gain.abs())
     for side in Side.all {
       flow = expected.flow(index, side) else panic("the plain solver has no flow")
       other = contact(grid, index, side)
@@ -58,7 +58,7 @@ pub fn errors_on(cells: [Position], solved: Solution, expected: PlainSolution) -
 }
 
 // Works out an island's residual as README.md defines it, to see if that's the last one reported.
-// If the island is insulated, its sources have to add up to exactly 0.
+// If the island is insulated, its sources and inflows have to add up to exactly 0.
 pub fn has_true_residual(island: Island, solved: Solution) -> Bool {
   reported = island.residuals.last() else return false
   grid = solved.grid
@@ -69,7 +69,7 @@ pub fn has_true_residual(island: Island, solved: Solution) -> Bool {
   for rank, at in cells {
     var imbalance = ExactSum(), rounding = 0.0
     imbalance.add(plain.source(grid, members[rank]))
-    traffic += imbalance.value().abs()
+    traffic += math.sum_of(plain.gains(grid, members[rank]), gain => gain.abs())
     levels.push(Precise(solved.value(at.x, at.y) else panic("the package has no value")))
     for side in Side.all {
       flow = solved.flow(at.x, at.y, side)
@@ -115,7 +115,8 @@ pub fn flows_follow_values(cells: [Position], solved: Solution) -> Bool {
 fn flow_follows_values(at: Position, side: Side, solved: Solution) -> Bool {
   grid = solved.grid
   flow = solved.flow(at.x, at.y, side) catch _ { return false }
-  other = contact(grid, at.y * grid.width + at.x, side) else return flow == 0.0
+  index = at.y * grid.width + at.x
+  other = contact(grid, index, side) else return flow == -plain.inflow(grid, index, side)
   beyond = if other.cell is some(next) {
     solved.value(next % grid.width, next / grid.width)
   } else {

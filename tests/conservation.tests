@@ -2,10 +2,10 @@
 import math
 import multigrid { Free, Grid, Options, Position, Side, solve, solve_partial }
 import random { Rng }
-import ./plain { is_on_outline, solve_plainly, source }
+import ./plain { is_on_outline, solve_plainly, source, surface_on }
 import ./samples { positions, random_grid }
 
-// Takes the sources off any island that's unsolvable, so that every flow exists.
+// Takes the sources and inflows off any island that's unsolvable, so that every flow exists.
 fn solvable_grid(edit rng: Rng, longest_side: Int, decades: F64, is_cooled: Bool) -> Grid {
   var grid = random_grid(edit rng, longest_side, decades, is_cooled)
   for island in solve_plainly(grid).islands {
@@ -13,6 +13,11 @@ fn solvable_grid(edit rng: Rng, longest_side: Int, decades: F64, is_cooled: Bool
     for at in island.cells {
       :free(free) = grid.get(at.x, at.y) else panic("an island has only free cells")
       grid.set(at.x, at.y, :free(Free { ..free, source: 0.0 }))
+      for side in Side.all {
+        if surface_on(grid, at.y * grid.width + at.x, side) is some(:inflow(_)) {
+          grid.set_surface(at.x, at.y, side, :insulated)
+        }
+      }
     }
   }
 

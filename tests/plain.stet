@@ -77,19 +77,30 @@ pub fn source(grid: Grid, index: Int) -> F64 {
   if grid.cells[index] is :free(free) { free.source } else { 0.0 }
 }
 
-pub data PlainIsland { cells: List<Position>, is_insulated: Bool, is_solvable: Bool }
+// It's 0 for any other kind of side.
+pub fn inflow(grid: Grid, index: Int, side: Side) -> F64 {
+  if conductivity(grid.cells[index]) == 0.0 { return 0.0 }
+  if surface_on(grid, index, side) is some(:inflow(amount)) { amount } else { 0.0 }
+}
+
+// A cell's source, and each of its inflows.
+pub fn gains(grid: Grid, index: Int) -> List<F64> {
+  [source(grid, index)] + Side.all.map(side => inflow(grid, index, side))
+}
+
+pub data PlainIsland { cells: List<Position>, is_insulated: Bool, is_solvable: Bool, net: F64 }
 pub data PlainSolution { grid: Grid, values: List<Precise?>, islands: List<PlainIsland> }
 
 pub fn PlainSolution.field(self) -> List<F64?> { @values.map(value => value?.rounded) }
 
 // Returns none if a value that it needs is missing.
 pub fn PlainSolution.flow(self, index: Int, side: Side) -> F64? {
-  other = contact(@grid, index, side) else return 0.0
+  other = contact(@grid, index, side) else return -inflow(@grid, index, side)
   beyond = if other.cell is some(next) { try @values[next] } else { Precise(try other.fixed_value) }
   other.conductance * (try @values[index]).minus(beyond).rounded
 }
 
-// An insulated island's sources have to be numbers that add up without rounding.
+// An insulated island's sources and inflows have to be numbers that add up without rounding.
 pub fn solve_plainly(grid: Grid) -> PlainSolution {
   var values = List.filled<Precise?>(grid.cells.size, none), islands = List<PlainIsland>()
   var seen = Set<Int>()
@@ -102,7 +113,7 @@ pub fn solve_plainly(grid: Grid) -> PlainSolution {
     is_insulated =
       members.all(member => contacts(grid, member).all(other => other.fixed_value is none))
     var net = 0.0
-    for member in members { net += source(grid, member) }
+    for gain in members.flat_map(member => gains(grid, member)) { net += gain }
     is_solvable = not is_insulated or net == 0.0
     if is_solvable {
       found = eliminate(grid, members)
@@ -111,7 +122,7 @@ pub fn solve_plainly(grid: Grid) -> PlainSolution {
     }
 
     cells = members.map(member => Position { x: member % grid.width, y: member / grid.width })
-    islands.push(PlainIsland { cells, is_insulated, is_solvable })
+    islands.push(PlainIsland { cells, is_insulated, is_solvable, net })
   }
 
   PlainSolution { grid, values, islands }
@@ -152,7 +163,8 @@ fn Row.add_link(edit self, cell: Int, conductance: Precise) {
 }
 
 fn row_for(grid: Grid, index: Int) -> Row {
-  var row = Row { links: Map(), to_fixed: Precise {}, load: Precise(source(grid, index)) }
+  var row = Row { links: Map(), to_fixed: Precise {}, load: Precise {} }
+  for gain in gains(grid, index) { row.load = row.load.plus(Precise(gain)) }
   for other in contacts(grid, index) {
     conductance = Precise(other.conductance)
     if other.fixed_value is some(value) {

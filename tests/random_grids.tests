@@ -11,8 +11,8 @@ test "the islands and the field agree with a plain solver's" (seed: u32) {
     plain = solve_plainly(grid)
     solved = solve_partial(grid, Options { tolerance: 1e-12 })
 
-    expect solved.islands.map(island => (island.cells, island.is_insulated))
-      == plain.islands.map(island => (island.cells, island.is_insulated))
+    expect solved.islands.map(island => (island.cells, island.is_insulated, island.net_source))
+      == plain.islands.map(island => (island.cells, island.is_insulated, island.net))
     for number, island in solved.islands {
       expect island.outcome
         == if plain.islands[number].is_solvable { :converged } else { :unsolvable }

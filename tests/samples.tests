@@ -44,6 +44,7 @@ fn random_exchange(edit rng: Rng, decades: F64) -> Exchange {
 }
 
 pub fn random_surface(edit rng: Rng, decades: F64) -> Surface {
+  if rng.chance(0.25) { return :inflow(F64(rng.between(-1, 1))) }
   if rng.chance(0.4) { :film(random_exchange(edit rng, decades)) } else { random_edge(edit rng) }
 }
 
