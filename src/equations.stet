@@ -1,5 +1,5 @@
 // One island's equations on the finest grid, and how far a field is from meeting them.
-import math
+import math { ExactSum }
 import ./bottlenecks
 import ./grid { Grid, Position, Side }
 import ./network { Link, Network }
@@ -121,6 +121,21 @@ fn Equations.gains(self) -> (List<F64>, List<F64>) {
       .plus(-inflow.abs() * @leftover_share)
     gains[node] = sum.high
     rests[node] = sum.low
+  }
+
+  // Evening out leaves a remainder in the sources' 32nd digit. If they cancel within their cells,
+  // that can be all that's left, and no field would balance it. So the largest one's node takes it.
+  if @is_insulated() and not @inlets.is_empty() {
+    largest = @sources.find_max_by(source => source.abs()) else panic("an inflow is a source")
+    taker = if largest < @size() { largest } else { Int(@inlets[largest - @size()]) }
+    var others = ExactSum()
+    for node, gain in gains {
+      if node != taker { others.add_all([-gain, -rests[node]]) }
+    }
+
+    gains[taker] = others.value()
+    others.add(-gains[taker])
+    rests[taker] = others.value()
   }
 
   (gains, rests)

@@ -1,5 +1,6 @@
 // Sides that pass a given flow, which counts as a source.
 import multigrid { Fixed, Free, Grid, Options, Position, Surface, Unsolvable, solve, solve_partial }
+import random
 import ../src/pictures { drawn, film }
 import ./comparison { has_field }
 
@@ -59,4 +60,24 @@ test "an inflow isn't rounded away beside its cell's source" {
   var grid = drawn(["0o+-"])
   grid.set_surface(2, 0, :top, :inflow(1e-17))
   expect solve(grid).value(1, 0) is some(value) and value.is_near(0.05, 1e-7)
+}
+
+test "a strip whose cells each pass on their own source is level, however that rounds" (seed: u32) {
+  var rng = random.new(seed)
+  (top, bottom) = each((0.1, 0.2), (rng.normal(), rng.normal()))
+  source = each(0.0, 1e-13) * top - (top + bottom)
+  var grid = Grid.filled(each(1, 2, 30), 1, :free(Free { source }))
+  grid.top_bottom = :walls(:inflow(top), :inflow(bottom))
+  expect solve(grid).field().all(value => value is some(level) and level.abs() < 1e-25)
+}
+
+test "what rounding leaves in one cell doesn't disturb faint sources in others" {
+  faint = each(0.0, 1e-15, 1e-30)
+  sources = [faint, -faint, -0.3]
+  var grid = Grid.of(3, 1, (x, _) => :free(Free { source: sources[x] }))
+  grid.set_surface(2, 0, :top, :inflow(0.1))
+  grid.set_surface(2, 0, :bottom, :inflow(0.2))
+  solved = solve(grid)
+  expect solved.flow(0, 0, :right).is_near(faint, 1e-7 * faint)
+  expect solved.flow(1, 0, :right).is_near(0.0, 1e-7 * faint)
 }
