@@ -6,7 +6,7 @@ import ./network { Link, Network }
 import ./sources as sourcing
 import ./wide { Wide, add_rounded }
 
-// A face between one of the island's cells and a fixed cell, or a held or ambient value.
+// A face or a leak that ties one of the island's cells to a fixed cell, or a held or ambient value.
 pub data Anchor { node: u32, value: F64, conductance: F64 }
 
 // A node is one of the island's cells, by its rank.
@@ -30,7 +30,8 @@ pub fn of_island(grid: Grid, cells: [Position], ranks: [u32]) -> Equations {
   claim identical(result.inlets, grid.inflows_of(cells, cells.size).map(inflow => inflow.0))
   claim result.size() == cells.size and result.is_insulated() == grid.insulates(cells)
 
-  // The links and anchors are the island's faces, with the conductances that `flow` uses.
+  // The links and anchors are the island's faces and leaks, with the conductances that `flow` and
+  // `leak` use.
   claim identical(result.network.links, links_of(grid, cells, ranks, cells.size))
   claim identical(result.anchors, anchors_of(grid, cells, cells.size))
 
@@ -58,6 +59,10 @@ pub fn of_island(grid: Grid, cells: [Position], ranks: [u32]) -> Equations {
           links.push(Link { from: node, to: ranks[grid.index_of(next)], conductance })
         }
       }
+    }
+
+    if grid.open_leak(at) is some(leak) {
+      anchors.push(Anchor { node, value: leak.ambient, conductance: leak.coefficient })
     }
   }
 
@@ -241,7 +246,7 @@ spec fn link_at(grid: Grid, ranks: [u32], node: u32, at: Position, side: Side) -
   if to > node { [Link { from: node, to, conductance }] } else { [] }
 }
 
-// The faces between the first `count` cells and what's fixed.
+// The faces between the first `count` cells and what's fixed, and their leaks.
 spec fn anchors_of(grid: Grid, cells: [Position], count: Int) -> [Anchor] {
   decreases count
 
@@ -252,6 +257,12 @@ spec fn anchors_of(grid: Grid, cells: [Position], count: Int) -> [Anchor] {
     + anchor_at(grid, node, at, :right)
     + anchor_at(grid, node, at, :top)
     + anchor_at(grid, node, at, :bottom)
+    + leak_at(grid, node, at)
+}
+
+spec fn leak_at(grid: Grid, node: u32, at: Position) -> [Anchor] {
+  if not grid.has_leak(at) { return [] }
+  [Anchor { node, value: grid.leaks[at].ambient, conductance: grid.leaks[at].coefficient }]
 }
 
 spec fn anchor_at(grid: Grid, node: u32, at: Position, side: Side) -> [Anchor] {

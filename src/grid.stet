@@ -38,6 +38,7 @@ pub type InvalidGrid =
   | outline
   | surface(Position, Side)
   | not_exposed(Position, Side)
+  | leak(Position)
 
 InvalidGrid is Shown {
   fn text(self) -> Text {
@@ -54,6 +55,7 @@ InvalidGrid is Shown {
         "the surface of the {side.name} side of ({at.x}, {at.y}) {has_bad_number}"
       :not_exposed(at, side) =>
         "the {side.name} side of ({at.x}, {at.y}) has a surface, but isn't exposed"
+      :leak(at) => "the leak at ({at.x}, {at.y}) {has_bad_number}"
     }
   }
 }
@@ -71,7 +73,13 @@ pub type Grid {
   pub top_bottom: Edges = :walls(:insulated, :insulated),
   pub outline: Surface = :insulated,  // For the sides that face an inactive cell.
   pub readonly surfaces: Map<(Position, Side), Surface> = Map(),  // Those of single sides.
+  // These are kept beside the cells, so that a grid without any takes no room for them.
+  pub readonly leaks: Map<Position, Exchange> = Map(),
 } where cells.size <= max_cells, cells.size == width * height
+  // Only an active cell has a leak.
+  claim every at, _ in @leaks {
+    0 <= at.x < @width and 0 <= at.y < @height and @cells[at.y * @width + at.x] is not :inactive
+  }
 
 // Makes a grid with insulated edges, whose cells are `cell_at(x, y)`.
 pub fn Grid.of(width: Int, height: Int, cell_at: fn(Int, Int) -> Cell) -> Grid fails InvalidGrid {
@@ -96,13 +104,34 @@ pub fn Grid.get(self, x: Int, y: Int) -> Cell {
   @cells[y * @width + x]
 }
 
+// The cell keeps any leak that it has, unless it becomes inactive.
 pub fn Grid.set(edit self, x: Int, y: Int, cell: Cell) {
   require @has(x, y)
 
   claim identical(@get(x, y), cell)
   claim every index, was in old @cells { index == y * @width + x or identical(@cells[index], was) }
+  claim every at: Position {
+    (at == Position { x, y } and cell is :inactive)
+      or identical(@leaks.get(at), (old @leaks).get(at))
+  }
 
+  if cell is :inactive { @leaks.swap_remove(Position { x, y }) }
   @cells[y * @width + x] = cell
+}
+
+// Lets a cell lose flow out of the plane, or with none stops it. An inactive cell holds no numbers,
+// so this does nothing to one.
+pub fn Grid.set_leak(edit self, x: Int, y: Int, leak: Exchange?) {
+  require @has(x, y)
+
+  claim if @get(x, y) is not :inactive { identical(@leaks.get(Position { x, y }), leak) }
+  claim every other: Position {
+    other == Position { x, y } or identical(@leaks.get(other), (old @leaks).get(other))
+  }
+
+  at = Position { x, y }
+  if @get(x, y) is :inactive { return }
+  if leak is some(own) { @leaks[at] = own } else { @leaks.swap_remove(at) }
 }
 
 // Gives one side a surface in place of its wall's or the outline's, or with none takes it away
@@ -140,6 +169,7 @@ pub fn Grid.validate(self) fails InvalidGrid {
       and (every key, surface in @surfaces {
         is_valid_surface(surface) and @has(key.0.x, key.0.y) and @surface(key.0, key.1) is not none
       })
+      and (every _, leak in @leaks { is_valid_exchange(leak) })
       and every cell in @cells { is_valid(cell) })
 
   for side in Side.all {
@@ -153,6 +183,10 @@ pub fn Grid.validate(self) fails InvalidGrid {
   for (at, side), surface in @surfaces {
     if not @has(at.x, at.y) or @surface(at, side) is none { fail :not_exposed(at, side) }
     if not surface.has_good_numbers() { fail :surface(at, side) }
+  }
+
+  for at, leak in @leaks {
+    if not leak.has_good_numbers() { fail :leak(at) }
   }
 
   for index, cell in @cells {
@@ -214,7 +248,13 @@ internal inline fn Grid.surface(self, at: Position, side: Side) -> Surface? {
   if @has(next.x, next.y) { @outline } else { @edge(side) }
 }
 
-// All flow passes through faces, so this alone decides what's connected to what.
+// A cell's leak, if it has one that can pass any flow.
+internal fn Grid.open_leak(self, at: Position) -> Exchange? {
+  leak = try @leaks.get(at)
+  if leak.coefficient > 0.0 { leak } else { none }
+}
+
+// All flow in the plane passes through faces, so this alone decides what's connected to what.
 internal inline fn Grid.face(self, at: Position, side: Side) -> Face {
   require @has(at.x, at.y)
 
@@ -346,9 +386,13 @@ pub spec fn Grid.leads_to_fixed(self, at: Position, side: Side) -> Bool {
   }
 }
 
+pub spec fn Grid.has_leak(self, at: Position) -> Bool {
+  @leaks.get(at) is some(leak) and leak.coefficient > 0.0
+}
+
 pub spec fn Grid.insulates(self, cells: [Position]) -> Bool {
   every at in cells {
-    every side in Side.all { not @leads_to_fixed(at, side) }
+    not @has_leak(at) and every side in Side.all { not @leads_to_fixed(at, side) }
   }
 }
 

@@ -64,6 +64,29 @@ test "a single side's surface is refused while that side isn't exposed" {
   expect grid.validate() fails :not_exposed(origin, :top)
 }
 
+test "a leak with a bad number is refused, with its place" {
+  var grid = drawn([each("..", ".5")])
+  (coefficient, ambient) =
+    each((-1.0, 0.0), (F64.infinity(), 0.0), (F64.nan(), 0.0), (0.0, F64.nan()))
+  grid.set_leak(1, 0, Exchange { coefficient, ambient })
+  expect grid.validate() fails :leak(Position { x: 1, y: 0 })
+  grid.set_leak(1, 0, none)
+  expect grid.validate() succeeds
+}
+
+test "a cell keeps its leak until it's inactive, and then takes none" {
+  leak = Exchange { coefficient: 1.0, ambient: 2.0 }
+  var grid = drawn(["."])
+  grid.set_leak(0, 0, leak)
+  grid.set(0, 0, :fixed(Fixed { value: 3.0 }))
+  expect grid.leaks.get(origin) == leak
+
+  grid.set(0, 0, :inactive)
+  expect grid.leaks.is_empty()
+  grid.set_leak(0, 0, leak)
+  expect grid.leaks.is_empty()
+}
+
 test "no side of an inactive cell is exposed" {
   var grid = drawn(["#.", "##"])
   side = each(Side.all)

@@ -219,6 +219,40 @@ pub fn Solution.flow(self, x: Int, y: Int, side: Side) -> F64 fails NoValue | Ov
   })
 }
 
+// The flow that a cell loses out of the plane, which is negative if it gains.
+pub fn Solution.leak(self, x: Int, y: Int) -> F64 fails NoValue | Overflow {
+  require @grid.has(x, y)
+
+  claim if succeeds { result.is_finite() }
+  claim if @grid.get(x, y) is :inactive { succeeds and result == 0.0 }
+
+  spec expected = match @grid.leaks.get(Position { x, y }) {
+    some(given) if given.coefficient > 0.0 => flow_between(
+      @wide_value(y * @grid.width + x),
+      Wide { high: given.ambient },
+      given.coefficient,
+    )
+    else => some(0.0)
+  }
+
+  claim if succeeds { identical(some(result), expected) }
+  claim (fails Overflow) == (expected is some(flow) and not flow.is_finite())
+  claim (fails NoValue) == (@grid.has_leak(Position { x, y }) and @value(x, y) is none)
+
+  at = Position { x, y }
+  leak = @grid.open_leak(at) else return 0.0
+  in_range(leak.coefficient * @needed_value(at).minus(Wide { high: leak.ambient }))
+}
+
+// What all the cells lose out of the plane, the fixed ones included.
+pub fn Solution.total_leak(self) -> F64 fails NoValue | Overflow {
+  claim if succeeds { result.is_finite() }
+
+  var total = ExactSum()
+  for at, _ in @grid.leaks { total.add(@leak(at.x, at.y)) }
+  in_range(total.value())
+}
+
 fn Solution.needed_value(self, cell: Position) -> Wide fails NoValue {
   @wide_value(@grid.index_of(cell)) else fail NoValue { cell }
 }
@@ -260,8 +294,8 @@ pub fn Solution.flow_across_outline(self) -> F64 fails NoValue | Overflow {
   in_range(total.value())
 }
 
-// The net flow that leaves some cells, such as what a heater of fixed cells gives off. A cell
-// that's listed twice counts once.
+// The net flow that leaves some cells through their sides and leaks, such as what a heater of fixed
+// cells gives off. A cell that's listed twice counts once.
 pub fn Solution.flow_out_of(self, cells: [Position]) -> F64 fails NoValue | Overflow {
   require every at in cells { @grid.has(at.x, at.y) }
 
@@ -271,6 +305,7 @@ pub fn Solution.flow_out_of(self, cells: [Position]) -> F64 fails NoValue | Over
   var total = ExactSum()
   for at in Set.of(cells) {
     for side in Side.all { total.add(@flow(at.x, at.y, side)) }
+    total.add(@leak(at.x, at.y))
   }
 
   in_range(total.value())

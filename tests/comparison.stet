@@ -1,7 +1,7 @@
 // Judges a solution by just the values and flows that a caller can ask for.
 import math { ExactSum }
 import multigrid { Grid, Island, Position, Side, Solution }
-import ./plain { PlainSolution, contact, contacts }
+import ./plain { Contact, PlainSolution, contact, contacts, leak_contact }
 import ./precise { Precise }
 
 // Whether it has just these values, row by row, to six places.
@@ -13,6 +13,17 @@ pub fn has_field(solved: Solution, expected: [F64?]) -> Bool {
 pub fn is_about(found: F64?, expected: F64?) -> Bool {
   (some(a), some(b)) = (found, expected) else return found == expected
   a.is_near(b, 1e-6)
+}
+
+// A way out of a cell is one of its sides, or none for its leak.
+const ways: [Side?] = [:left, :right, :top, :bottom, none]
+
+fn flow_through(solved: Solution, at: Position, way: Side?) -> F64 {
+  if way is some(side) { solved.flow(at.x, at.y, side) } else { solved.leak(at.x, at.y) }
+}
+
+fn contact_through(grid: Grid, index: Int, way: Side?) -> Contact? {
+  if way is some(side) { contact(grid, index, side) } else { leak_contact(grid, index) }
 }
 
 pub data Errors {
@@ -40,13 +51,14 @@ pub fn errors_on(cells: [Position], solved: Solution, expected: PlainSolution) -
     value_error = max(value_error, (value - level.rounded).abs() - F64.epsilon() * value.abs())
 
     traffic += math.sum_of(plain.gains(grid, index), gain => gain.abs())
-    for side in Side.all {
-      flow = expected.flow(index, side) else panic("the plain solver has no flow")
-      other = contact(grid, index, side)
+    for way in ways {
+      plain_flow = if way is some(side) { expected.flow(index, side) } else { expected.leak(index) }
+      flow = plain_flow else panic("the plain solver has no flow")
+      other = contact_through(grid, index, way)
 
       // Nor can the plain solver's flow be closer than the last digits of its values allow.
       blur = 1e-30 * value.abs() * (other?.conductance else 0.0)
-      flow_error = max(flow_error, (solved.flow(at.x, at.y, side) - flow).abs() - blur)
+      flow_error = max(flow_error, (flow_through(solved, at, way) - flow).abs() - blur)
       if other?.fixed_value is some(fixed_value) {
         traffic += flow.abs()
         levels.push(Precise(fixed_value))
@@ -71,11 +83,11 @@ pub fn has_true_residual(island: Island, solved: Solution) -> Bool {
     imbalance.add(plain.source(grid, members[rank]))
     traffic += math.sum_of(plain.gains(grid, members[rank]), gain => gain.abs())
     levels.push(Precise(solved.value(at.x, at.y) else panic("the package has no value")))
-    for side in Side.all {
-      flow = solved.flow(at.x, at.y, side)
+    for way in ways {
+      flow = flow_through(solved, at, way)
       imbalance.add(-flow)
       rounding += 2.0 * F64.epsilon() * flow.abs()
-      if contact(grid, members[rank], side)?.fixed_value is some(fixed_value) {
+      if contact_through(grid, members[rank], way)?.fixed_value is some(fixed_value) {
         traffic += flow.abs()
         levels.push(Precise(fixed_value))
       }
@@ -109,14 +121,15 @@ fn Misfit.residual(self, traffic: F64, value_range: F64) -> F64 {
 // Whether each flow out of these cells is its conductance times the drop in value, as far as the
 // values' last digits can show. With a true residual, that makes the values a solution too.
 pub fn flows_follow_values(cells: [Position], solved: Solution) -> Bool {
-  cells.all(at => Side.all.all(side => flow_follows_values(at, side, solved)))
+  cells.all(at => ways.all(way => flow_follows_values(at, way, solved)))
 }
 
-fn flow_follows_values(at: Position, side: Side, solved: Solution) -> Bool {
+fn flow_follows_values(at: Position, way: Side?, solved: Solution) -> Bool {
   grid = solved.grid
-  flow = solved.flow(at.x, at.y, side) catch _ { return false }
+  flow = flow_through(solved, at, way) catch _ { return false }
   index = at.y * grid.width + at.x
-  other = contact(grid, index, side) else return flow == -plain.inflow(grid, index, side)
+  inflow = if way is some(side) { plain.inflow(grid, index, side) } else { 0.0 }
+  other = contact_through(grid, index, way) else return flow == -inflow
   beyond = if other.cell is some(next) {
     solved.value(next % grid.width, next / grid.width)
   } else {

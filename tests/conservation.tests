@@ -46,7 +46,7 @@ test "what leaves a cell is exactly what enters its neighbor" (seed: u32) {
   }
 }
 
-test "the edges, the outline and the fixed cells take away just what the sources add" (seed: u32) {
+test "the edges, outline, leaks and fixed cells take away just what the sources add" (seed: u32) {
   var rng = random.new(seed)
   is_cooled = each(false, true)
   for decades in [0.0, 3.0, 6.0] {
@@ -57,11 +57,16 @@ test "the edges, the outline and the fixed cells take away just what the sources
 
     sources = List.filled_by(grid.cells.size, index => source(grid, index))
     fixed_cells = positions(grid).filter(at => grid.get(at.x, at.y) is :fixed(_))
-    var taken: List<F64> = [-solved.flow_out_of(fixed_cells), solved.flow_across_outline()]
+    var taken: List<F64> = [
+      -solved.flow_out_of(fixed_cells),
+      solved.flow_across_outline(),
+      solved.total_leak(),
+    ]
     for edge in Side.all { taken.push(solved.flow_across(edge)) }
 
     var traffic = math.sum_of(sources, added => added.abs())
     for index, at in positions(grid) {
+      traffic += solved.leak(at.x, at.y).abs()
       for side in Side.all {
         if fixed_cells.has(at) or is_on_edge(grid, at, side) or is_on_outline(grid, index, side) {
           traffic += solved.flow(at.x, at.y, side).abs()
@@ -80,9 +85,15 @@ test "the flows across faces, edges and outlines agree with a plain solver's" (s
   expected = solve_plainly(grid)
 
   var across = [0.0; 4], across_outline = 0.0, chosen = List<Position>(), out_of_chosen = 0.0
+  var leaked = 0.0
   for index, at in positions(grid) {
     is_chosen = rng.chance(0.5)
     if is_chosen { chosen.push(at) }
+
+    leak = expected.leak(index) else panic("every island is solvable")
+    expect solved.leak(at.x, at.y).is_near(leak, 1e-9)
+    leaked += leak
+    if is_chosen { out_of_chosen += leak }
     for side in Side.all {
       flow = expected.flow(index, side) else panic("every island is solvable")
       expect solved.flow(at.x, at.y, side).is_near(flow, 1e-9)
@@ -101,5 +112,6 @@ test "the flows across faces, edges and outlines agree with a plain solver's" (s
   }
 
   expect solved.flow_across_outline().is_near(across_outline, 1e-9)
+  expect solved.total_leak().is_near(leaked, 1e-9)
   expect solved.flow_out_of(chosen).is_near(out_of_chosen, 1e-9)
 }

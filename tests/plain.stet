@@ -69,8 +69,16 @@ fn contact_through(surface: Surface, half: F64) -> Contact? {
   Contact { cell: none, fixed_value: value, conductance: 1.0 / resistance }
 }
 
+pub fn leak_contact(grid: Grid, index: Int) -> Contact? {
+  leak = try grid.leaks.get(Position { x: index % grid.width, y: index / grid.width })
+  if leak.coefficient == 0.0 { return none }
+  Contact { cell: none, fixed_value: leak.ambient, conductance: leak.coefficient }
+}
+
 pub fn contacts(grid: Grid, index: Int) -> List<Contact> {
-  Side.all.filter_map(side => contact(grid, index, side))
+  var found = Side.all.filter_map(side => contact(grid, index, side))
+  if leak_contact(grid, index) is some(leak) { found.push(leak) }
+  found
 }
 
 pub fn source(grid: Grid, index: Int) -> F64 {
@@ -98,6 +106,11 @@ pub fn PlainSolution.flow(self, index: Int, side: Side) -> F64? {
   other = contact(@grid, index, side) else return -inflow(@grid, index, side)
   beyond = if other.cell is some(next) { try @values[next] } else { Precise(try other.fixed_value) }
   other.conductance * (try @values[index]).minus(beyond).rounded
+}
+
+pub fn PlainSolution.leak(self, index: Int) -> F64? {
+  leak = leak_contact(@grid, index) else return 0.0
+  leak.conductance * (try @values[index]).minus(Precise(try leak.fixed_value)).rounded
 }
 
 // An insulated island's sources and inflows have to be numbers that add up without rounding.

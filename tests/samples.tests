@@ -59,7 +59,12 @@ fn add_surroundings(edit grid: Grid, edit rng: Rng, decades: F64) {
   }
 
   single_share = if rng.chance(0.5) { 0.0 } else { 0.3 * rng.float() }
+  leak_share = [0.0, 0.0, 0.2 * rng.float(), 1.0][rng.below(4)]
   for index, at in positions(grid) {
+    if rng.chance(leak_share) {
+      grid.set_leak(at.x, at.y, random_exchange(edit rng, decades))
+    }
+
     for side in Side.all {
       if surface_on(grid, index, side) is not none and rng.chance(single_share) {
         grid.set_surface(at.x, at.y, side, random_surface(edit rng, decades))
