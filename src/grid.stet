@@ -289,7 +289,7 @@ fn Surface.face(self, conductivity: F64) -> Face {
   }
 }
 
-fn Cell.conductivity(self) -> F64 {
+internal fn Cell.conductivity(self) -> F64 {
   match self {
     :inactive => 0.0
     :free(free) => free.conductivity

@@ -174,7 +174,8 @@ NoValue is Shown {
   }
 }
 
-// A flow was asked for that's too large for a float, or whose conductance or drop in value is.
+// A flow was asked for that's too large for a float, or whose conductance or drop in value is. A
+// surface value fails in the same way if it's too large, or if its side's flow fails.
 pub data Overflow {}
 
 Overflow is Shown {
@@ -216,6 +217,35 @@ pub fn Solution.flow(self, x: Int, y: Int, side: Side) -> F64 fails NoValue | Ov
     :inflow(amount) => -amount
     :outside(value, conductance) => conductance * @needed_value(at).minus(Wide { high: value })
     :cell(next, conductance) => conductance * @needed_value(at).minus(@needed_value(next))
+  })
+}
+
+// The value on an exposed side itself. Returns none for any other side, and if the cell has no
+// value.
+pub fn Solution.surface_value(self, x: Int, y: Int, side: Side) -> F64? fails Overflow {
+  require @grid.has(x, y)
+
+  spec is_missing = @grid.surface(Position { x, y }, side) is none or @value(x, y) is none
+  claim if is_missing { succeeds and result is none }
+  claim if succeeds and not is_missing { result is some(value) and value.is_finite() }
+  claim if not is_missing and @flow(x, y, side) returns leaving and leaving == 0.0 {
+    if @value(x, y) is some(value) and value.is_finite() {
+      succeeds and identical(result, some(value))
+    }
+  }
+
+  at = Position { x, y }
+  surface = try @grid.surface(at, side)
+  own = try @wide_value(@grid.index_of(at))
+  flow = @flow(x, y, side) catch NoValue(_) { panic("an exposed side needs only its cell's value") }
+  if flow == 0.0 { return in_range(own.high) }
+
+  // It's worked out from the end that it's nearer to, since the other's digits could swamp it.
+  conductivity = @grid.get(x, y).conductivity()
+  in_range(match surface {
+    :fixed(value) => value
+    :film(film) if 0.5 * film.coefficient > conductivity => film.ambient + flow / film.coefficient
+    else => own.plus(-0.5 * flow / conductivity).high
   })
 }
 

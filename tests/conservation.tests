@@ -2,6 +2,7 @@
 import math
 import multigrid { Free, Grid, Options, Position, Side, solve, solve_partial }
 import random { Rng }
+import ./comparison { is_about }
 import ./plain { is_on_outline, solve_plainly, source, surface_on }
 import ./samples { positions, random_grid }
 
@@ -78,7 +79,7 @@ test "the edges, outline, leaks and fixed cells take away just what the sources 
   }
 }
 
-test "the flows across faces, edges and outlines agree with a plain solver's" (seed: u32) {
+test "the flows, leaks and surface values agree with a plain solver's" (seed: u32) {
   var rng = random.new(seed)
   grid = solvable_grid(edit rng, 12, 3.0, is_cooled: each(false, true))
   solved = solve(grid, Options { tolerance: 1e-12 })
@@ -97,6 +98,7 @@ test "the flows across faces, edges and outlines agree with a plain solver's" (s
     for side in Side.all {
       flow = expected.flow(index, side) else panic("every island is solvable")
       expect solved.flow(at.x, at.y, side).is_near(flow, 1e-9)
+      expect is_about(solved.surface_value(at.x, at.y, side), expected.surface_value(index, side))
       if is_on_outline(grid, index, side) {
         across_outline += flow
       } else if is_on_edge(grid, at, side) {

@@ -1,8 +1,10 @@
 // Sides that pass a given flow, which counts as a source.
-import multigrid { Fixed, Free, Grid, Options, Position, Surface, Unsolvable, solve, solve_partial }
+import multigrid {
+  Fixed, Free, Grid, Options, Position, Side, Surface, Unsolvable, solve, solve_partial,
+}
 import random
 import ../src/pictures { drawn, film }
-import ./comparison { has_field }
+import ./comparison { has_field, is_about }
 
 fn heated_bar(right: Surface) -> Grid {
   var grid = Grid.filled(3, 1, :free(Free { conductivity: 2.0 }))
@@ -14,6 +16,7 @@ test "inflows that balance leave an island insulated" {
   solved = solve(heated_bar(:inflow(-6.0)))
   expect solved.islands[0].is_insulated and has_field(solved, [3.0, 0.0, -3.0])
   expect solved.flow_across(:left) == -6.0 and solved.flow_across(:right) == 6.0
+  expect is_about(solved.surface_value(0, 0, :left), 4.5)
 }
 
 test "inflows that don't balance are unsolvable" {
@@ -24,12 +27,14 @@ test "inflows that don't balance are unsolvable" {
   island = solved.islands[0]
   expect island.outcome == :unsolvable and island.cells.size == 3 and island.net_source == 1.0
   expect solved.field() == [none, none, none] and solved.flow(0, 0, :left) == -6.0
+  expect solved.surface_value(0, 0, each(Side.all)) is none
 }
 
 test "a film takes away what an inflow brings" {
   solved = solve(heated_bar(film(3.0, 10.0)))
   expect not solved.islands[0].is_insulated and solved.islands[0].net_source == 6.0
   expect has_field(solved, [19.5, 16.5, 13.5])
+  expect is_about(solved.surface_value(2, 0, :right), 12.0)
 }
 
 test "a fixed cell takes its own inflow, and a cell that doesn't conduct has none" {

@@ -108,6 +108,13 @@ pub fn PlainSolution.flow(self, index: Int, side: Side) -> F64? {
   other.conductance * (try @values[index]).minus(beyond).rounded
 }
 
+pub fn PlainSolution.surface_value(self, index: Int, side: Side) -> F64? {
+  if surface_on(@grid, index, side) is none { return none }
+  value = (try @values[index]).rounded
+  flow = try @flow(index, side)
+  if flow == 0.0 { value } else { value - flow / (2.0 * conductivity(@grid.cells[index])) }
+}
+
 pub fn PlainSolution.leak(self, index: Int) -> F64? {
   leak = leak_contact(@grid, index) else return 0.0
   leak.conductance * (try @values[index]).minus(Precise(try leak.fixed_value)).rounded
