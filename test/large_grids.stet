@@ -1,9 +1,8 @@
 // Times the solver on large, awkward grids, and checks that each takes few cycles and gets the
 // right answer. Its argument is the length of a side.
-import math { ExactSum }
-import multigrid { Cell, Fixed, Free, Grid, Options, Position, Side, Solution }
+import multigrid { Cell, Exchange, Fixed, Free, Grid, Options, Solution }
 import random { Rng }
-import ../tests/comparison { errors_on, flows_follow_values, has_true_residual }
+import ../tests/comparison { errors_on, flows_follow_values, has_true_residual, is_conserved }
 import ../tests/plain { solve_plainly }
 
 const default_side = 700
@@ -26,6 +25,9 @@ table Scene  | most_cycles: Int {
   wild       | 75
   scratches  | 26
   specks     | 1
+  sieve      | 38
+  patches    | 32
+  conduit    | 30
 }
 
 fn material(conductivity: F64, source: F64 = 0.0) -> Cell { :free(Free { conductivity, source }) }
@@ -55,6 +57,12 @@ fn cell_at(scene: Scene, side: Int, x: Int, y: Int, edit rng: Rng) -> Cell {
     } else {
       :fixed(Fixed { value: rng.float() })
     }
+    // It's full of holes, whose rims have a faint film.
+    :sieve => if x % 3 == 1 and y % 3 == 1 { :inactive } else { material(1.0, rng.float()) }
+    // Some cells leak, with coefficients over 18 powers of ten.
+    :patches => material(F64(10).pow(2.0 * rng.float()), 1.0)
+    // It's insulated, and flow enters at one wall and leaves at the other.
+    :conduit => material(F64(10).pow(2.0 * rng.float()))
     // Every free cell is an island.
     :specks => if (x + y) % 2 == 0 { material(1.0) } else { :fixed(Fixed { value: rng.float() }) }
   }
@@ -68,34 +76,24 @@ fn grid_for(scene: Scene, side: Int) -> Grid {
     grid.top_bottom = :wraparound
   } else if scene is :snake {
     grid.set(1, 0, :fixed(Fixed { value: 0.0 }))
+  } else if scene is :sieve {
+    grid.outline = :film(Exchange { coefficient: 1e-6, ambient: 300.0 })
+  } else if scene is :patches {
+    for _ in 0..side * side / 100 {
+      leak = Exchange {
+        coefficient: F64(10).pow(18.0 * rng.float() - 9.0),
+        ambient: 300.0 + rng.float(),
+      }
+
+      grid.set_leak(rng.below(side), rng.below(side), leak)
+    }
+  } else if scene is :conduit {
+    grid.left_right = :walls(:inflow(1.0), :inflow(-1.0))
   } else {
     grid.left_right = :walls(:fixed(301.0), :fixed(300.0))
   }
 
   grid
-}
-
-// Whether the edges and the fixed cells take away what the sources add.
-fn is_conserved(solved: Solution) -> Bool {
-  var left_over = ExactSum(), traffic = 0.0
-  for index, cell in solved.grid.cells {
-    at = Position { x: index % solved.grid.width, y: index / solved.grid.width }
-    added = if cell is :fixed(_) {
-      solved.flow_out_of([at])
-    } else {
-      plain.source(solved.grid, index)
-    }
-
-    left_over.add(added)
-    traffic += added.abs()
-  }
-
-  for edge in Side.all {
-    left_over.add(-solved.flow_across(edge))
-    traffic += solved.flow_across(edge).abs()
-  }
-
-  left_over.value().abs() <= tolerance * traffic
 }
 
 fn agrees_with_plain_solver(grid: Grid) -> Bool {
@@ -120,7 +118,7 @@ fn fault_in(scene: Scene, solved: Solution) -> Text? {
     }
   }
 
-  if not is_conserved(solved) { return "should have flows that add up to its sources" }
+  if not is_conserved(solved, tolerance) { return "should have flows that add up to its sources" }
 
   smaller = grid_for(scene, min(solved.grid.width, longest_plain_side))
   if agrees_with_plain_solver(smaller) { none } else { "should agree with the plain solver" }

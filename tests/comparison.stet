@@ -141,6 +141,22 @@ fn flow_follows_values(at: Position, way: Side?, solved: Solution) -> Bool {
   flow.is_near(other.conductance * (from - to), other.conductance * blur)
 }
 
+// Whether the edges, the outline, the leaks and the fixed cells take away what the sources add.
+pub fn is_conserved(solved: Solution, tolerance: F64) -> Bool {
+  var added = List<F64>()
+  for index, cell in solved.grid.cells {
+    at = Position { x: index % solved.grid.width, y: index / solved.grid.width }
+    added.push(
+      if cell is :fixed(_) { solved.flow_out_of([at]) } else { plain.source(solved.grid, index) }
+    )
+  }
+
+  for edge in Side.all { added.push(-solved.flow_across(edge)) }
+  added.push(-solved.flow_across_outline())
+  added.push(-solved.total_leak())
+  math.exact_sum(added).abs() <= tolerance * math.sum_of(added, flow => flow.abs())
+}
+
 // Widens paths from what's fixed, always at the widest that's waiting, as in Dijkstra's algorithm.
 fn bottlenecks_of(grid: Grid, members: [Int]) -> Map<Int, F64> {
   var waiting = Heap<(F64, Int)>(), best_link = (0.0, members[0])
