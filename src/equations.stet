@@ -66,6 +66,8 @@ pub fn of_island(grid: Grid, cells: [Position], ranks: [u32]) -> Equations {
     }
   }
 
+  prove identical(sources, grid.own_sources_of(cells))
+
   var grounds = List.filled(cells.size, 0.0)
   for anchor in anchors { grounds[anchor.node] += anchor.conductance }
   pin = if anchors.is_empty() { pin_for(links) } else { none }

@@ -78,7 +78,9 @@ pub type Grid {
 } where cells.size <= max_cells, cells.size == width * height
   // Only an active cell has a leak.
   claim every at, _ in @leaks {
-    0 <= at.x < @width and 0 <= at.y < @height and @cells[at.y * @width + at.x] is not :inactive
+    0 <= at.x < @width
+      and 0 <= at.y < @height
+      and @cells.get(at.y * @width + at.x) is some(:free(_) | :fixed(_))
   }
 
 // Makes a grid with insulated edges, whose cells are `cell_at(x, y)`.
@@ -250,6 +252,10 @@ internal inline fn Grid.surface(self, at: Position, side: Side) -> Surface? {
 
 // A cell's leak, if it has one that can pass any flow.
 internal fn Grid.open_leak(self, at: Position) -> Exchange? {
+  require @has(at.x, at.y)
+
+  claim if @get(at.x, at.y) is :inactive { result is none }
+
   leak = try @leaks.get(at)
   if leak.coefficient > 0.0 { leak } else { none }
 }
