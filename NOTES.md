@@ -27,6 +27,7 @@
 - Sources that don't balance are unsolvable however large they are. If their sum is too large for a float, `net_source` is infinite.
 - An island is out of range if the flows through its narrowest bottleneck are too small for floats, even if its other flows aren't. So is one whose range of values is too small, or in which a cell's conductances add up to too much, unless nothing flows on it at all.
 - A total fails if any flow that it adds up does. For `flow_out_of`, that includes the flows between its own cells.
+- A surface value fails with `Overflow` if its side's flow does, even on a held surface.
 - A cell with no leak, or one whose coefficient is 0, leaks 0 even if it has no value.
 - A million cells with films or leaks throughout converge within the default cycles, with coefficients from 1e-9 to 1e9 times the conductivity.
 - A grid may be empty. It may have at most 2^32 - 1 cells, because the solver numbers them in 32 bits.

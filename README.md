@@ -1,5 +1,5 @@
 # multigrid
-Solves steady diffusion on an irregular region of a two-dimensional grid, such as heat in a plate, pressure in a fluid or the colors in a picture's hole. You say which cells are free, fixed or inactive, and what the edges do. You get the field, the flow across any boundary and the residual after every cycle. Each disconnected island is solved and checked by itself.
+Solves steady diffusion on an irregular region of a two-dimensional grid, such as heat in a plate, pressure in a fluid or the colors in a picture's hole. You say which cells are free, fixed or inactive, what the edges do, and how the part is cooled or heated by its surroundings. You get the field, the flow across any boundary and the residual after every cycle. Each disconnected island is solved and checked by itself.
 
 Add it with `stet add DIR local/multigrid`, where DIR is this folder.
 
@@ -31,11 +31,70 @@ demo/main.stet is a longer program, which draws its field and deals with an unso
 | `:fixed(Fixed { value, conductivity })` | It's held at that value, at its center. |
 | `:inactive` | It isn't there, and nothing flows through it. |
 
-`left_right` and `top_bottom` are each `:wraparound` or `:walls(first, second)`. A wall is `:insulated`, which is the default, or `:fixed(value)`, which holds on the outline, half a cell from the nearest centers.
+`left_right` and `top_bottom` are each `:wraparound` or `:walls(first, second)`. Each wall is a surface, as below, and is insulated by default.
 
 The flow between two neighbors is the difference of their values times the harmonic mean of their conductivities. Cells are square, and a source is a whole cell's, so multiply a density by the cell's area.
 
-An *island* is a set of free cells that flow can pass between without crossing a fixed cell. One that touches nothing fixed is *insulated*. If its sources balance, its mean is set to 0, and otherwise it's unsolvable.
+An *island* is a set of free cells that flow can pass between without crossing a fixed cell. It's *insulated* unless it can pass flow to a fixed cell, or through a held surface, a film or a leak. Each inflow counts as a source of its own. If an insulated island's sources balance, its mean is set to 0, and otherwise it's unsolvable.
+
+## The surroundings
+A side of an active cell, free or fixed, is *exposed* if it faces a wall or an inactive cell. Those that face an inactive cell, even around a wraparound edge, are the *outline*. Each exposed side has a surface. Here u is the cell's value and k its conductivity, and a cell with k = 0 passes nothing through any side.
+
+| Surface | The flow out through one side |
+|-|-|
+| `:insulated` | 0 |
+| `:fixed(value)`, which is held half a cell from the center | 2k × (u − value) |
+| `:film(Exchange { coefficient: h, ambient: a })` | (u − a) / (1/(2k) + 1/h), or 0 if h is 0 |
+| `:inflow(q)` | −q |
+
+- `grid.outline` is the surface of the whole outline, and is insulated by default.
+- `grid.set_surface(x, y, side, surface)` overrides the wall's or the outline's for one side, which has to be exposed when you solve.
+- `grid.set_leak(x, y, Exchange { coefficient: h, ambient: a })` makes a cell lose h × (u − a) out of the plane, whatever its conductivity. `set` keeps a cell's leak, but an inactive cell never has one.
+
+Pass `none` to either call to take that surface or leak away again.
+
+### A cooled part
+```stet
+import local/multigrid { Exchange, Free, Grid }
+
+fn main() {
+  // A circuit board in still air at 25 degrees, with a chip of 2 W. The cells are 1 mm across.
+  (size, thickness) = (0.001, 0.0015)  // In m.
+  conductivity = 20.0 * thickness      // From 20 W/(m K).
+  air = 10.0                           // In W/(m² K).
+
+  var board = Grid.filled(100, 100, :free(Free { conductivity }))
+  for y in 0..100 {
+    for x in 0..100 {
+      if 45 <= x < 55 and 45 <= y < 55 {
+        board.set(x, y, :free(Free { conductivity, source: 0.02 }))
+      }
+
+      board.set_leak(x, y, Exchange { coefficient: 2.0 * air * size * size, ambient: 25.0 })
+    }
+  }
+
+  rim = Exchange { coefficient: air * size * thickness, ambient: 25.0 }
+  board.left_right = :walls(:film(rim), :film(rim))
+  board.top_bottom = :walls(:film(rim), :film(rim))
+
+  solved = multigrid.solve(board)
+  if solved.value(50, 50) is some(chip) { Console.print(chip.to_fixed(2)) }  // 55.18
+  if solved.surface_value(0, 50, :left) is some(edge) { Console.print(edge.to_fixed(2)) }  // 33.12
+  Console.print(solved.total_leak().to_fixed(2))  // 1.96, and the rim loses the rest.
+}
+```
+Every number is for one cell or one side. For heat in a plate of thickness t, with cells that are d across, these give flows in watts. For a section through a long part, take t as 1, and flows are for each meter of its length.
+
+| You have | You give |
+|-|-|
+| A conductivity K, in W/(m K) | `conductivity` = K × t |
+| A heat transfer coefficient H on a rim, in W/(m² K) | A film's `coefficient` = H × d × t |
+| The same on the flat sides | A leak's `coefficient` = H × d², or twice that if both are cooled |
+| A flux Q into a rim, in W/m² | An inflow of Q × d × t |
+| A power density P, in W/m³ | `source` = P × d² × t |
+
+If the two flat sides differ, add their coefficients, and weight their ambient values by them. A slanted or round outline is stepped, and so is up to 1.41 times its true length. Scale its coefficient or inflow down to match.
 
 ## The answer
 | Call | What it gives |
@@ -44,12 +103,15 @@ An *island* is a set of free cells that flow can pass between without crossing a
 | `solve_partial(grid, options)` | A Solution even so. Look at each island's `outcome`. |
 | `solved.value(x, y)`, `solved.field()` | One value, or all of them row by row. There's none for an inactive cell, or on an island that's unsolvable or out of the range of floats. |
 | `solved.flow(x, y, side)` | The flow that leaves a cell through one side. |
-| `solved.flow_across(side)` | The flow that leaves the grid through one edge. |
-| `solved.flow_out_of(cells)` | The flow that leaves some cells, such as a heater's or an island's. |
+| `solved.flow_across(side)` | The flow that leaves the grid through one edge. A side on the outline doesn't count. |
+| `solved.flow_across_outline()` | The flow that leaves through the whole outline. |
+| `solved.leak(x, y)`, `solved.total_leak()` | What one cell loses out of the plane, or all of them. |
+| `solved.flow_out_of(cells)` | The flow that leaves some cells, such as a heater's or an island's, with their leaks. |
+| `solved.surface_value(x, y, side)` | The value on an exposed side itself: u less the flow out over 2k, or u if nothing flows. There's none on any other side, or if the cell has none. |
 | `solved.islands` | Each island's `cells`, `outcome`, `is_insulated`, `net_source` and `residuals`. |
 | `solved.residuals()` | The worst residual at the start, and after each cycle, among the islands that have values. It's `[0]` if none has. |
 
-A number that isn't finite or a negative conductivity fails with `InvalidGrid`, and a bad option with `InvalidOption`. A flow that needs a missing value fails with `NoValue`, and one that needs a number too large for a float with `Overflow`.
+A number that isn't finite, a negative conductivity or coefficient, or a surface on a side that isn't exposed fails with `InvalidGrid`, which says where. A bad option fails with `InvalidOption`. A flow or leak that needs a missing value fails with `NoValue`. One that needs a number too large for a float fails with `Overflow`, and so does such a surface value.
 
 | Option | Default | Meaning |
 |-|-|-|
@@ -58,13 +120,13 @@ A number that isn't finite or a negative conductivity fails with `InvalidGrid`, 
 | `balance_tolerance` | 1e-12 | How far an insulated island's sources may be from balancing, as a share of the sum of their sizes. Each source then gives up its share of the remainder. |
 
 ### The residual
-A cell's *imbalance* is its source less the net flow out of it. An island's residual is the larger of two shares, both taken on the finest grid. Neither depends on your units, or on a constant that's added to every value.
+A cell's *imbalance* is its source less the net flow out of it, through its sides and its leak. An island's residual is the larger of two shares, both taken on the finest grid. Neither depends on your units, or on a constant that's added to every value.
 - All the imbalances together, against all the flow that enters and leaves the island.
-- The sum of the imbalances, each divided by its cell's bottleneck, against the island's range of values. The bottleneck is the smallest conductance on the cell's best path to something fixed, or on an insulated island to its best conductor. This looks after a region behind a poor conductor, where little flows. It's an estimate of the values' error and not a bound: in tests, they're within ten times the tolerance, as a share of their range.
+- The sum of the imbalances, each divided by its cell's bottleneck, against the island's range of values. The bottleneck is the smallest conductance on the cell's best path to a fixed, held or ambient value, or on an insulated island to its best conductor. The range includes each such value that the island can pass flow to. This looks after a region behind a poor conductor, where little flows. It's an estimate of the values' error and not a bound: in tests, they're within ten times the tolerance, as a share of their range.
 
 Values are kept to about 32 digits, and the flows and the residual come from those. So they stay accurate where the floats that `value` returns are too close to subtract.
 
-Those digits limit the contrast between conductivities within one island. Multiply that contrast by the island's number of cells, and by how many times larger its values are than their range. At the default tolerance, the product can be about 1e23. So a thousand cells with values from 0 to 1 allow a contrast of 1e20, and a hundred thousand with values from 300 to 301 allow 3e15. Beyond that, an island may run out of cycles, and far beyond it the values that it had reached can be far off. Loosen the tolerance, or take a constant off every fixed value.
+Those digits limit the contrast between conductivities within one island. Multiply that contrast by the island's number of cells, and by how many times larger its values are than their range. At the default tolerance, the product can be about 1e23. So a thousand cells with values from 0 to 1 allow a contrast of 1e20, and a hundred thousand with values from 300 to 301 allow 3e15. Beyond that, an island may run out of cycles, and far beyond it the values that it had reached can be far off. Loosen the tolerance, or take a constant off every fixed, held and ambient value.
 
 ## Speed
 Coarser levels are made by merging strongly linked cells, so they follow thin walls and changes of material. Each cycle is a K-cycle with Gauss-Seidel smoothing, inside a conjugate-gradient step. On one core, a million cells take about 300 MB, and:
@@ -74,24 +136,28 @@ Coarser levels are made by merging strongly linked cells, so they follow thin wa
 | An even plate | 17 | 2 |
 | A winding corridor, one cell wide | 39 | 2 |
 | Random conductivities, over six powers of ten | 42 | 6 |
+| A plate that leaks everywhere, at 1e-9 times its conductivity | 22 | 3 |
+| A wire with such a film along it | 58 | 6 |
 
-Nine million cells take about as many cycles. test/large_grids.stet times these and more.
+A leak in every cell adds about 100 MB, and stronger coefficients take fewer cycles. Nine million cells take about as many cycles. test/large_grids.stet and test/million_cells.stet time these and more.
 
 ## What's proved
 These hold for every call that returns. Indexes are checked at run time.
-- Every fixed cell's value comes back bit for bit, and `set` changes just the cell that it names. That `Grid.of` puts each cell in its place is only tested.
-- An inactive cell gets no value, and no face leads into or out of it.
-- A cell that conducts has a face to just its neighbors that conduct and to a fixed edge, with that edge's value. One that doesn't conduct has none. Two neighbors agree about the conductance between them, even around a wraparound edge. That it's their harmonic mean, or at an edge twice the cell's own, is only tested.
+- Every fixed cell's value comes back bit for bit, and `set` changes just the cell that it names. `set_surface` changes no other side's surface, and `set_leak` no other cell's leak. That `Grid.of` puts each cell in its place is only tested.
+- An inactive cell gets no value and has no leak, and no face leads into or out of it.
+- The exposed sides and the outline are just the ones that this page says. Each has its own surface if it was given one, and otherwise its wall's or the outline's.
+- A cell that conducts has a face to just its neighbors that conduct, and through its held surfaces, films and inflows, with the value or the inflow that you gave. One that doesn't conduct has none. A film or a leak whose coefficient is 0 passes nothing, and isn't in its island's equations. Two neighbors agree about the conductance between them, even around a wraparound edge. That it's their harmonic mean, and what a held surface's or a film's is, are only tested.
 - The islands are just the connected sets of free cells: each free cell is on exactly one, no face joins two, and none could be split. Their order is only tested.
-- An island is called unsolvable exactly when none of its cells has a face to anything fixed, and the sources that you gave them don't balance. `net_source` is the sum of those sources, rounded once. The arithmetic that decides whether they balance is only tested.
-- `value` and `field` give nothing on an island that's unsolvable or out of range, and a value for each cell of any other. A flow through a face fails exactly when a value beside it is missing or its arithmetic overflows. That no flow or total comes back infinite or NaN is checked on every call.
-- An island is called converged exactly when its last residual is within the tolerance. That residual is measured from the very numbers that `value` and `flow` read, with each of the island's faces on the finest grid counted once. The measuring itself is only tested, and so is the sharing out of an insulated island's remainder, which comes before it.
-- `solve_partial` fails exactly when a number in the grid isn't finite, a conductivity is negative or an option is out of its range. `solve` returns the same solution, and succeeds exactly when every island of it converges. `Unsolvable` lists just the unsolvable islands, and `NotConverged` just those that didn't converge.
+- An island is called unsolvable exactly when none of its cells leaks or has a face to a fixed, held or ambient value, and the sources and inflows that you gave them don't balance. `net_source` is the sum of those, rounded once. The arithmetic that decides whether they balance is only tested.
+- `value` and `field` give nothing on an island that's unsolvable or out of range, and a value for each cell of any other. A flow through a face, or a leak, fails exactly when a value that it needs is missing or its arithmetic overflows. An inflow's is exactly −q. A surface value is missing exactly when its side isn't exposed or its cell has no value, and its arithmetic is only tested. That no flow, leak, total or surface value comes back infinite or NaN is checked on every call.
+- An island is called converged exactly when its last residual is within the tolerance. That residual is measured from the very numbers that `value` and `flow` read, with each of the island's faces, inflows and leaks on the finest grid counted once. The measuring itself is only tested, and so is the sharing out of an insulated island's remainder, which comes before it.
+- `solve_partial` fails exactly when a number in the grid isn't finite, a conductivity or coefficient is negative, a single side's surface isn't exposed or an option is out of its range. `solve` returns the same solution, and succeeds exactly when every island of it converges. `Unsolvable` lists just the unsolvable islands, and `NotConverged` just those that didn't converge.
 - The coarser levels together have at most seven times as many nodes as the finest, whatever the numbers are.
 
 ## What's only tested
-- **That the cycles converge, and to the right values and flows.** They're compared with textbook answers, and with a plain direct solver that keeps 31 digits. That's done on random grids of up to 24 by 24 with contrasts of up to 1e20, and on each awkward grid of test/large_grids.stet at 120 by 120. The limit on contrast comes from tests too.
-- **That the residual is what this page says.** It's worked out again from `value` and `flow` alone, as far as their last digits can show, on random grids with contrasts of up to 1e40, and on the awkward grids at 700 by 700. Those tests also check that each flow fits the values beside it. The imbalances are compared with exact sums.
-- **That nothing is lost.** What leaves a cell is exactly what enters its neighbor, and the flows of the edges and the fixed cells add up to the sources. `flow_across` and `flow_out_of` are compared with the plain solver.
+- **That the cycles converge, and to the right values and flows.** They're compared with textbook answers, and with a plain direct solver that keeps 31 digits. That's done on random grids of up to 24 by 24 with contrasts of up to 1e20, with and without surroundings, and on each awkward grid of test/large_grids.stet at 120 by 120. The limit on contrast comes from tests too. A million cells with leaks or films converge at coefficients of 1e-9, 1e-3, 1 and 1e9.
+- **That the residual is what this page says.** It's worked out again from `value`, `flow` and `leak` alone, as far as their last digits can show, on random grids with contrasts of up to 1e40, and on the awkward grids at 700 by 700. Those tests also check that each flow fits the values beside it. The imbalances are compared with exact sums.
+- **That nothing is lost.** What leaves a cell is exactly what enters its neighbor, and the flows of the edges, the outline, the leaks and the fixed cells add up to the sources. Each total and the surface values are compared with the plain solver.
 - **That islands are independent.** Neither an inactive frame nor another island, even one that fails, changes a single bit of an answer.
+- **That the surroundings do no harm.** An ambient value behind a coefficient of 0 changes no bit of an answer. Without sources, no value lies beyond those around it. Two hundred grids that use none of this get the same bits as they did before it was added.
 - **Whether sources balance,** against whole numbers of any size, and **`residuals()`,** against runs that are stopped after each cycle.
