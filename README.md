@@ -158,6 +158,6 @@ These hold for every call that returns. Indexes are checked at run time.
 - **That the cycles converge, and to the right values and flows.** They're compared with textbook answers, and with a plain direct solver that keeps 31 digits. That's done on random grids of up to 24 by 24 with contrasts of up to 1e20, with and without surroundings, and on each awkward grid of test/large_grids.stet at 120 by 120. The limit on contrast comes from tests too. A million cells with leaks or films converge at coefficients of 1e-9, 1e-3, 1 and 1e9.
 - **That the residual is what this page says.** It's worked out again from `value`, `flow` and `leak` alone, as far as their last digits can show, on random grids with contrasts of up to 1e40, and on the awkward grids at 700 by 700. Those tests also check that each flow fits the values beside it. The imbalances are compared with exact sums.
 - **That nothing is lost.** What leaves a cell is exactly what enters its neighbor, and the flows of the edges, the outline, the leaks and the fixed cells add up to the sources. Each total and the surface values are compared with the plain solver.
-- **That islands are independent.** Neither an inactive frame nor another island, even one that fails, changes a single bit of an answer.
+- **That islands are independent.** Neither an insulated, inactive frame nor another island, even one that fails, changes a single bit of an answer.
 - **That the surroundings do no harm.** An ambient value behind a coefficient of 0 changes no bit of an answer. Without sources, no value lies beyond those around it. Two hundred grids that use none of this get the same bits as they did before it was added.
 - **Whether sources balance,** against whole numbers of any size, and **`residuals()`,** against runs that are stopped after each cycle.
