@@ -1,9 +1,8 @@
 # Notes
 
 ## Open questions about the spec
-- **Does an inflow have a flow if its cell has no value?** It's taken to, since the flow out is exactly -q and needs no value, just as an insulated side's is 0. That side's surface value is missing.
-- **What's an inflow's flow if its island is forgiven a remainder?** It gives up its share while the field is found, as any source does, but its flow is still reported as exactly -q.
-- **What if a leak is given to an inactive cell?** The ticket doesn't list that as a refusal, and says that such a cell holds no numbers. So the leak isn't kept, and a cell that's made inactive loses the one it had.
+- **Which numbers make the mean that a missing entry starts at?** The ticket says those that are given. But an inactive cell's entry would break rule 2, and another island's, or that of a fixed cell elsewhere, would break rule 5. So each island has its own mean, of the entries for its cells and for the fixed cells that it can pass flow to. If it has none, it starts as it does without a guess.
+- **Is an entry that isn't finite refused even at an inactive cell?** It's taken to be, since the ticket makes no exception, and the fault is in the guess. No finite entry there has any effect.
 
 ## Rules that must always hold
 1. My fixed cells come back exactly as I gave them.
@@ -14,6 +13,8 @@
 6. Nothing is lost on the way: what leaves one cell enters its neighbor, and the free cells' sources and what the fixed cells give off add up to the flows across the edges, the outline and the leaks.
 7. An ambient value behind a coefficient of 0 influences nothing.
 8. A grid with no film, inflow, leak, outline surface or single side's surface gets the answers that it got before those existed, bit for bit, in about the same time and memory.
+9. A poor guess may cost me cycles, but not the answer. Given enough cycles, I get what I'd get without it, to within the tolerance.
+10. Without a guess, my calls work as they did before guesses existed, and get the same answers bit for bit, in about the same time and memory.
 
 ## Other rules that a user would notice
 - A conductivity of 0 is allowed. Nothing flows through such a cell's sides, so a free one is an island by itself, which is insulated unless it leaks.
@@ -29,5 +30,9 @@
 - A total fails if any flow that it adds up does. For `flow_out_of`, that includes the flows between its own cells.
 - A surface value fails with `Overflow` if its side's flow does, even on a held surface.
 - A cell with no leak, or one whose coefficient is 0, leaks 0 even if it has no value.
+- An inflow's flow is exactly -q, even if its cell has no value or its island is forgiven a remainder.
+- A leak that's given to an inactive cell isn't kept, and a cell that's made inactive loses the one it had.
+- A guess is checked before the grid and the options. Its length comes first, and then its entries in reading order.
+- A guess doesn't give an unsolvable island a field, even with a limit of 0 cycles.
 - A million cells with films or leaks throughout converge within the default cycles, with coefficients from 1e-9 to 1e9 times the conductivity.
 - A grid may be empty. It may have at most 2^32 - 1 cells, because the solver numbers them in 32 bits.
