@@ -1,4 +1,4 @@
-// A grid without films, inflows or leaks gets the answers that it got before those existed.
+// A call that doesn't use a feature gets the answers that it got before that feature existed.
 import multigrid { Options, Side, solve_partial }
 import random
 import ./samples { positions, random_grid }
@@ -7,10 +7,10 @@ fn mix(edit fingerprint: u64, number: F64?) {
   fingerprint = ((fingerprint ^ (fingerprint >> 32)) ^ (number?.bits() else 1)) *% 0x100_0000_01b3
 }
 
-test "plain grids get the same answers as before, bit for bit" {
+fn fingerprint_of_answers(is_cooled: Bool) -> u64 {
   var rng = random.new(1), fingerprint: u64 = 0
   for round in 0..200 {
-    grid = random_grid(edit rng, 12, F64(round % 20))
+    grid = random_grid(edit rng, 12, F64(round % 20), is_cooled)
     solved = solve_partial(grid, Options { max_cycles: if round % 3 == 0 { 2 } else { 200 } })
     for value in solved.field() { mix(edit fingerprint, value) }
     for island in solved.islands {
@@ -26,6 +26,15 @@ test "plain grids get the same answers as before, bit for bit" {
     }
   }
 
-  // This number comes from the last version that had none of them.
-  expect fingerprint == 6507158603269489296
+  fingerprint
+}
+
+test "plain grids get the same answers as before, bit for bit" {
+  // This number comes from the last version that had no films, inflows or leaks.
+  expect fingerprint_of_answers(is_cooled: false) == 6507158603269489296
+}
+
+test "without a guess, cooled grids get the same answers as before, bit for bit" {
+  // This number comes from the last version that took no guess.
+  expect fingerprint_of_answers(is_cooled: true) == 10608008971323695078
 }
