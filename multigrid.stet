@@ -4,6 +4,7 @@
 pub module
 
 import ./src/grid as grids
+import ./src/guesses
 import ./src/islands
 import ./src/iteration
 import ./src/solution
@@ -22,6 +23,7 @@ pub type InvalidGrid = grids.InvalidGrid
 
 pub type Options = iteration.Options
 pub type InvalidOption = iteration.InvalidOption
+pub type InvalidGuess = guesses.InvalidGuess
 pub type Outcome = iteration.Outcome
 
 pub type Solution = solution.Solution
@@ -92,7 +94,10 @@ pub fn solve(grid: Grid, options: Options = Options {}) -> Solution
     identical(report.islands, partial.islands.filter(island => island.outcome is not :converged))
   }
 
-  solved = solve_partial(grid, options)
+  all_converged(solve_partial(grid, options))
+}
+
+fn all_converged(take solved: Solution) -> Solution fails Unsolvable | NotConverged {
   unsolvable = solved.islands.filter(island => island.outcome is :unsolvable)
   if not unsolvable.is_empty() { fail Unsolvable { islands: unsolvable } }
 
@@ -145,4 +150,18 @@ pub fn solve_partial(grid: Grid, options: Options = Options {}) -> Solution
   }
 
   solution.of_grid(grid, options)
+}
+
+// Like `solve`, but starts from a guess, such as an earlier solution's `field()`. That has an entry
+// for each cell, row by row, and any of them may be missing.
+pub fn solve_from(grid: Grid, guess: [F64?], options: Options = Options {}) -> Solution
+    fails InvalidGrid | InvalidGuess | InvalidOption | Unsolvable | NotConverged {
+  all_converged(solve_partial_from(grid, guess, options))
+}
+
+// Like `solve_partial`, but starts from a guess. With a limit of 0 cycles, it just measures that.
+pub fn solve_partial_from(grid: Grid, guess: [F64?], options: Options = Options {}) -> Solution
+    fails InvalidGrid | InvalidGuess | InvalidOption {
+  guesses.validate(grid, guess)
+  solution.of_grid(grid, options, guess)
 }

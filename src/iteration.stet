@@ -52,7 +52,7 @@ pub fn Outcome.has_values(self) -> Bool { self is :converged | :out_of_cycles }
 // `residuals[n]` is the residual after n cycles. An unsolvable island has none, and no field.
 pub data Attempt { outcome: Outcome, field: List<Wide>, residuals: List<F64> }
 
-pub fn solve(take equations: Equations, options: Options) -> Attempt {
+pub fn solve(take equations: Equations, options: Options, guess: List<F64>? = none) -> Attempt {
   require equations.size() > 0
 
   claim (result.outcome is :unsolvable)
@@ -69,7 +69,7 @@ pub fn solve(take equations: Equations, options: Options) -> Attempt {
     return Attempt { outcome: :unsolvable, field: [], residuals: [] }
   }
 
-  iterate(equations.evened_out(), options)
+  iterate(equations.evened_out(), options, guess)
 }
 
 // Only claims call this. It's optional so that they needn't show that it returns.
@@ -81,15 +81,18 @@ pub spec fn ends_within(residuals: [F64], tolerance: F64) -> Bool {
   residuals.size > 0 and residuals[residuals.size - 1] <= tolerance
 }
 
-fn iterate(equations: Equations, options: Options) -> Attempt {
+fn iterate(equations: Equations, options: Options, guess: List<F64>?) -> Attempt {
   claim result.outcome is not :unsolvable and result.field.size == equations.size()
   claim (result.outcome is :converged) == ends_within(result.residuals, options.tolerance)
   claim identical(result.residuals.last(), some(equations.measure(result.field).residual))
 
-  // Starting at a fixed value makes the result independent of an offset, and exact if it's level.
-  start = equations.anchors.max_by(anchor => anchor.conductance)?.value else 0.0
-  var field = List.filled(equations.size(), Wide { high: start })
-  var residuals = List<F64>(), pinned_at = Wide { high: 0.0 }
+  var field = if guess is some(values) {
+    guessed_start(equations, values)
+  } else {
+    usual_start(equations)
+  }
+
+  var residuals = List<F64>(), pinned_at = field[equations.pin?.node else 0]
 
   var hierarchy = Hierarchy(equations.network), search = Search(field.size)
   loop {
@@ -119,6 +122,21 @@ fn iterate(equations: Equations, options: Options) -> Attempt {
       pinned_at = pinned_at.plus(-mean)
     }
   }
+}
+
+// Starting at a fixed value makes the result independent of an offset, and exact if it's level.
+fn usual_start(equations: Equations) -> List<Wide> {
+  level = equations.anchors.max_by(anchor => anchor.conductance)?.value else 0.0
+  List.filled(equations.size(), Wide { high: level })
+}
+
+fn guessed_start(equations: Equations, guess: [F64]) -> List<Wide> {
+  require guess.size == equations.size(), guess.size > 0
+
+  if not equations.is_insulated() { return guess.map(high => Wide { high }) }
+
+  mean = wide.mean(guess)
+  guess.map(high => Wide { high }.plus(-mean.high).plus(-mean.low))
 }
 
 // Returns none if it's worth another cycle.

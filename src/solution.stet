@@ -2,6 +2,7 @@
 import math { ExactSum }
 import ./equations
 import ./grid { Grid, Position, Side }
+import ./guesses
 import ./islands
 import ./iteration { Options, Outcome }
 import ./sources
@@ -26,7 +27,8 @@ pub type Solution {
 } where found.size == grid.cells.size
   claim every island in @islands { has_its_values(@grid, @found, island) }
 
-pub fn of_grid(grid: Grid, options: Options) -> Solution {
+// A guess has to have passed `guesses.validate`.
+pub fn of_grid(grid: Grid, options: Options, guess: [F64?]? = none) -> Solution {
   claim if succeeds { identical(result.grid, grid) }
   claim if succeeds {
     identical(result.islands.map(island => island.cells), islands.find(grid).members)
@@ -61,7 +63,8 @@ pub fn of_grid(grid: Grid, options: Options) -> Solution {
     own = equations.of_island(grid, cells, ranks)
     is_insulated = own.is_insulated()
     net_source = own.net_source()
-    iteration.Attempt { outcome, field, residuals } = iteration.solve(own, options)
+    guessed = if guess is some(entries) { guesses.for_island(grid, cells, entries) } else { none }
+    iteration.Attempt { outcome, field, residuals } = iteration.solve(own, options, guessed)
     spec before = found
     if outcome.has_values() {
       store(grid, cells, field, edit found)

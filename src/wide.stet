@@ -2,6 +2,7 @@
 //
 // Flows come from the differences between neighbors. Inside a good conductor, or on top of a large
 // offset, those can be smaller than one float's last digit, and the residual could then never fall.
+import math { ExactSum }
 
 // `high` is always the float that's nearest to the sum.
 pub data Wide { high: F64, low: F64 = 0.0 }
@@ -29,6 +30,18 @@ pub inline fn add_rounded(edit total: F64, x: F64) -> F64 {
   sum.low
 }
 
+// The mean of finite numbers, even if their sum would overflow. It's exact if they're all the same.
+pub fn mean(numbers: [F64]) -> Wide {
+  require numbers.size > 0
+
+  // Rounding can take this estimate past the largest float. The exact remainder then corrects it.
+  count = F64(numbers.size)
+  rough = math.sum_of(numbers, number => number / count).clamp(-F64.max_value(), F64.max_value())
+  var remainder = ExactSum()
+  for number in numbers { remainder.add_all([number, -rough]) }
+  exact_sum(rough, remainder.value() / count)
+}
+
 // Knuth's two-sum. The order of these steps is what recovers the rounding error.
 inline fn exact_sum(a: F64, b: F64) -> Wide {
   high = a + b
@@ -46,4 +59,14 @@ test "a small term that's lost beside a large one is handed back" {
   var total = 1.0
   expect add_rounded(edit total, 1e-25) == 1e-25 and total == 1.0
   expect add_rounded(edit total, -1.0) == 0.0 and total == 0.0
+}
+
+test "the mean of equal numbers is that number" {
+  number = each(0.1, 5e-324, 1e300, F64.max_value(), -F64.max_value())
+  expect mean(List.filled(each(1..12), number)) == Wide { high: number }
+}
+
+test "a mean keeps what's below its numbers' last digits" {
+  expect mean([1e16, 1e16 + 2.0]).minus(Wide { high: 1e16 }) == 1.0
+  expect mean([1e308, 1e308, 5.0, -1e308, -1e308]) == Wide { high: 1.0 }
 }

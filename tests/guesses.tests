@@ -1,0 +1,130 @@
+// Solving from a guess, on grids whose answers are known.
+import multigrid {
+  Exchange, Free, Grid, InvalidGuess, NotConverged, Options, Position, Solution, Unsolvable, solve,
+  solve_from, solve_partial_from,
+}
+import ../src/pictures { drawn }
+import ./comparison { has_field }
+import ./samples { positions }
+
+fn bar() -> Grid {
+  var grid = drawn(["...."])
+  grid.left_right = :walls(:fixed(0.0), :fixed(8.0))
+  grid
+}
+
+fn board(source: F64) -> Grid {
+  var grid = Grid.of(100, 100, (x, y) => :free(Free {
+    conductivity: 0.03,
+    source: if 45 <= x <= 54 and 45 <= y <= 54 { source } else { 0.0 },
+  }))
+
+  for at in positions(grid) {
+    grid.set_leak(at.x, at.y, Exchange { coefficient: 0.00002, ambient: 25.0 })
+  }
+
+  grid
+}
+
+fn start_of(grid: Grid, guess: [F64?]) -> Solution {
+  solve_partial_from(grid, guess, Options { max_cycles: 0 })
+}
+
+fn cycles(solved: Solution) -> Int { solved.residuals().size - 1 }
+
+test "a guess that's right takes no cycle" {
+  solved = solve_from(bar(), [1.0, 3.0, 5.0, 7.0])
+  expect solved.field() == [1.0, 3.0, 5.0, 7.0] and solved.residuals() == [0.0]
+  expect solved.flow_across(:left) == 2.0
+}
+
+test "a limit of 0 cycles measures the guess" {
+  measured = start_of(bar(), [1.0, 3.0, 5.0, 7.5])
+  expect measured.islands[0].outcome == :out_of_cycles
+  expect measured.field() == [1.0, 3.0, 5.0, 7.5] and measured.residuals() == [2.0 / 3.0]
+  expect measured.flow_across(:right) == -1.0
+  expect solve_from(bar(), measured.field(), Options { max_cycles: 0 }) fails NotConverged { .. }
+}
+
+test "a guess that's off converges, and the first residual is its own" {
+  solved = solve_from(bar(), [1.0, 3.0, 5.0, 7.5])
+  expect has_field(solved, [1.0, 3.0, 5.0, 7.0]) and solved.residuals()[0] == 2.0 / 3.0
+}
+
+test "a missing entry starts at the mean of the others" {
+  expect start_of(bar(), [1.0, none, 4.0, 7.0]).field() == [1.0, 4.0, 4.0, 7.0]
+}
+
+test "a guess with no numbers is the same as no guess" {
+  (guessed, usual) = (solve_from(bar(), [none, none, none, none]), solve(bar()))
+  expect guessed.field() == usual.field() and guessed.residuals() == usual.residuals()
+}
+
+test "the mean leaves out inactive cells and other islands" {
+  start = start_of(drawn(["0...#9..#7."]), [
+    none,
+    1.0,
+    none,
+    3.0,
+    500.0,
+    9.0,
+    11.0,
+    none,
+    none,
+    none,
+    none,
+  ])
+  expect start.field() == [0.0, 1.0, 2.0, 3.0, none, 9.0, 11.0, 10.0, none, 7.0, 7.0]
+}
+
+test "a fixed neighbor keeps its value, and its entry counts once toward the mean" {
+  expect start_of(drawn(["0.", ".."]), [9.0, 1.0, 2.0, none]).field() == [0.0, 1.0, 2.0, 4.0]
+}
+
+test "an insulated island is shifted to a mean of 0 from the start" {
+  solved = solve_from(drawn(["+.-"]), [11.0, 10.0, 9.0])
+  expect cycles(solved) == 0 and solved.field() == [1.0, 0.0, -1.0]
+}
+
+test "nothing is left of an insulated island's level, however high it's guessed" {
+  size = each(1..8)
+  solved = solve_from(
+    Grid.filled(size, 1, :free(Free {})),
+    List.filled<F64?>(size, each(0.1, 1e300, F64.max_value())),
+  )
+  expect cycles(solved) == 0 and solved.field().all(value => value == 0.0)
+}
+
+test "a guess gives an unsolvable island no field" {
+  expect start_of(drawn(["+."]), [1.0, 2.0]).field() == [none, none]
+  expect solve_from(drawn(["+."]), [1.0, 2.0]) fails Unsolvable { .. }
+}
+
+test "a board that starts from its own field takes at most 3 cycles" {
+  expect cycles(solve_from(board(0.02), solve(board(0.02)).field())) <= 3
+}
+
+test "a board whose heater is trimmed takes fewer cycles from its last field" {
+  solved = solve_from(board(0.0202), solve(board(0.02)).field())
+  expect cycles(solved) < cycles(solve(board(0.0202)))
+  expect solved.value(50, 50)?.to_fixed(4) == "55.6524"
+}
+
+test "a guess of the wrong length is refused" {
+  size = each(0, 3, 5)
+  _ = solve_from(bar(), List.filled<F64?>(size, 1.0)) catch InvalidGuess(e) {
+    expect e == :length(size, 4)
+      and "{e}" == "the guess has a length of {size}, but the grid needs 4"
+    return
+  }
+
+  expect false
+}
+
+test "a number that isn't finite is refused, in any kind of cell" {
+  grid = each(bar(), drawn(["0.#."]), drawn(["..0."]))
+  guess: List<F64?> = [1.0, 3.0, each(F64.nan(), F64.infinity(), -F64.infinity()), 7.0]
+  expect solve_from(grid, guess) fails InvalidGuess.not_finite(Position { x: 2, y: 0 })
+  expect solve_partial_from(grid, guess) fails InvalidGuess.not_finite(Position { x: 2, y: 0 })
+  expect "{InvalidGuess.not_finite(Position { x: 2, y: 0 })}" == "the guess at (2, 0) isn't finite"
+}
