@@ -104,7 +104,7 @@ pub fn Search.new(size: Size) -> Search {
   Search { direction: zeros, outflows: zeros, energy: 0.0, estimate: zeros }
 }
 
-fn Search.restart(edit self) { @energy = 0.0 }
+pub fn Search.restart(edit self) { @energy = 0.0 }
 
 // Runs one cycle to choose a new direction, and returns how far along it the error is least.
 pub fn Search.step(edit self, edit hierarchy: Hierarchy, imbalances: [F64]) -> F64 {

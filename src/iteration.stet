@@ -3,6 +3,7 @@ import math
 import ./cycle { Hierarchy, Search }
 import ./equations { Equations }
 import ./sources
+import ./trial { Trial }
 import ./wide { Wide }
 
 // The defaults suit most problems.
@@ -86,22 +87,33 @@ fn iterate(equations: Equations, options: Options, guess: List<F64>?) -> Attempt
   claim (result.outcome is :converged) == ends_within(result.residuals, options.tolerance)
   claim identical(result.residuals.last(), some(equations.measure(result.field).residual))
 
-  var field = if guess is some(values) {
-    guessed_start(equations, values)
-  } else {
-    usual_start(equations)
+  var field = usual_start(equations), pinned_at = Wide { high: 0.0 }
+  var trial: Trial? = none  // There's one for as long as the field comes from the guess.
+  if guess is some(values) and guessed_start(equations, values) is some(start) {
+    trial = Trial(equations.measure(field), options.tolerance)
+    field = start
+    if equations.pin is some(held) { pinned_at = field[held.node] }
   }
 
-  var residuals = List<F64>(), pinned_at = field[equations.pin?.node else 0]
-
+  var residuals = List<F64>()
   var hierarchy = Hierarchy(equations.network), search = Search(field.size)
   loop {
     decreases options.max_cycles - residuals.size
 
     // This is worked out afresh from the field, so that no estimate of it can drift.
     var balance = equations.measure(field)
+    cycles = residuals.size
+    if cycles > 0 and edit trial is some(running) and not running.keeps_guess(balance) {
+      // From here on, each cycle is just what it would be without a guess.
+      trial = none
+      field = usual_start(equations)
+      pinned_at = Wide { high: 0.0 }
+      search.restart()
+      balance = equations.measure(field)
+    }
+
     residuals.push(balance.residual)
-    if verdict(balance.residual, residuals.size - 1, options) is some(outcome) {
+    if verdict(balance.residual, cycles, options, is_guessed: trial is not none) is some(outcome) {
       return Attempt { outcome, field, residuals }
     }
 
@@ -113,6 +125,14 @@ fn iterate(equations: Equations, options: Options, guess: List<F64>?) -> Attempt
     for edit imbalance in balance.imbalances { imbalance /= balance.total }
     distance = search.step(edit hierarchy, balance.imbalances) * balance.total
     for node, slope in search.direction { field[node] = field[node].plus(distance * slope) }
+
+    // A step from a guess can leave a level that dwarfs the field's range. The rounding of its mean
+    // would stay behind, where no residual sees it, so that level is taken off exactly.
+    if trial is not none and equations.pin is some(held) {
+      level = field[held.node]
+      for edit value in field { value = value.less(level) }
+      pinned_at = pinned_at.less(level)
+    }
 
     // Taking off the mean can round away small differences, so it's done before they're measured.
     if equations.is_insulated() {
@@ -130,18 +150,20 @@ fn usual_start(equations: Equations) -> List<Wide> {
   List.filled(equations.size(), Wide { high: level })
 }
 
-fn guessed_start(equations: Equations, guess: [F64]) -> List<Wide> {
+// Returns none if shifting it to a mean of 0 overflows.
+fn guessed_start(equations: Equations, guess: [F64]) -> List<Wide>? {
   require guess.size == equations.size(), guess.size > 0
 
   if not equations.is_insulated() { return guess.map(high => Wide { high }) }
 
   mean = wide.mean(guess)
-  guess.map(high => Wide { high }.plus(-mean.high).plus(-mean.low))
+  shifted = guess.map(high => Wide { high }.less(mean))
+  if shifted.all(value => value.high.is_finite()) { shifted } else { none }
 }
 
-// Returns none if it's worth another cycle.
-fn verdict(residual: F64, cycles: Int, options: Options) -> Outcome? {
+// Returns none if it's worth another cycle. A guess can be out of range where the answer isn't.
+fn verdict(residual: F64, cycles: Int, options: Options, is_guessed: Bool) -> Outcome? {
   if residual <= options.tolerance { return :converged }
-  if residual.is_nan() { return :out_of_range }
+  if residual.is_nan() and not is_guessed { return :out_of_range }
   if cycles >= options.max_cycles { :out_of_cycles } else { none }
 }

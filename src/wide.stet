@@ -14,6 +14,9 @@ pub inline fn Wide.plus(self, x: F64) -> Wide {
 
 pub inline fn Wide.minus(self, other: Wide) -> F64 { (@high - other.high) + (@low - other.low) }
 
+// `self.minus(other)`, without rounding it to one float.
+pub inline fn Wide.less(self, other: Wide) -> Wide { @plus(-other.high).plus(-other.low) }
+
 // `factor * self.minus(other)`, without rounding it to one float.
 pub inline fn Wide.scaled_minus(self, other: Wide, factor: F64) -> Wide {
   // The lows may cancel what the highs leave, so that's done before anything is multiplied.

@@ -110,6 +110,51 @@ test "a board whose heater is trimmed takes fewer cycles from its last field" {
   expect solved.value(50, 50)?.to_fixed(4) == "55.6524"
 }
 
+test "a board whose heater is turned off settles at the ambient value" {
+  solved = solve_from(board(0.0), solve(board(0.02)).field())
+  expect solved.field().all(value => value == 25.0) and cycles(solved) == 1
+}
+
+const absurd: List<F64?> = [1e308, -1e308, 1e308, -1e308]
+
+test "a guess whose flows overflow is dropped, at the cost of one cycle" {
+  solved = solve_from(bar(), absurd)
+  expect has_field(solved, [1.0, 3.0, 5.0, 7.0])
+  expect solved.residuals()[0].is_nan() and solved.residuals()[1..] == solve(bar()).residuals()
+}
+
+test "with a limit of 0 cycles, even such a guess is the field" {
+  measured = start_of(bar(), absurd)
+  expect measured.islands[0].outcome == :out_of_cycles and measured.field() == absurd
+}
+
+test "the cycles before and after a guess is dropped share one limit" {
+  needed = 1 + cycles(solve(bar()))
+  limit = each(0..=needed)
+  solved = solve_partial_from(bar(), absurd, Options { max_cycles: limit })
+  expect cycles(solved) == limit
+  expect solved.islands[0].outcome == if limit == needed { :converged } else { :out_of_cycles }
+}
+
+test "a guess that's far too large or too small for the problem costs one cycle" {
+  (grid, scale) = each((bar(), 1e200), (drawn(["0..."]), 5e-324))
+  solved = solve_from(grid, [scale, -scale, 3.0 * scale, 0.0])
+  expect solved.field() == solve(grid).field() and cycles(solved) == 1 + cycles(solve(grid))
+}
+
+test "a guess that can't be shifted to a mean of 0 isn't used" {
+  (grid, most) = (drawn(["+.-"]), F64.max_value())
+  expect start_of(grid, [most, -most, -most]).field() == [0.0, 0.0, 0.0]
+  expect solve_from(grid, [most, -most, -most]).islands == solve(grid).islands
+}
+
+test "an island whose answer is out of range is still reported so" {
+  var grid = drawn(["0."])
+  grid.set(1, 0, :free(Free { source: 1e300, conductivity: 1e-300 }))
+  solved = solve_partial_from(grid, [0.0, each(0.0, 1.0, 1e308)])
+  expect solved.islands[0].outcome == :out_of_range and solved.field() == [0.0, none]
+}
+
 test "a guess of the wrong length is refused" {
   size = each(0, 3, 5)
   _ = solve_from(bar(), List.filled<F64?>(size, 1.0)) catch InvalidGuess(e) {
