@@ -142,6 +142,19 @@ test "a guess that's far too large or too small for the problem costs one cycle"
   expect solved.field() == solve(grid).field() and cycles(solved) == 1 + cycles(solve(grid))
 }
 
+test "a guess whose cycles stall is dropped" {
+  // From this guess the residual stops at 1e-32, and without it the answer is exact.
+  (grid, options) = (drawn(["9o-0"]), Options { tolerance: 0.0 })
+  (solved, usual) = (solve_from(grid, [8.7, 3.1, 2.9, 3.8], options), solve(grid, options))
+  expect solved.field() == usual.field() and cycles(solved) > 20 + cycles(usual)
+  expect solved.residuals().last_items(usual.residuals().size) == usual.residuals()
+}
+
+test "an insulated island that converges in one long step still has a mean of 0" {
+  solved = solve_from(drawn(["+-"]), [F64(2).powi(each(45..55)), 0.0])
+  expect has_field(solved, [0.5, -0.5])
+}
+
 test "a guess that can't be shifted to a mean of 0 isn't used" {
   (grid, most) = (drawn(["+.-"]), F64.max_value())
   expect start_of(grid, [most, -most, -most]).field() == [0.0, 0.0, 0.0]
