@@ -156,12 +156,54 @@ pub fn solve_partial(grid: Grid, options: Options = Options {}) -> Solution
 // for each cell, row by row, and any of them may be missing.
 pub fn solve_from(grid: Grid, guess: [F64?], options: Options = Options {}) -> Solution
     fails InvalidGrid | InvalidGuess | InvalidOption | Unsolvable | NotConverged {
+  claim if succeeds { identical(result, solve_partial_from(grid, guess, options)) }
+  claim if solve_partial_from(grid, guess, options) returns partial {
+    succeeds == partial.islands.all(island => island.outcome is :converged)
+      and (fails Unsolvable) == partial.islands.any(island => island.outcome is :unsolvable)
+      and if fails Unsolvable(report) {
+        identical(report.islands, partial.islands.filter(island => island.outcome is :unsolvable))
+      }
+  }
+
+  claim if solve_partial_from(grid, guess, options) returns partial and fails NotConverged(report) {
+    identical(report.islands, partial.islands.filter(island => island.outcome is not :converged))
+  }
+
   all_converged(solve_partial_from(grid, guess, options))
 }
 
 // Like `solve_partial`, but starts from a guess. With a limit of 0 cycles, it just measures that.
 pub fn solve_partial_from(grid: Grid, guess: [F64?], options: Options = Options {}) -> Solution
     fails InvalidGrid | InvalidGuess | InvalidOption {
+  claim succeeds
+    == (guesses.is_valid(grid, guess) and grid.validate() succeeds and iteration.are_valid(options))
+
+  // No guess changes the grid or its islands, or how they're judged.
+  claim if succeeds { identical(result.grid, grid) }
+  claim if succeeds {
+    identical(result.islands.map(island => island.cells), islands.find(grid).members)
+  }
+
+  claim if succeeds {
+    every island in result.islands {
+      solution.is_judged_rightly(grid, island, options)
+        and (island.outcome is :converged)
+          == iteration.ends_within(island.residuals, options.tolerance)
+    }
+  }
+
+  claim if succeeds {
+    every island in result.islands {
+      if island.outcome is :converged | :out_of_cycles {
+        identical(island.residuals.last(), result.residual_on(island))
+      }
+    }
+  }
+
+  claim if succeeds {
+    every island in result.islands { island.residuals.size <= options.max_cycles + 1 }
+  }
+
   guesses.validate(grid, guess)
   solution.of_grid(grid, options, guess)
 }

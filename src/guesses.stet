@@ -16,6 +16,17 @@ InvalidGuess is Shown {
 }
 
 pub fn validate(grid: Grid, guess: [F64?]) fails InvalidGuess {
+  claim succeeds == is_valid(grid, guess)
+  claim if guess.size != grid.cells.size {
+    fails InvalidGuess.length(entries, cells) and entries == guess.size and cells == grid.cells.size
+  }
+
+  claim if fails InvalidGuess.not_finite(at) {
+    grid.has(at.x, at.y)
+      and guess.get(at.y * grid.width + at.x) is some(some(number))
+      and not number.is_finite()
+  }
+
   if guess.size != grid.cells.size { fail :length(guess.size, grid.cells.size) }
   for index, entry in guess {
     if entry is some(number) and not number.is_finite() {
@@ -31,10 +42,17 @@ pub fn validate(grid: Grid, guess: [F64?]) fails InvalidGuess {
 pub fn for_island(grid: Grid, cells: [Position], guess: [F64?]) -> List<F64>? {
   require guess.size == grid.cells.size
 
-  var given = cells.filter_map(at => guess[grid.index_of(at)])
-  if given.size == cells.size { return given }
+  claim if result is some(values) {
+    values.size == cells.size and every rank, at in cells {
+      if guess.get(grid.index_of(at)) is some(some(number)) { identical(values[rank], number) }
+    }
+  }
 
-  given.append(fixed_neighbors(grid, cells).filter_map(at => guess[grid.index_of(at)]))
+  var given = cells.filter_map(at => guess[grid.index_of(at)])
+  if given.size < cells.size {
+    given.append(fixed_neighbors(grid, cells).filter_map(at => guess[grid.index_of(at)]))
+  }
+
   if given.is_empty() { return none }
 
   mean = wide.mean(given).high
@@ -52,4 +70,12 @@ fn fixed_neighbors(grid: Grid, cells: [Position]) -> Set<Position> {
   }
 
   found
+}
+
+// ### Words for claims
+
+pub spec fn is_valid(grid: Grid, guess: [F64?]) -> Bool {
+  guess.size == grid.width * grid.height and every entry in guess {
+    if entry is some(number) { number.is_finite() }
+  }
 }

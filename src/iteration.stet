@@ -65,6 +65,9 @@ pub fn solve(take equations: Equations, options: Options, guess: List<F64>? = no
     identical(result.residuals.last(), residual_of(equations, result.field))
   }
 
+  // Dropping a guess doesn't start the count again.
+  claim result.residuals.size <= max(options.max_cycles, 0) + 1
+
   if equations.is_insulated()
       and not sources.are_balanced(equations.sources, options.balance_tolerance) {
     return Attempt { outcome: :unsolvable, field: [], residuals: [] }
@@ -86,6 +89,7 @@ fn iterate(equations: Equations, options: Options, guess: List<F64>?) -> Attempt
   claim result.outcome is not :unsolvable and result.field.size == equations.size()
   claim (result.outcome is :converged) == ends_within(result.residuals, options.tolerance)
   claim identical(result.residuals.last(), some(equations.measure(result.field).residual))
+  claim result.residuals.size <= max(options.max_cycles, 0) + 1
 
   var field = usual_start(equations), pinned_at = Wide { high: 0.0 }
   var trial: Trial? = none  // There's one for as long as the field comes from the guess.
