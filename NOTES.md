@@ -1,6 +1,7 @@
 # Notes
 
 ## Open questions about the spec
+- **Should a guess pass on its residual alone, if its values are off?** It does, since the ticket says that it's measured as ever and then takes no cycle. So rule 9's "within the tolerance" is read as the residual. But that can miss an even slope along a long dead end: on 10,000 cells, a guess that's off by 2e-5 passes a tolerance of 1e-8, and behind a poor conductor a slope of any size passes 1e-3. Closing that gap takes a stricter residual, or a cycle that's always run.
 - **Which numbers make the mean that a missing entry starts at?** The ticket says those that are given. But an inactive cell's entry would break rule 2, and another island's, or that of a fixed cell elsewhere, would break rule 5. So each island has its own mean, of the entries for its cells and for the fixed cells that it can pass flow to. If it has none, it starts as it does without a guess.
 - **Is an entry that isn't finite refused even at an inactive cell?** It's taken to be, since the ticket makes no exception, and the fault is in the guess. No finite entry there has any effect.
 
@@ -24,7 +25,7 @@
 - Cells that touch only at a corner aren't connected.
 - Islands, and the cells of each, are listed in reading order.
 - If some islands are unsolvable and others didn't converge, `solve` reports the unsolvable ones.
-- In a partial solution, an island that ran out of cycles keeps the values that it had reached.
+- In a partial solution, an island that ran out of cycles keeps the values that it had reached. If its guess was dropped, those come from the usual start.
 - Sources that don't balance are unsolvable however large they are. If their sum is too large for a float, `net_source` is infinite.
 - An island is out of range if the flows through its narrowest bottleneck are too small for floats, even if its other flows aren't. So is one whose range of values is too small, or in which a cell's conductances add up to too much, unless nothing flows on it at all.
 - A total fails if any flow that it adds up does. For `flow_out_of`, that includes the flows between its own cells.
@@ -33,6 +34,7 @@
 - An inflow's flow is exactly -q, even if its cell has no value or its island is forgiven a remainder.
 - A leak that's given to an inactive cell isn't kept, and a cell that's made inactive loses the one it had.
 - A guess is checked before the grid and the options. Its length comes first, and then its entries in reading order.
+- An island is only called out of range once its guess is dropped. So with a limit of 0 cycles, a start whose residual is NaN has run out of cycles, and keeps its values.
 - A guess doesn't give an unsolvable island a field, even with a limit of 0 cycles.
 - A million cells with films or leaks throughout converge within the default cycles, with coefficients from 1e-9 to 1e9 times the conductivity.
 - A grid may be empty. It may have at most 2^32 - 1 cells, because the solver numbers them in 32 bits.

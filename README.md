@@ -101,6 +101,7 @@ If the two flat sides differ, add their coefficients, and weight their ambient v
 |-|-|
 | `solve(grid, options)` | A Solution in which every island converged. Otherwise it fails with `Unsolvable` or `NotConverged`, which list the islands and their cells. |
 | `solve_partial(grid, options)` | A Solution even so. Look at each island's `outcome`. |
+| `solve_from(grid, guess, options)`, `solve_partial_from(grid, guess, options)` | The same two, starting from a guess, as below. |
 | `solved.value(x, y)`, `solved.field()` | One value, or all of them row by row. There's none for an inactive cell, or on an island that's unsolvable or out of the range of floats. |
 | `solved.flow(x, y, side)` | The flow that leaves a cell through one side. |
 | `solved.flow_across(side)` | The flow that leaves the grid through one edge. A side on the outline doesn't count. |
@@ -122,11 +123,47 @@ A number that isn't finite, a negative conductivity or coefficient, or a surface
 ### The residual
 A cell's *imbalance* is its source less the net flow out of it, through its sides and its leak. An island's residual is the larger of two shares, both taken on the finest grid. Neither depends on your units, or on a constant that's added to every value.
 - All the imbalances together, against all the flow that enters and leaves the island.
-- The sum of the imbalances, each divided by its cell's bottleneck, against the island's range of values. The bottleneck is the smallest conductance on the cell's best path to a fixed, held or ambient value, or on an insulated island to its best conductor. The range includes each such value that the island can pass flow to. This looks after a region behind a poor conductor, where little flows. It's an estimate of the values' error and not a bound: in tests, they're within ten times the tolerance, as a share of their range.
+- The sum of the imbalances, each divided by its cell's bottleneck, against the island's range of values. The bottleneck is the smallest conductance on the cell's best path to a fixed, held or ambient value, or on an insulated island to its best conductor. The range includes each such value that the island can pass flow to. This looks after a region behind a poor conductor, where little flows. It's an estimate of the values' error and not a bound: in tests, they're within ten times the tolerance, as a share of their range. A guess can be further off, as below.
 
 Values are kept to about 32 digits, and the flows and the residual come from those. So they stay accurate where the floats that `value` returns are too close to subtract.
 
 Those digits limit the contrast between conductivities within one island. Multiply that contrast by the island's number of cells, and by how many times larger its values are than their range. At the default tolerance, the product can be about 1e23. So a thousand cells with values from 0 to 1 allow a contrast of 1e20, and a hundred thousand with values from 300 to 301 allow 3e15. Beyond that, an island may run out of cycles, and far beyond it the values that it had reached can be far off. Loosen the tolerance, or take a constant off every fixed, held and ambient value.
+
+## Starting from an earlier field
+```stet
+import local/multigrid { Free, Grid }
+
+fn main() {
+  var plate = Grid.filled(100, 100, :free(Free {}))
+  plate.left_right = :walls(:fixed(20.0), :fixed(20.0))
+  plate.set(50, 50, :free(Free { source: 50.0 }))
+  first = multigrid.solve(plate)
+
+  // Trim the heater, and start from the last field.
+  plate.set(50, 50, :free(Free { source: 50.05 }))
+  second = multigrid.solve_from(plate, first.field())
+  Console.print("{first.residuals().size - 1} cycles, then {second.residuals().size - 1}")
+  // 15 cycles, then 10
+}
+```
+A *guess* has the form of `field()`: an entry for each cell, row by row, each a number or `none`.
+- A free cell starts at its entry. A fixed cell keeps its own value, and an inactive cell's entry isn't used.
+- A missing entry starts at the mean of the numbers that are given for its island, and for the fixed cells that the island can pass flow to. If there are none, the island has its *usual start*, the one without a guess.
+- An insulated island is shifted to a mean of 0.
+- The first residual is the start's, and if it's within the tolerance, no cycle is run. With `max_cycles: 0`, `solve_partial_from` gives the start as its field, so you can measure a field from elsewhere. If its flows are too large or too small for floats, its residual is NaN.
+- A guess of the wrong length fails with `InvalidGuess.length(entries, cells)`. A number that isn't finite, at any cell, fails with `InvalidGuess.not_finite(position)`.
+
+The closer the guess, the more cycles it saves. A mean is seldom close, so one with missing entries may save none. Nor does `field()` hold all 32 digits, so even a grid's own field can take a few cycles, and at high contrasts nearly as many as without it.
+
+A guess is judged by its residual alone, which can miss an even slope along a long dead end. On one of n cells, a guess can pass while its values are off by n times the tolerance, as a share of their range. Tighten the tolerance if you have such a shape.
+
+### When a guess is dropped
+After each cycle, an island that hasn't converged drops its guess for the usual start if:
+- Its values or flows are out of the range of floats.
+- Its imbalances add up to more than 2^52 times the usual start's. That includes an answer that's level, as on a board whose heater is off, since the usual start is then exact.
+- In 20 cycles, neither its residual nor the sum of its imbalances has halved.
+
+That cycle's residual is then the usual start's, and the rest are just what you'd get without a guess. All of them count toward `max_cycles`. So if a tolerance can't be reached, a partial solution that stops soon after a drop can be further off than the guess was. An insulated island's guess isn't used at all if shifting it would overflow.
 
 ## Speed
 Coarser levels are made by merging strongly linked cells, so they follow thin walls and changes of material. Each cycle is a K-cycle with Gauss-Seidel smoothing, inside a conjugate-gradient step. On one core, a million cells take about 300 MB, and:
@@ -152,6 +189,7 @@ These hold for every call that returns. Indexes are checked at run time.
 - `value` and `field` give nothing on an island that's unsolvable or out of range, and a value for each cell of any other. A flow through a face, or a leak, fails exactly when a value that it needs is missing or its arithmetic overflows. An inflow's is exactly −q. A surface value is missing exactly when its side isn't exposed or its cell has no value, and its arithmetic is only tested. That no flow, leak, total or surface value comes back infinite or NaN is checked on every call.
 - An island is called converged exactly when its last residual is within the tolerance. That residual is measured from the very numbers that `value` and `flow` read, with each of the island's faces, inflows and leaks on the finest grid counted once. The measuring itself is only tested, and so is the sharing out of an insulated island's remainder, which comes before it.
 - `solve_partial` fails exactly when a number in the grid isn't finite, a conductivity or coefficient is negative, a single side's surface isn't exposed or an option is out of its range. `solve` returns the same solution, and succeeds exactly when every island of it converges. `Unsolvable` lists just the unsolvable islands, and `NotConverged` just those that didn't converge.
+- All of that holds from a guess too, except that `solve_partial_from` also fails if the guess has the wrong length or a number that isn't finite. No island takes more than `max_cycles`, even if its guess is dropped.
 - The coarser levels together have at most seven times as many nodes as the finest, whatever the numbers are.
 
 ## What's only tested
@@ -160,4 +198,5 @@ These hold for every call that returns. Indexes are checked at run time.
 - **That nothing is lost.** What leaves a cell is exactly what enters its neighbor, and the flows of the edges, the outline, the leaks and the fixed cells add up to the sources. Each total and the surface values are compared with the plain solver.
 - **That islands are independent.** Neither an insulated, inactive frame nor another island, even one that fails, changes a single bit of an answer.
 - **That the surroundings do no harm.** An ambient value behind a coefficient of 0 changes no bit of an answer. Without sources, no value lies beyond those around it. Two hundred grids that use none of this get the same bits as they did before it was added.
+- **Where a guess starts, when it's dropped, and that it never costs the answer.** Guesses that are off by 1e-308 to 1e308 are compared with the plain solver on random grids, and test/large_guesses.stet tries good and poor ones on the awkward grids and on a million cells. No entry for a cell that an island doesn't touch changes a bit of its answer. Without a guess, four hundred grids get the same bits as they did before guesses were added.
 - **Whether sources balance,** against whole numbers of any size, and **`residuals()`,** against runs that are stopped after each cycle.

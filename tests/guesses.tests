@@ -51,6 +51,14 @@ test "a guess that's off converges, and the first residual is its own" {
   expect has_field(solved, [1.0, 3.0, 5.0, 7.0]) and solved.residuals()[0] == 2.0 / 3.0
 }
 
+// README.md warns of this.
+test "a guess passes on its residual alone, even with a faint slope along a dead end" {
+  grid = drawn(["0+" + ".".repeat(10_000)])
+  guess = List.filled_by(grid.width, x => some(if x == 0 { 0.0 } else { 1.0 + 2e-9 * F64(x - 1) }))
+  solved = solve_from(grid, guess)
+  expect cycles(solved) == 0 and solved.field() == guess
+}
+
 test "a missing entry starts at the mean of the others" {
   expect start_of(bar(), [1.0, none, 4.0, 7.0]).field() == [1.0, 4.0, 4.0, 7.0]
 }
