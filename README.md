@@ -179,17 +179,39 @@ Coarser levels are made by merging strongly linked cells, so they follow thin wa
 A leak in every cell adds about 100 MB, and stronger coefficients take fewer cycles. Nine million cells take about as many cycles. test/large_grids.stet and test/million_cells.stet time these and more.
 
 ## What's proved
-These hold for every call that returns. Indexes are checked at run time.
-- Every fixed cell's value comes back bit for bit, and `set` changes just the cell that it names. `set_surface` changes no other side's surface, and `set_leak` no other cell's leak. That `Grid.of` puts each cell in its place is only tested.
-- An inactive cell gets no value and has no leak, and no face leads into or out of it.
-- The exposed sides and the outline are just the ones that this page says. Each has its own surface if it was given one, and otherwise its wall's or the outline's.
-- A cell that conducts has a face to just its neighbors that conduct, and through its held surfaces, films and inflows, with the value or the inflow that you gave. One that doesn't conduct has none. A film or a leak whose coefficient is 0 passes nothing, and isn't in its island's equations. Two neighbors agree about the conductance between them, even around a wraparound edge. That it's their harmonic mean, and what a held surface's or a film's is, are only tested.
-- The islands are just the connected sets of free cells: each free cell is on exactly one, no face joins two, and none could be split. Their order is only tested.
-- An island is called unsolvable exactly when none of its cells leaks or has a face to a fixed, held or ambient value, and the sources and inflows that you gave them don't balance. `net_source` is the sum of those, rounded once. The arithmetic that decides whether they balance is only tested.
-- `value` and `field` give nothing on an island that's unsolvable or out of range, and a value for each cell of any other. A flow through a face, or a leak, fails exactly when a value that it needs is missing or its arithmetic overflows. An inflow's is exactly −q. A surface value is missing exactly when its side isn't exposed or its cell has no value, and its arithmetic is only tested. That no flow, leak, total or surface value comes back infinite or NaN is checked on every call.
-- An island is called converged exactly when its last residual is within the tolerance. That residual is measured from the very numbers that `value` and `flow` read, with each of the island's faces, inflows and leaks on the finest grid counted once. The measuring itself is only tested, and so is the sharing out of an insulated island's remainder, which comes before it.
-- `solve_partial` fails exactly when a number in the grid isn't finite, a conductivity or coefficient is negative, a single side's surface isn't exposed or an option is out of its range. `solve` returns the same solution, and succeeds exactly when every island of it converges. `Unsolvable` lists just the unsolvable islands, and `NotConverged` just those that didn't converge.
-- All of that holds from a guess too, except that `solve_partial_from` also fails if the guess has the wrong length or a number that isn't finite. No island takes more than `max_cycles`, even if its guess is dropped.
+These hold for every call that returns, with or without a guess. Indexes are checked at run time.
+
+It isn't proved that any island converges, or that a converged one's values are close to the answer. The formulas are only tested too: those for a conductance, the residual, a total and a surface value, for whether sources balance, and for sharing out their remainder.
+
+**The grid**
+- Every fixed cell's value comes back bit for bit.
+- An inactive cell has no value, no leak and no flow.
+- `set` changes no other cell, `set_surface` no other side's surface, and `set_leak` no other cell's leak. That `Grid.of` puts each cell in its place is only tested.
+- The exposed sides and the outline are just the ones that this page says. Each has its own surface if you gave it one, and otherwise its wall's or the outline's.
+- A cell that conducts is joined to just its neighbors that conduct, and to its held surfaces, films and inflows, with the values that you gave. One that doesn't conduct passes nothing through its sides.
+- Two neighbors agree about the conductance between them, even around a wraparound edge.
+- A film or a leak whose coefficient is 0 passes nothing.
+
+**Islands**
+- The islands are just the connected sets of free cells, and each free cell is on exactly one. Their order is only tested.
+- An island is called unsolvable exactly when it's insulated and its sources and inflows don't balance. `net_source` is their sum, rounded once.
+- An island is called converged exactly when its last residual is within the tolerance. Whether one that didn't converge is out of cycles or out of range is only tested.
+- That residual is measured on the finest grid, from the very numbers that `value` and `flow` read. The equations that it's measured against hold each of the island's flows, inflows and leaks once.
+- No island takes more than `max_cycles`, even if its guess is dropped.
+
+**Answers**
+- `value` and `field` give nothing on an island that's unsolvable or out of range, and a value for each cell of any other.
+- `flow` and `leak` fail exactly when a value that they need is missing, or their arithmetic overflows.
+- An inflow's flow is exactly −q, if its cell conducts.
+- A surface value is missing exactly when its side isn't exposed or its cell has no value.
+- No flow, leak, total or surface value comes back infinite or NaN. That's checked on every call.
+
+**Failures**
+- `solve_partial` fails exactly when a number in the grid isn't finite, a conductivity or coefficient is negative, a single side's surface isn't exposed or an option is out of its range.
+- `solve_partial_from` also fails if the guess has the wrong length or a number that isn't finite, and for no other reason.
+- `solve` and `solve_from` return those same solutions, and succeed exactly when every island converges. `Unsolvable` lists just the unsolvable islands, and `NotConverged` just those that didn't converge.
+
+**Memory**
 - The coarser levels together have at most seven times as many nodes as the finest, whatever the numbers are.
 
 ## What's only tested
