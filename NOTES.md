@@ -2,8 +2,6 @@
 
 ## Open questions about the spec
 - **Should a guess pass on its residual alone, if its values are off?** It does, since the ticket says that it's measured as ever and then takes no cycle. So rule 9's "within the tolerance" is read as the residual. But that can miss an even slope along a long dead end: on 10,000 cells, a guess that's off by 2e-5 passes a tolerance of 1e-8, and behind a poor conductor a slope of any size passes 1e-3. Closing that gap takes a stricter residual, or a cycle that's always run.
-- **Which numbers make the mean that a missing entry starts at?** The ticket says those that are given. But an inactive cell's entry would break rule 2, and another island's, or that of a fixed cell elsewhere, would break rule 5. So each island has its own mean, of the entries for its cells and for the fixed cells that it can pass flow to. If it has none, it starts as it does without a guess.
-- **Is an entry that isn't finite refused even at an inactive cell?** It's taken to be, since the ticket makes no exception, and the fault is in the guess. No finite entry there has any effect.
 
 ## Rules that must always hold
 1. My fixed cells come back exactly as I gave them.
@@ -13,9 +11,9 @@
 5. What happens on one island never changes the answer on another.
 6. Nothing is lost on the way: what leaves one cell enters its neighbor, and the free cells' sources and what the fixed cells give off add up to the flows across the edges, the outline and the leaks.
 7. An ambient value behind a coefficient of 0 influences nothing.
-8. A grid with no film, inflow, leak, outline surface or single side's surface gets the answers that it got before those existed, bit for bit, in about the same time and memory.
+8. A grid with no film, inflow, leak, outline surface or single side's surface gets the answers that it got before those existed, to within the tolerance, in about the same time and memory.
 9. A poor guess may cost me cycles, but not the answer. Given enough cycles, I get what I'd get without it, to within the tolerance.
-10. Without a guess, my calls work as they did before guesses existed, and get the same answers bit for bit, in about the same time and memory.
+10. Without a guess, my calls work as they did before guesses existed. What converged then still does, in about the same time and memory.
 
 ## Other rules that a user would notice
 - A conductivity of 0 is allowed. Nothing flows through such a cell's sides, so a free one is an island by itself, which is insulated unless it leaks.

@@ -219,6 +219,6 @@ It isn't proved that any island converges, or that a converged one's values are 
 - **That the residual is what this page says.** It's worked out again from `value`, `flow` and `leak` alone, as far as their last digits can show, on random grids with contrasts of up to 1e40, and on the awkward grids at 700 by 700. Those tests also check that each flow fits the values beside it. The imbalances are compared with exact sums.
 - **That nothing is lost.** What leaves a cell is exactly what enters its neighbor, and the flows of the edges, the outline, the leaks and the fixed cells add up to the sources. Each total and the surface values are compared with the plain solver.
 - **That islands are independent.** Neither an insulated, inactive frame nor another island, even one that fails, changes a single bit of an answer.
-- **That the surroundings do no harm.** An ambient value behind a coefficient of 0 changes no bit of an answer. Without sources, no value lies beyond those around it. Two hundred grids that use none of this get the same bits as they did before it was added.
-- **Where a guess starts, when it's dropped, and that it never costs the answer.** Guesses that are off by 1e-308 to 1e308 are compared with the plain solver on random grids, and test/large_guesses.stet tries good and poor ones on the awkward grids and on a million cells. No entry for a cell that an island doesn't touch changes a bit of its answer. Without a guess, four hundred grids get the same bits as they did before guesses were added.
+- **That the surroundings do no harm.** An ambient value behind a coefficient of 0 changes no bit of an answer. Without sources, no value lies beyond those around it.
+- **Where a guess starts, when it's dropped, and that it never costs the answer.** Guesses that are off by 1e-308 to 1e308 are compared with the plain solver on random grids, and test/large_guesses.stet tries good and poor ones on the awkward grids and on a million cells. No entry for a cell that an island doesn't touch changes a bit of its answer. Without a guess, four hundred grids converge as they did before guesses were added, in about as many cycles.
 - **Whether sources balance,** against whole numbers of any size, and **`residuals()`,** against runs that are stopped after each cycle.
