@@ -87,6 +87,45 @@ pub fn changed(grid: Grid, conductivity: fn(F64) -> F64, source: fn(F64) -> F64)
   other
 }
 
+// The same grid with other fixed, held and ambient values, and other sources and inflows.
+pub fn driven(grid: Grid, value: fn(F64) -> F64, source: fn(F64) -> F64) -> Grid {
+  var other = copy grid
+  for at in positions(grid) {
+    other.set(at.x, at.y, match grid.get(at.x, at.y) {
+      :inactive => :inactive
+      :fixed(fixed) => :fixed(Fixed { ..fixed, value: value(fixed.value) })
+      :free(free) => :free(Free { ..free, source: source(free.source) })
+    })
+  }
+
+  for at, leak in grid.leaks {
+    other.set_leak(at.x, at.y, Exchange { ..leak, ambient: value(leak.ambient) })
+  }
+
+  for (at, side), surface in grid.surfaces {
+    other.set_surface(at.x, at.y, side, driven_surface(surface, value, source))
+  }
+
+  other.outline = driven_surface(grid.outline, value, source)
+  other.left_right = driven_edges(grid.left_right, value, source)
+  other.top_bottom = driven_edges(grid.top_bottom, value, source)
+  other
+}
+
+fn driven_edges(edges: Edges, value: fn(F64) -> F64, source: fn(F64) -> F64) -> Edges {
+  :walls(first, second) = edges else return edges
+  :walls(driven_surface(first, value, source), driven_surface(second, value, source))
+}
+
+fn driven_surface(surface: Surface, value: fn(F64) -> F64, source: fn(F64) -> F64) -> Surface {
+  match surface {
+    :insulated => :insulated
+    :fixed(held) => :fixed(value(held))
+    :film(film) => :film(Exchange { ..film, ambient: value(film.ambient) })
+    :inflow(amount) => :inflow(source(amount))
+  }
+}
+
 pub fn positions(grid: Grid) -> List<Position> {
   List.filled_by(grid.cells.size, i => Position { x: i % grid.width, y: i / grid.width })
 }
