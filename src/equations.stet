@@ -1,10 +1,14 @@
 // One island's equations on the finest grid, and how far a field is from meeting them.
 import math { ExactSum }
 import ./bottlenecks
+import ./gauge { Gauge }
 import ./grid { Grid, Position, Side }
 import ./network { Link, Network }
 import ./sources as sourcing
 import ./wide { Wide, add_rounded }
+
+// Adding or subtracting anything smaller can't make a float overflow.
+const largest_origin = 1e290
 
 // A face or a leak that ties one of the island's cells to a fixed cell, or a held or ambient value.
 pub data Anchor { node: u32, value: F64, conductance: F64 }
@@ -96,6 +100,36 @@ fn pin_for(links: [Link]) -> Anchor? {
 pub fn Equations.size(self) -> Size { @network.size() }
 
 pub fn Equations.is_insulated(self) -> Bool { @anchors.is_empty() }
+
+// The value that it's most strongly tied to, or 0 if it's insulated.
+pub fn Equations.level(self) -> F64 {
+  @anchors.max_by(anchor => anchor.conductance)?.value else 0.0
+}
+
+// The gauge to solve it in. An origin only saves digits if the values are near each other. The
+// anchors' readings are then still floats, since floats within a factor of two subtract exactly.
+pub fn Equations.gauge(self) -> Gauge {
+  (level, (gains, _)) = (@level(), @gains())
+  is_nearly_level = 16.0 * @least_range(level, gains) < level.abs()
+  Gauge { origin: if is_nearly_level and level.abs() < largest_origin { level } else { 0.0 } }
+}
+
+// The answer's range is at least the drop that it takes to carry off all the gains, or any one
+// node's, and it covers every anchor.
+fn Equations.least_range(self, level: F64, gains: [F64]) -> F64 {
+  var least = math.sum(gains).abs() / math.sum(@network.grounds)
+  for node, gain in gains { least = max(least, gain.abs() * @network.resistances[node]) }
+  for anchor in @anchors { least = max(least, (anchor.value - level).abs()) }
+  least
+}
+
+// The same problem, with readings in place of values.
+pub fn Equations.in_gauge(take self, gauge: Gauge) -> Equations {
+  claim result.size() == @size()
+
+  for edit anchor in @anchors { anchor.value = gauge.reading_of(anchor.value).high }
+  self
+}
 
 // An insulated island's sources each give up their share of any remainder.
 pub fn Equations.evened_out(take self) -> Equations {

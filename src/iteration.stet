@@ -2,6 +2,7 @@
 import math
 import ./cycle { Hierarchy, Search }
 import ./equations { Equations }
+import ./gauge { Gauge }
 import ./sources
 import ./trial { Trial }
 import ./wide { Wide }
@@ -51,7 +52,12 @@ pub type Outcome =
 pub fn Outcome.has_values(self) -> Bool { self is :converged | :out_of_cycles }
 
 // `residuals[n]` is the residual after n cycles. An unsolvable island has none, and no field.
-pub data Attempt { outcome: Outcome, field: List<Wide>, residuals: List<F64> }
+pub data Attempt {
+  outcome: Outcome,
+  gauge: Gauge = Gauge {},
+  field: List<Wide>,  // Each node's reading in that gauge.
+  residuals: List<F64>,
+}
 
 pub fn solve(take equations: Equations, options: Options, guess: List<F64>? = none) -> Attempt {
   require equations.size() > 0
@@ -62,7 +68,7 @@ pub fn solve(take equations: Equations, options: Options, guess: List<F64>? = no
   claim result.field.size == if result.outcome is :unsolvable { 0 } else { equations.size() }
   claim (result.outcome is :converged) == ends_within(result.residuals, options.tolerance)
   claim if result.outcome is not :unsolvable {
-    identical(result.residuals.last(), residual_of(equations, result.field))
+    identical(result.residuals.last(), residual_of(equations, result.gauge, result.field))
   }
 
   // Dropping a guess doesn't start the count again.
@@ -73,19 +79,22 @@ pub fn solve(take equations: Equations, options: Options, guess: List<F64>? = no
     return Attempt { outcome: :unsolvable, field: [], residuals: [] }
   }
 
-  iterate(equations.evened_out(), options, guess)
+  gauge = equations.gauge()
+  iterate(equations.in_gauge(gauge).evened_out(), gauge, options, guess)
 }
 
 // Only claims call this. It's optional so that they needn't show that it returns.
-pub fn residual_of(equations: Equations, field: [Wide]) -> F64? {
-  equations.evened_out().measure(field).residual
+pub fn residual_of(equations: Equations, gauge: Gauge, field: [Wide]) -> F64? {
+  equations.in_gauge(gauge).evened_out().measure(field).residual
 }
 
 pub spec fn ends_within(residuals: [F64], tolerance: F64) -> Bool {
   residuals.size > 0 and residuals[residuals.size - 1] <= tolerance
 }
 
-fn iterate(equations: Equations, options: Options, guess: List<F64>?) -> Attempt {
+// The equations are already in the gauge, and the guess isn't.
+fn iterate(equations: Equations, gauge: Gauge, options: Options, guess: List<F64>?) -> Attempt {
+  claim identical(result.gauge, gauge)
   claim result.outcome is not :unsolvable and result.field.size == equations.size()
   claim (result.outcome is :converged) == ends_within(result.residuals, options.tolerance)
   claim identical(result.residuals.last(), some(equations.measure(result.field).residual))
@@ -93,7 +102,7 @@ fn iterate(equations: Equations, options: Options, guess: List<F64>?) -> Attempt
 
   var field = usual_start(equations), pinned_at = Wide { high: 0.0 }
   var trial: Trial? = none  // There's one for as long as the field comes from the guess.
-  if guess is some(values) and guessed_start(equations, values) is some(start) {
+  if guess is some(values) and guessed_start(equations, gauge, values) is some(start) {
     trial = Trial(equations.measure(field), options.tolerance)
     field = start
     if equations.pin is some(held) { pinned_at = field[held.node] }
@@ -118,7 +127,7 @@ fn iterate(equations: Equations, options: Options, guess: List<F64>?) -> Attempt
 
     residuals.push(balance.residual)
     if verdict(balance.residual, cycles, options, is_guessed: trial is not none) is some(outcome) {
-      return Attempt { outcome, field, residuals }
+      return Attempt { outcome, gauge, field, residuals }
     }
 
     if equations.pin is some(held) {
@@ -150,15 +159,14 @@ fn iterate(equations: Equations, options: Options, guess: List<F64>?) -> Attempt
 
 // Starting at a fixed value makes the result independent of an offset, and exact if it's level.
 fn usual_start(equations: Equations) -> List<Wide> {
-  level = equations.anchors.max_by(anchor => anchor.conductance)?.value else 0.0
-  List.filled(equations.size(), Wide { high: level })
+  List.filled(equations.size(), Wide { high: equations.level() })
 }
 
 // Returns none if shifting it to a mean of 0 overflows.
-fn guessed_start(equations: Equations, guess: [F64]) -> List<Wide>? {
+fn guessed_start(equations: Equations, gauge: Gauge, guess: [F64]) -> List<Wide>? {
   require guess.size == equations.size(), guess.size > 0
 
-  if not equations.is_insulated() { return guess.map(high => Wide { high }) }
+  if not equations.is_insulated() { return guess.map(value => gauge.reading_of(value)) }
 
   mean = wide.mean(guess)
   shifted = guess.map(high => Wide { high }.less(mean))

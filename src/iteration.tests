@@ -1,10 +1,15 @@
+import ./gauge { Value }
 import ./grid { Fixed, Free, Grid }
 import ./pictures { drawn, first_island }
+
+fn Attempt.values(self) -> List<Wide> {
+  @field.map(reading => Value { gauge: @gauge, reading }.wide())
+}
 
 fn has_field(attempt: Attempt, expected: [F64]) -> Bool {
   attempt.outcome == :converged
     and attempt.field.size == expected.size
-    and every node, value in attempt.field { value.high.is_near(expected[node], 1e-7) }
+    and every node, value in attempt.values() { value.high.is_near(expected[node], 1e-7) }
 }
 
 fn row_of_sources(sources: [F64]) -> Equations {
@@ -18,7 +23,7 @@ test "a bar between two fixed cells is a straight line" {
 
 test "an island with one level all around it is exact at once" {
   attempt = solve(first_island(drawn(["7..", "..7"])), Options {})
-  expect attempt.residuals == [0.0] and attempt.field.all(value => value == Wide { high: 7.0 })
+  expect attempt.residuals == [0.0] and attempt.values().all(value => value == Wide { high: 7.0 })
 }
 
 test "an insulated island that balances has a mean of 0" {

@@ -1,6 +1,7 @@
 // Solves each island of a grid, and answers questions about the result.
 import math { ExactSum }
 import ./equations
+import ./gauge { Gauge, Value }
 import ./grid { Grid, Position, Side }
 import ./guesses
 import ./islands
@@ -23,7 +24,7 @@ pub data Island {
 pub type Solution {
   pub readonly grid: Grid,
   pub readonly islands: List<Island>,  // In the reading order of their first cells.
-  found: List<Wide?>,                  // Each cell's value, if it's a free cell that has one.
+  found: List<Value?>,                 // Each cell's value, if it's a free cell that has one.
 } where found.size == grid.cells.size
   claim every island in @islands { has_its_values(@grid, @found, island) }
 
@@ -50,7 +51,7 @@ pub fn of_grid(grid: Grid, options: Options, guess: [F64?]? = none) -> Solution 
   options.validate()
 
   islands.Islands { members, ranks, .. } = islands.find(grid)
-  var found = List.filled<Wide?>(grid.cells.size, none), reports = List<Island>()
+  var found = List.filled<Value?>(grid.cells.size, none), reports = List<Island>()
   spec all = islands.find(grid)
   for number, cells in take members {
     invariant found.size == grid.cells.size and reports.size == number
@@ -64,11 +65,11 @@ pub fn of_grid(grid: Grid, options: Options, guess: [F64?]? = none) -> Solution 
     is_insulated = own.is_insulated()
     net_source = own.net_source()
     guessed = if guess is some(entries) { guesses.for_island(grid, cells, entries) } else { none }
-    iteration.Attempt { outcome, field, residuals } = iteration.solve(own, options, guessed)
+    iteration.Attempt { outcome, gauge, field, residuals } = iteration.solve(own, options, guessed)
     spec before = found
     if outcome.has_values() {
-      store(grid, cells, field, edit found)
-      prove identical(values_at(grid, found, cells), field)
+      store(grid, cells, gauge, field, edit found)
+      prove identical(values_at(grid, found, cells).map(value => value.reading), field)
     }
 
     // No cell is on two islands, so the earlier ones keep the values that they were measured with.
@@ -89,19 +90,24 @@ pub fn of_grid(grid: Grid, options: Options, guess: [F64?]? = none) -> Solution 
 }
 
 // Puts an island's values at its cells' places in the grid.
-fn store(grid: Grid, cells: [Position], field: [Wide], edit found: [Wide?]) {
+fn store(grid: Grid, cells: [Position], gauge: Gauge, field: [Wide], edit found: [Value?]) {
   proved require found.size == grid.cells.size, field.size == cells.size
   proved require every at in cells { grid.has(at.x, at.y) }
   proved require every i, a in cells {
     every j, b in cells { i == j or grid.index_of(a) != grid.index_of(b) }
   }
 
-  claim every rank, at in cells { identical(found[grid.index_of(at)], some(field[rank])) }
+  claim every rank, at in cells {
+    identical(found[grid.index_of(at)], some(Value { gauge, reading: field[rank] }))
+  }
+
   claim every index in 0..found.size {
     identical(found[index], (old found)[index]) or any at in cells { grid.index_of(at) == index }
   }
 
-  for rank, at in cells { found[grid.index_of(at)] = field[rank] }
+  for rank, at in cells {
+    found[grid.index_of(at)] = Value { gauge, reading: field[rank] }
+  }
 }
 
 // Returns none for an inactive cell, and for one whose island is unsolvable or out of range.
@@ -110,14 +116,17 @@ pub fn Solution.value(self, x: Int, y: Int) -> F64? {
 
   claim if @grid.get(x, y) is :fixed(fixed) { identical(result, some(fixed.value)) }
   claim if @grid.get(x, y) is :inactive { result is none }
-  claim if @grid.get(x, y) is :free(_) { identical(result, @found[y * @grid.width + x]?.high) }
+  claim if @grid.get(x, y) is :free(_) {
+    identical(result, @found[y * @grid.width + x]?.wide().high)
+  }
+
   claim every island in @islands {
     if island.cells.has(Position { x, y }) {
       (result is none) == (island.outcome is :unsolvable | :out_of_range)
     }
   }
 
-  @wide_value(@grid.index_of(Position { x, y }))?.high
+  @full_value(@grid.index_of(Position { x, y }))?.wide().high
 }
 
 // Every cell's value, row by row from the top.
@@ -138,13 +147,13 @@ pub fn Solution.field(self) -> List<F64?> {
     }
   }
 
-  List.filled_by(@found.size, index => @wide_value(index)?.high)
+  List.filled_by(@found.size, index => @full_value(index)?.wide().high)
 }
 
-fn Solution.wide_value(self, index: Int) -> Wide? {
+fn Solution.full_value(self, index: Int) -> Value? {
   match @grid.cells[index] {
     :inactive => none
-    :fixed(fixed) => Wide { high: fixed.value }
+    :fixed(fixed) => Value.given(fixed.value)
     :free(_) => @found[index]
   }
 }
@@ -198,12 +207,12 @@ pub fn Solution.flow(self, x: Int, y: Int, side: Side) -> F64 fails NoValue | Ov
 
   // It comes from the same numbers as the values do. It's missing just if one of those is, and is
   // otherwise refused only if it isn't finite.
-  spec own = @wide_value(y * @grid.width + x)
+  spec own = @full_value(y * @grid.width + x)
   spec expected = match @grid.face(Position { x, y }, side) {
     :closed => some(0.0)
     :inflow(amount) => some(-amount)
-    :outside(value, conductance) => flow_between(own, Wide { high: value }, conductance)
-    :cell(next, conductance) => flow_between(own, @wide_value(@grid.index_of(next)), conductance)
+    :outside(value, conductance) => flow_between(own, Value.given(value), conductance)
+    :cell(next, conductance) => flow_between(own, @full_value(@grid.index_of(next)), conductance)
   }
 
   claim if succeeds { identical(some(result), expected) }
@@ -218,8 +227,8 @@ pub fn Solution.flow(self, x: Int, y: Int, side: Side) -> F64 fails NoValue | Ov
   in_range(match @grid.face(at, side) {
     :closed => 0.0
     :inflow(amount) => -amount
-    :outside(value, conductance) => conductance * @needed_value(at).minus(Wide { high: value })
-    :cell(next, conductance) => conductance * @needed_value(at).minus(@needed_value(next))
+    :outside(value, conductance) => @needed_value(at).flow_to(Value.given(value), conductance)
+    :cell(next, conductance) => @needed_value(at).flow_to(@needed_value(next), conductance)
   })
 }
 
@@ -239,7 +248,7 @@ pub fn Solution.surface_value(self, x: Int, y: Int, side: Side) -> F64? fails Ov
 
   at = Position { x, y }
   surface = try @grid.surface(at, side)
-  own = try @wide_value(@grid.index_of(at))
+  own = (try @full_value(@grid.index_of(at))).wide()
   flow = @flow(x, y, side) catch NoValue(_) { panic("an exposed side needs only its cell's value") }
   if flow == 0.0 { return in_range(own.high) }
 
@@ -260,11 +269,8 @@ pub fn Solution.leak(self, x: Int, y: Int) -> F64 fails NoValue | Overflow {
   claim if @grid.get(x, y) is :inactive { succeeds and result == 0.0 }
 
   spec expected = match @grid.leaks.get(Position { x, y }) {
-    some(given) if given.coefficient > 0.0 => flow_between(
-      @wide_value(y * @grid.width + x),
-      Wide { high: given.ambient },
-      given.coefficient,
-    )
+    some(given) if given.coefficient > 0.0 =>
+      flow_between(@full_value(y * @grid.width + x), Value.given(given.ambient), given.coefficient)
     else => some(0.0)
   }
 
@@ -274,7 +280,7 @@ pub fn Solution.leak(self, x: Int, y: Int) -> F64 fails NoValue | Overflow {
 
   at = Position { x, y }
   leak = @grid.open_leak(at) else return 0.0
-  in_range(leak.coefficient * @needed_value(at).minus(Wide { high: leak.ambient }))
+  in_range(@needed_value(at).flow_to(Value.given(leak.ambient), leak.coefficient))
 }
 
 // What all the cells lose out of the plane, the fixed ones included.
@@ -286,8 +292,8 @@ pub fn Solution.total_leak(self) -> F64 fails NoValue | Overflow {
   in_range(total.value())
 }
 
-fn Solution.needed_value(self, cell: Position) -> Wide fails NoValue {
-  @wide_value(@grid.index_of(cell)) else fail NoValue { cell }
+fn Solution.needed_value(self, cell: Position) -> Value fails NoValue {
+  @full_value(@grid.index_of(cell)) else fail NoValue { cell }
 }
 
 // The net flow that leaves the grid through one edge. If that edge wraps around, the same flow
@@ -361,20 +367,22 @@ pub spec fn Solution.residual_on(self, island: Island) -> F64? {
   residual_of(@grid, island.cells, values_at(@grid, @found, island.cells))
 }
 
-spec fn values_at(grid: Grid, found: [Wide?], cells: [Position]) -> [Wide] {
+spec fn values_at(grid: Grid, found: [Value?], cells: [Position]) -> [Value] {
   cells.map(at => if found.get(grid.index_of(at)) is some(some(value)) {
     value
   } else {
-    Wide { high: 0.0 }
+    Value.given(0.0)
   })
 }
 
-// Like `iteration.residual_of`, this is only for claims.
-fn residual_of(grid: Grid, cells: [Position], field: [Wide]) -> F64? {
-  iteration.residual_of(equations.of_island(grid, cells, islands.find(grid).ranks), field)
+// Like `iteration.residual_of`, this is only for claims. It's none unless the values share a gauge.
+fn residual_of(grid: Grid, cells: [Position], values: [Value]) -> F64? {
+  gauge = (try values.first()).gauge
+  own = equations.of_island(grid, cells, islands.find(grid).ranks)
+  iteration.residual_of(own, gauge, values.map(value => value.reading))
 }
 
-spec fn has_its_values(grid: Grid, found: [Wide?], island: Island) -> Bool {
+spec fn has_its_values(grid: Grid, found: [Value?], island: Island) -> Bool {
   every at in island.cells {
     grid.is_free(at)
       and 0 <= grid.index_of(at) < found.size
@@ -382,6 +390,6 @@ spec fn has_its_values(grid: Grid, found: [Wide?], island: Island) -> Bool {
   }
 }
 
-spec fn flow_between(from: Wide?, to: Wide?, conductance: F64) -> F64? {
-  conductance * (try from).minus(try to)
+spec fn flow_between(from: Value?, to: Value?, conductance: F64) -> F64? {
+  (try from).flow_to(try to, conductance)
 }

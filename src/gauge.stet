@@ -1,0 +1,36 @@
+// How an island's values are written down, so that their digits go to the differences between them.
+import ./wide { Wide }
+
+// A value's reading is how far it is above the origin.
+pub data Gauge { origin: F64 = 0.0 }
+
+pub fn Gauge.reading_of(self, value: F64) -> Wide { Wide { high: value }.plus(-@origin) }
+
+// It's kept as a reading, since adding the origin would round away the differences that drive flow.
+pub data Value { gauge: Gauge, reading: Wide }
+
+// A fixed, held or ambient value.
+pub fn Value.given(number: F64) -> Value {
+  Value { gauge: Gauge { origin: number }, reading: Wide { high: 0.0 } }
+}
+
+pub fn Value.wide(self) -> Wide {
+  // Adding 0 would turn -0 into 0.
+  if @reading.high == 0.0 { return Wide { high: @gauge.origin } }
+  @reading.plus(@gauge.origin)
+}
+
+// The two have to be on one island, unless either is given.
+pub fn Value.flow_to(self, other: Value, conductance: F64) -> F64 {
+  origins = @gauge.origin - other.gauge.origin
+  drop = (origins + (@reading.high - other.reading.high)) + (@reading.low - other.reading.low)
+  conductance * drop
+}
+
+test "a flow keeps differences that are far below the 32nd digit of its values" {
+  gauge = Gauge { origin: 300.0 }
+  reading = gauge.reading_of(300.0 + 1e-13)
+  above = Value { gauge, reading: reading.plus(1e-40) }
+  expect above.flow_to(Value { gauge, reading }, 2.0) == 2e-40
+  expect Value.given(300.0 + 1e-13).flow_to(above, 2.0) == -2e-40
+}
