@@ -1,5 +1,5 @@
 // Only the differences between values matter to an answer, however small they are.
-import multigrid { Options, solve_partial }
+import multigrid { Options, Side, solve_partial }
 import random
 import ./comparison { errors_on, flows_follow_values }
 import ./plain { solve_plainly }
@@ -27,4 +27,34 @@ test "a constant that's added to every value costs neither convergence nor a flo
     expect island.outcome == :converged and flows_follow_values(island.cells, solved)
     expect errors_on(island.cells, solved, expected).flow <= 1.01 * tolerance
   }
+}
+
+test "however tiny the sources, inflows and values, the answer just shrinks with them" (seed: u32) {
+  var rng = random.new(seed)
+  power = each(-1074, rng.between(-1074, -950), rng.between(-950, 0))
+
+  // Whole numbers shrink without rounding.
+  grid = driven(
+    random_grid(edit rng, 8, 12.0, is_cooled: each(false, true)),
+    value => (2.0 * value).round(),
+    source => source,
+  )
+
+  usual = solve_partial(grid)
+  tiny = solve_partial(driven(grid, value => value.ldexp(power), source => source.ldexp(power)))
+  for number, island in usual.islands {
+    expect tiny.islands[number].outcome == island.outcome
+    for at in island.cells {
+      value = usual.value(at.x, at.y) else continue
+      expect tiny.value(at.x, at.y) is some(found) and is_shrunk(found, value, power)
+      for side in Side.all {
+        expect is_shrunk(tiny.flow(at.x, at.y, side), usual.flow(at.x, at.y, side), power)
+      }
+    }
+  }
+}
+
+// The two may be rounded differently in their last digit.
+fn is_shrunk(found: F64, usual: F64, power: Int) -> Bool {
+  found.is_near(usual.ldexp(power), max(F64.epsilon() * found.abs(), 5e-324))
 }
