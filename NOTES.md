@@ -25,7 +25,8 @@
 - If some islands are unsolvable and others didn't converge, `solve` reports the unsolvable ones.
 - In a partial solution, an island that ran out of cycles keeps the values that it had reached. If its guess was dropped, those come from the usual start.
 - Sources that don't balance are unsolvable however large they are. If their sum is too large for a float, `net_source` is infinite.
-- An island is out of range if the flows through its narrowest bottleneck are too small for floats, even if its other flows aren't. So is one whose range of values is too small, or in which a cell's conductances add up to too much, unless nothing flows on it at all.
+- Tiny sources, inflows and values alone never put an island out of range. It takes overflow, or conductances near the limits of floats: beyond about 1e-270 or 1e270, or about 1e270 apart. Even those pass if nothing flows on the island at all.
+- A value or a flow that's too small for a float comes back as 0. If a side's flow does, its surface value is its cell's.
 - A total fails if any flow that it adds up does. For `flow_out_of`, that includes the flows between its own cells.
 - A surface value fails with `Overflow` if its side's flow does, even on a held surface.
 - A cell with no leak, or one whose coefficient is 0, leaks 0 even if it has no value.

@@ -125,7 +125,7 @@ A cell's *imbalance* is its source less the net flow out of it, through its side
 - All the imbalances together, against all the flow that enters and leaves the island.
 - The sum of the imbalances, each divided by its cell's bottleneck, against the island's range of values. The bottleneck is the smallest conductance on the cell's best path to a fixed, held or ambient value, or on an insulated island to its best conductor. The range includes each such value that the island can pass flow to. This looks after a region behind a poor conductor, where little flows. It's an estimate of the values' error and not a bound: in tests, they're within ten times the tolerance, as a share of their range. A guess can be further off, as below.
 
-Values are kept to about 32 digits, and on an island that's nearly level, those digits go to how far each is from that level. The flows and the residual come from those. So they stay accurate where the floats that `value` returns are too close to subtract.
+Values are kept to about 32 digits, and on an island that's nearly level, those digits go to how far each is from that level. The flows and the residual come from those. So they stay accurate where the floats that `value` returns are too close to subtract. Tiny sources, inflows and values are scaled up while their island is solved, so they converge like any others.
 
 Those digits limit the contrast between conductivities within one island. Multiply that contrast by the island's number of cells, and by how many times larger its values are than their range. At the default tolerance, the product can be about 1e23. So a thousand cells with values from 0 to 1 allow a contrast of 1e20, and a hundred thousand with values from 300 to 301 allow 3e15. Beyond that, an island may run out of cycles, and far beyond it the values that it had reached can be far off. Loosen the tolerance, or take a constant off every fixed, held and ambient value.
 
@@ -163,7 +163,7 @@ After each cycle, an island that hasn't converged drops its guess for the usual 
 - Its imbalances add up to more than 2^52 times the usual start's. That includes an answer that's level, as on a board whose heater is off, since the usual start is then exact.
 - In 20 cycles, neither its residual nor the sum of its imbalances has halved.
 
-That cycle's residual is then the usual start's, and the rest are just what you'd get without a guess. All of them count toward `max_cycles`. So if a tolerance can't be reached, a partial solution that stops soon after a drop can be further off than the guess was. An insulated island's guess isn't used at all if shifting it would overflow.
+That cycle's residual is then the usual start's, and the rest are just what you'd get without a guess. All of them count toward `max_cycles`. So if a tolerance can't be reached, a partial solution that stops soon after a drop can be further off than the guess was. A guess isn't used at all if shifting it to a mean of 0 would overflow, or if it's off by some 1e338 times the sources and differences in value that drive its island.
 
 ## Speed
 Coarser levels are made by merging strongly linked cells, so they follow thin walls and changes of material. Each cycle is a K-cycle with Gauss-Seidel smoothing, inside a conjugate-gradient step. On one core, a million cells take about 300 MB, and:
@@ -218,7 +218,7 @@ It isn't proved that any island converges, or that a converged one's values are 
 - **That the cycles converge, and to the right values and flows.** They're compared with textbook answers, and with a plain direct solver that keeps 31 digits. That's done on random grids of up to 24 by 24 with contrasts of up to 1e20, with and without surroundings, and on each awkward grid of test/large_grids.stet at 120 by 120. The limit on contrast comes from tests too. A million cells with leaks or films converge at coefficients of 1e-9, 1e-3, 1 and 1e9.
 - **That the residual is what this page says.** It's worked out again from `value`, `flow` and `leak` alone, as far as their last digits can show, on random grids with contrasts of up to 1e40, and on the awkward grids at 700 by 700. Those tests also check that each flow fits the values beside it. The imbalances are compared with exact sums.
 - **That nothing is lost.** What leaves a cell is exactly what enters its neighbor, and the flows of the edges, the outline, the leaks and the fixed cells add up to the sources. Each total and the surface values are compared with the plain solver.
-- **That a level costs nothing.** Random grids whose values differ only in their last digits converge, with the right flows. test/time_steps.stet steps plates until they settle.
+- **That neither a level nor tiny numbers cost the answer.** Random grids converge with the right flows when their values differ only in their last digits, and when they're scaled down as far as the smallest float. test/time_steps.stet steps plates until they settle.
 - **That islands are independent.** Neither an insulated, inactive frame nor another island, even one that fails, changes a single bit of an answer.
 - **That the surroundings do no harm.** An ambient value behind a coefficient of 0 changes no bit of an answer. Without sources, no value lies beyond those around it.
 - **Where a guess starts, when it's dropped, and that it never costs the answer.** Guesses that are off by 1e-308 to 1e308 are compared with the plain solver on random grids, and test/large_guesses.stet tries good and poor ones on the awkward grids and on a million cells. No entry for a cell that an island doesn't touch changes a bit of its answer. Without a guess, four hundred grids converge as they did before guesses were added, in about as many cycles.

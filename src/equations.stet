@@ -1,7 +1,7 @@
 // One island's equations on the finest grid, and how far a field is from meeting them.
 import math { ExactSum }
 import ./bottlenecks
-import ./gauge { Gauge }
+import ./gauge { Gauge, scale_for }
 import ./grid { Grid, Position, Side }
 import ./network { Link, Network }
 import ./sources as sourcing
@@ -111,7 +111,18 @@ pub fn Equations.level(self) -> F64 {
 pub fn Equations.gauge(self) -> Gauge {
   (level, (gains, _)) = (@level(), @gains())
   is_nearly_level = 16.0 * @least_range(level, gains) < level.abs()
-  Gauge { origin: if is_nearly_level and level.abs() < largest_origin { level } else { 0.0 } }
+  origin = if is_nearly_level and level.abs() < largest_origin { level } else { 0.0 }
+
+  // The largest number that drives any flow sets the scale. A source and an inflow that cancel
+  // within their cell drive none, so they only have to be kept from overflowing.
+  var size = 0.0
+  for anchor in @anchors { size = max(size, (anchor.value - origin).abs()) }
+  for gain in gains { size = max(size, gain.abs()) }
+  if size > 0.0 {
+    for source in @sources { size = max(size, 1e-300 * source.abs()) }
+  }
+
+  Gauge { origin, scale: scale_for(size) }
 }
 
 // The answer's range is at least the drop that it takes to carry off all the gains, or any one
@@ -128,6 +139,7 @@ pub fn Equations.in_gauge(take self, gauge: Gauge) -> Equations {
   claim result.size() == @size()
 
   for edit anchor in @anchors { anchor.value = gauge.reading_of(anchor.value).high }
+  for edit source in @sources { source *= gauge.scale }
   self
 }
 

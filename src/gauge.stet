@@ -1,10 +1,22 @@
 // How an island's values are written down, so that their digits go to the differences between them.
 import ./wide { Wide }
 
-// A value's reading is how far it is above the origin.
-pub data Gauge { origin: F64 = 0.0 }
+// Numbers below 2 to this power, about 1e-30, are scaled up to it. That leaves room on both sides
+// for any conductances but those at the limits of floats.
+const least_exponent = -100
 
-pub fn Gauge.reading_of(self, value: F64) -> Wide { Wide { high: value }.plus(-@origin) }
+// A value's reading is how far it is above the origin, times the scale, which is a power of two.
+pub data Gauge { origin: F64 = 0.0, scale: F64 = 1.0 }
+
+// The scale that keeps numbers of this size from underflowing. It's 1 unless they're tiny.
+pub fn scale_for(size: F64) -> F64 {
+  (_, exponent) = size.frexp()
+  F64(1).ldexp(max(least_exponent - exponent, 0))
+}
+
+pub fn Gauge.reading_of(self, value: F64) -> Wide {
+  Wide { high: value }.plus(-@origin).times(@scale)
+}
 
 // It's kept as a reading, since adding the origin would round away the differences that drive flow.
 pub data Value { gauge: Gauge, reading: Wide }
@@ -17,14 +29,15 @@ pub fn Value.given(number: F64) -> Value {
 pub fn Value.wide(self) -> Wide {
   // Adding 0 would turn -0 into 0.
   if @reading.high == 0.0 { return Wide { high: @gauge.origin } }
-  @reading.plus(@gauge.origin)
+  @reading.times(1.0 / @gauge.scale).plus(@gauge.origin)
 }
 
 // The two have to be on one island, unless either is given.
 pub fn Value.flow_to(self, other: Value, conductance: F64) -> F64 {
-  origins = @gauge.origin - other.gauge.origin
+  scale = max(@gauge.scale, other.gauge.scale)
+  origins = scale * (@gauge.origin - other.gauge.origin)
   drop = (origins + (@reading.high - other.reading.high)) + (@reading.low - other.reading.low)
-  conductance * drop
+  conductance * drop / scale
 }
 
 test "a flow keeps differences that are far below the 32nd digit of its values" {

@@ -162,15 +162,17 @@ fn usual_start(equations: Equations) -> List<Wide> {
   List.filled(equations.size(), Wide { high: equations.level() })
 }
 
-// Returns none if shifting it to a mean of 0 overflows.
+// Returns none if scaling it, or shifting it to a mean of 0, overflows.
 fn guessed_start(equations: Equations, gauge: Gauge, guess: [F64]) -> List<Wide>? {
   require guess.size == equations.size(), guess.size > 0
 
-  if not equations.is_insulated() { return guess.map(value => gauge.reading_of(value)) }
+  var start = guess.map(value => gauge.reading_of(value))
+  if equations.is_insulated() {
+    mean = wide.mean(guess).times(gauge.scale)
+    for edit reading in start { reading = reading.less(mean) }
+  }
 
-  mean = wide.mean(guess)
-  shifted = guess.map(high => Wide { high }.less(mean))
-  if shifted.all(value => value.high.is_finite()) { shifted } else { none }
+  if start.all(reading => reading.high.is_finite()) { start } else { none }
 }
 
 // Returns none if it's worth another cycle. A guess can be out of range where the answer isn't.

@@ -17,6 +17,11 @@ pub inline fn Wide.minus(self, other: Wide) -> F64 { (@high - other.high) + (@lo
 // `self.minus(other)`, without rounding it to one float.
 pub inline fn Wide.less(self, other: Wide) -> Wide { @plus(-other.high).plus(-other.low) }
 
+// This is exact, unless it overflows or underflows.
+pub inline fn Wide.times(self, power_of_two: F64) -> Wide {
+  Wide { high: power_of_two * @high, low: power_of_two * @low }
+}
+
 // `factor * self.minus(other)`, without rounding it to one float.
 pub inline fn Wide.scaled_minus(self, other: Wide, factor: F64) -> Wide {
   // The lows may cancel what the highs leave, so that's done before anything is multiplied.

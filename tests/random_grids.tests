@@ -174,13 +174,15 @@ test "in any units at all, an island gets the same answer or is out of range" (s
   scaled = solve_partial(changed(grid, was => was.ldexp(stiffer), was => was.ldexp(stronger)))
   if scaled.islands[0].outcome is :out_of_range {
     expect [stiffer, stronger, stronger - stiffer].any(power => power.abs() > 1000)
+    expect stiffer.abs() > 900 or max(stronger, stronger - stiffer) > 1000
     return
   }
 
   expect scaled.islands[0].outcome == :converged
   for index, expected in solve_plainly(grid).field() {
     found = scaled.field()[index] else panic("it converged")
-    expect expected is some(value) and found.ldexp(stiffer - stronger).is_near(value, 1e-6 * value)
+    value = (expected else panic("it's solvable")).ldexp(stronger - stiffer)
+    expect found.is_near(value, max(1e-6 * value, 5e-324))
   }
 }
 

@@ -1,5 +1,5 @@
 // Sources and values that are too small for floats to do arithmetic on.
-import multigrid { Free, Grid, solve, solve_partial }
+import multigrid { Free, Grid, Unsolvable, solve, solve_from, solve_partial }
 import ./stepping { stepped }
 
 fn held_cell(free: Free) -> Grid {
@@ -35,4 +35,21 @@ test "a plate cools all the way to 0" {
   plate.left_right = :walls(:fixed(0.0), :fixed(0.0))
   solved = stepped(plate, List.filled<F64?>(100, 100.0), 0.01, 400, is_guessed: each(false, true))
   expect solved.field().all(value => value?.is_near(0.0, 1e-270) else false)
+}
+
+test "a vanishing source converges beside a source and an inflow that cancel" {
+  large = each(1.0, 1e200)
+  var grid = Grid.of(2, 1, (x, _) => :free(Free { source: [1e-310, large][x] }))
+  grid.left_right = :walls(:fixed(0.0), :inflow(-large))
+  expect solve(grid).flow_across(:left).is_near(1e-310, 1e-317)
+}
+
+test "vanishing sources still have to balance on an insulated island" {
+  grid = Grid.of(2, 1, (x, _) => :free(Free { source: [1e-323, -5e-324][x] }))
+  expect solve(grid) fails Unsolvable { .. }
+}
+
+test "a guess that dwarfs a vanishing source doesn't cost the answer" {
+  solved = solve_from(held_cell(Free { source: 1e-310 }), [each(25.0, 26.0, 1e30, -1e308)])
+  expect solved.value(0, 0) == 25.0 and solved.flow_across(:left) == 1e-310
 }
