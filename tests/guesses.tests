@@ -1,7 +1,7 @@
 // Solving from a guess, on grids whose answers are known.
 import multigrid {
-  Exchange, Free, Grid, InvalidGuess, NotConverged, Options, Position, Solution, Unsolvable, solve,
-  solve_from, solve_partial_from,
+  Exchange, Fixed, Free, Grid, InvalidGuess, NotConverged, Options, Position, Solution, Unsolvable,
+  solve, solve_from, solve_partial_from,
 }
 import ../src/pictures { drawn }
 import ./comparison { has_field }
@@ -51,12 +51,33 @@ test "a guess that's off converges, and the first residual is its own" {
   expect has_field(solved, [1.0, 3.0, 5.0, 7.0]) and solved.residuals()[0] == 2.0 / 3.0
 }
 
-// README.md warns of this.
-test "a guess passes on its residual alone, even with a faint slope along a dead end" {
-  grid = drawn(["0+" + ".".repeat(10_000)])
-  guess = List.filled_by(grid.width, x => some(if x == 0 { 0.0 } else { 1.0 + 2e-9 * F64(x - 1) }))
-  solved = solve_from(grid, guess)
-  expect cycles(solved) == 0 and solved.field() == guess
+// A long, poor conductor that leads nowhere, with a source in its last cell.
+fn probe(far_source: F64) -> Grid {
+  Grid.of(10_002, 1, (x, _) => match x {
+    0 => :fixed(Fixed { value: 0.0 })
+    1 => :free(Free { source: 1.0 })
+    else => :free(Free { conductivity: 1e-4, source: if x == 10_001 { far_source } else { 0.0 } })
+  })
+}
+
+fn are_near(values: [F64?], expected: F64, margin: F64) -> Bool {
+  values.all(value => value?.is_near(expected, margin) else false)
+}
+
+test "a stale field doesn't pass once the source at the end of a probe is gone" {
+  (stale, options) = (solve(probe(1e-4)).field(), Options { tolerance: 1e-3 })
+  expect are_near(solve_from(probe(0.0), stale, options).field()[1..], 1.0, 0.01)
+
+  measured = solve_partial_from(probe(0.0), stale, Options { ..options, max_cycles: 0 })
+  expect measured.islands[0].outcome == :out_of_cycles
+}
+
+test "a faint slope along a dead end is removed, and a guess without one takes no cycle" {
+  var wire = drawn(["+" + ".".repeat(999)])
+  wire.left_right = :walls(:fixed(0.0), :insulated)
+  sloping = List.filled_by(1000, x => some(0.5 + 2e-9 * (F64(x) + 0.5)))
+  expect are_near(solve_from(wire, sloping).field(), 0.5, 5e-8)
+  expect cycles(solve_from(wire, List.filled<F64?>(1000, 0.5))) == 0
 }
 
 test "a missing entry starts at the mean of the others" {
