@@ -49,6 +49,58 @@ test "no guess costs the answer" (seed: u32) {
   }
 }
 
+type Shape = wire | ring | corridor | comb | sponge
+
+// Most of it conducts poorly, and lies far from the cells where nearly everything flows.
+fn sprawling(shape: Shape, edit rng: Rng) -> Grid {
+  poor = F64(10).pow(-8.0 * rng.float())
+  (width, height) = if shape is :wire | :ring { (400, 1) } else { (60, 9) }
+  var grid = Grid.of(width, height, (x, y) => {
+    is_missing = match shape {
+      :wire | :ring => false
+      :corridor => y % 2 == 1 and x != if y % 4 == 1 { width - 1 } else { 0 }
+      :comb => y % 2 == 1 and x != 2
+      :sponge => rng.chance(0.2)
+    }
+
+    if is_missing { :inactive } else { :free(Free { conductivity: poor * (0.5 + rng.float()) }) }
+  })
+
+  // With the sink it's insulated.
+  grid.set(
+    0,
+    0,
+    if rng.chance(0.5) {
+      :fixed(Fixed { value: 20.0 * rng.normal() })
+    } else {
+      :free(Free { source: -1.0 })
+    },
+  )
+  grid.set(1, 0, :free(Free { source: 1.0 }))
+  if shape is :ring { grid.left_right = :wraparound }
+  grid
+}
+
+test "a guess that converges is within ten times the tolerance, on any shape" (seed: u32) {
+  var rng = random.new(seed)
+  grid = sprawling(each(Shape.all), edit rng)
+  expected = solve_plainly(grid)
+  for tolerance in [1e-8, 1e-3, 0.3, 2.0] {
+    // A residual is least likely to see a field that's right but for one faint source.
+    (x, y) = (rng.between(2, grid.width - 1), rng.below(grid.height))
+    :free(free) = grid.get(x, y) else continue
+    source = free.conductivity * tolerance * F64(10).pow(4.0 * rng.float() - 3.0)
+    var earlier = copy grid
+    earlier.set(x, y, :free(Free { ..free, source }))
+    stale = solve(earlier, Options { tolerance: 1e-12, balance_tolerance: 1.0 }).field()
+
+    solved = solve_from(grid, stale, Options { tolerance })
+    for island in solved.islands {
+      expect errors_on(island.cells, solved, expected).value <= 10.0 * tolerance
+    }
+  }
+}
+
 // Whether cycles ever get there depends on the last bits of where they start.
 test "a residual of 0 that's reached without a guess is reached with one" (seed: u32) {
   var rng = random.new(seed)
