@@ -1,7 +1,7 @@
 # Notes
 
 ## Open questions about the spec
-- **Should a guess pass on its residual alone, if its values are off?** It does, since the ticket says that it's measured as ever and then takes no cycle. So rule 9's "within the tolerance" is read as the residual. But that can miss an even slope along a long dead end: on 10,000 cells, a guess that's off by 2e-5 passes a tolerance of 1e-8, and behind a poor conductor a slope of any size passes 1e-3. Closing that gap takes a stricter residual, or a cycle that's always run.
+- **Does rule 11 cover a guess that's dropped?** It's taken not to. By rule 9 the island then gets just what it would without a guess, so it's judged without the strict bound, and its values are only tested to be that close.
 
 ## Rules that must always hold
 1. My fixed cells come back exactly as I gave them.
@@ -14,6 +14,7 @@
 8. A grid with no film, inflow, leak, outline surface or single side's surface gets the answers that it got before those existed, to within the tolerance, in about the same time and memory.
 9. A poor guess may cost me cycles, but not the answer. Given enough cycles, I get what I'd get without it, to within the tolerance.
 10. Without a guess, my calls work as they did before guesses existed. What converged then still does, in about the same time and memory.
+11. When a guess converges, my values are within ten times the tolerance of the answer, as a share of its range, whatever the island's shape. No float can be closer than its last digit, though.
 
 ## Other rules that a user would notice
 - A conductivity of 0 is allowed. Nothing flows through such a cell's sides, so a free one is an island by itself, which is insulated unless it leaks.

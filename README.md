@@ -123,7 +123,7 @@ A number that isn't finite, a negative conductivity or coefficient, or a surface
 ### The residual
 A cell's *imbalance* is its source less the net flow out of it, through its sides and its leak. An island's residual is the larger of two shares, both taken on the finest grid. Neither depends on your units, or on a constant that's added to every value.
 - All the imbalances together, against all the flow that enters and leaves the island.
-- The sum of the imbalances, each divided by its cell's bottleneck, against the island's range of values. The bottleneck is the smallest conductance on the cell's best path to a fixed, held or ambient value, or on an insulated island to its best conductor. The range includes each such value that the island can pass flow to. This looks after a region behind a poor conductor, where little flows. It's an estimate of the values' error and not a bound: in tests, they're within ten times the tolerance, as a share of their range. A guess can be further off, as below.
+- The sum of the imbalances, each divided by its cell's bottleneck, against the island's range of values. The bottleneck is the smallest conductance on the cell's best path to a fixed, held or ambient value, or on an insulated island to its best conductor. The range includes each such value that the island can pass flow to. This looks after a region behind a poor conductor, where little flows. It's an estimate of the values' error and not a bound: in tests, they're within ten times the tolerance, as a share of their range. A guess is judged more strictly, as below.
 
 Values are kept to about 32 digits, and on an island that's nearly level, those digits go to how far each is from that level. The flows and the residual come from those. So they stay accurate where the floats that `value` returns are too close to subtract. Tiny sources, inflows and values are scaled up while their island is solved, so they converge like any others.
 
@@ -155,7 +155,7 @@ A *guess* has the form of `field()`: an entry for each cell, row by row, each a 
 
 The closer the guess, the more cycles it saves. A mean is seldom close, so one with missing entries may save none. Nor does `field()` hold all 32 digits, so even a grid's own field can take a few cycles, and at high contrasts nearly as many as without it.
 
-A guess is judged by its residual alone, which can miss an even slope along a long dead end. On one of n cells, a guess can pass while its values are off by n times the tolerance, as a share of their range. Tighten the tolerance if you have such a shape.
+The residual's two shares can miss an even slope along a long dead end, which a stale field may have. So until a guess is dropped, its residual is the largest of three. For the third, the imbalances are carried along each cell's path of least resistance to a fixed, held or ambient value, or on an insulated island to its best conductor. The drops in value that they'd need on all those steps add up to a bound on the values' error. The share is an eighth of that bound, against the field's range less the bound. So when a guess converges, its values are within ten times the tolerance of the answer, as a share of its range, apart from their rounding to floats.
 
 ### When a guess is dropped
 After each cycle, an island that hasn't converged drops its guess for the usual start if:
@@ -163,7 +163,9 @@ After each cycle, an island that hasn't converged drops its guess for the usual 
 - Its imbalances add up to more than 2^52 times the usual start's. That includes an answer that's level, as on a board whose heater is off, since the usual start is then exact.
 - In 20 cycles, neither its residual nor the sum of its imbalances has halved.
 
-That cycle's residual is then the usual start's, and the rest are just what you'd get without a guess. All of them count toward `max_cycles`. So if a tolerance can't be reached, a partial solution that stops soon after a drop can be further off than the guess was. A guess isn't used at all if shifting it to a mean of 0 would overflow, or if it's off by some 1e338 times the sources and differences in value that drive its island.
+No residual is more than 1, however far off the field is. So with a tolerance of 1 or more, a guess whose residual is 1 is dropped at the start.
+
+The residual at a drop is the usual start's, and the rest are just what you'd get without a guess. All of them count toward `max_cycles`. So if a tolerance can't be reached, a partial solution that stops soon after a drop can be further off than the guess was. A guess isn't used at all if shifting it to a mean of 0 would overflow, or if it's off by some 1e338 times the sources and differences in value that drive its island.
 
 ## Speed
 Coarser levels are made by merging strongly linked cells, so they follow thin walls and changes of material. Each cycle is a K-cycle with Gauss-Seidel smoothing, inside a conjugate-gradient step. On one core, a million cells take about 300 MB, and:
@@ -216,10 +218,10 @@ It isn't proved that any island converges, or that a converged one's values are 
 
 ## What's only tested
 - **That the cycles converge, and to the right values and flows.** They're compared with textbook answers, and with a plain direct solver that keeps 31 digits. That's done on random grids of up to 24 by 24 with contrasts of up to 1e20, with and without surroundings, and on each awkward grid of test/large_grids.stet at 120 by 120. The limit on contrast comes from tests too. A million cells with leaks or films converge at coefficients of 1e-9, 1e-3, 1 and 1e9.
-- **That the residual is what this page says.** It's worked out again from `value`, `flow` and `leak` alone, as far as their last digits can show, on random grids with contrasts of up to 1e40, and on the awkward grids at 700 by 700. Those tests also check that each flow fits the values beside it. The imbalances are compared with exact sums.
+- **That the residual is what this page says.** It's worked out again from `value`, `flow` and `leak` alone, as far as their last digits can show, on random grids with contrasts of up to 1e40, and on the awkward grids at 700 by 700. Those tests also check that each flow fits the values beside it. The imbalances are compared with exact sums. A guess's third share is only checked against the most that it could be, and its bound against known errors.
 - **That nothing is lost.** What leaves a cell is exactly what enters its neighbor, and the flows of the edges, the outline, the leaks and the fixed cells add up to the sources. Each total and the surface values are compared with the plain solver.
 - **That neither a level nor tiny numbers cost the answer.** Random grids converge with the right flows when their values differ only in their last digits, and when they're scaled down as far as the smallest float. test/time_steps.stet steps plates until they settle.
 - **That islands are independent.** Neither an insulated, inactive frame nor another island, even one that fails, changes a single bit of an answer.
 - **That the surroundings do no harm.** An ambient value behind a coefficient of 0 changes no bit of an answer. Without sources, no value lies beyond those around it.
-- **Where a guess starts, when it's dropped, and that it never costs the answer.** Guesses that are off by 1e-308 to 1e308 are compared with the plain solver on random grids, and test/large_guesses.stet tries good and poor ones on the awkward grids and on a million cells. No entry for a cell that an island doesn't touch changes a bit of its answer. Without a guess, four hundred grids converge as they did before guesses were added, in about as many cycles.
+- **Where a guess starts, when it's dropped, and that it never costs the answer.** Guesses that are off by 1e-308 to 1e308 are compared with the plain solver on random grids, as are stale ones on long, thin shapes, and test/large_guesses.stet tries good and poor ones on the awkward grids and on a million cells. No entry for a cell that an island doesn't touch changes a bit of its answer. Without a guess, four hundred grids converge as they did before guesses were added, in about as many cycles.
 - **Whether sources balance,** against whole numbers of any size, and **`residuals()`,** against runs that are stopped after each cycle.

@@ -4,11 +4,16 @@ import ./bottlenecks
 import ./gauge { Gauge, scale_for }
 import ./grid { Grid, Position, Side }
 import ./network { Link, Network }
+import ./paths { Paths }
 import ./sources as sourcing
 import ./wide { Wide, add_rounded }
 
 // Adding or subtracting anything smaller can't make a float overflow.
 const largest_origin = 1e290
+
+// How many times the tolerance a guess's values may be off. README.md promises ten, which leaves
+// room for rounding.
+const error_allowance = 8.0
 
 // A face or a leak that ties one of the island's cells to a fixed cell, or a held or ambient value.
 pub data Anchor { node: u32, value: F64, conductance: F64 }
@@ -248,6 +253,20 @@ pub fn Equations.measure(self, field: [Wide]) -> Balance {
     and (is_level or (faintest >= F64.smallest_normal() and not @network.resistances.has(0.0)))
   residual = if is_in_range { max(share(total, traffic), share(gap, range)) } else { F64.nan() }
   Balance { imbalances, total, residual }
+}
+
+// Those gaps are only an estimate. They miss an even slope along a dead end, which cycles from a
+// level start don't leave, but a guess can have. So a field that comes from one has a third share:
+// a true bound on its error, against the least that the answer's range could be.
+pub fn Equations.measure_guess(self, field: [Wide], paths: Paths) -> Balance {
+  var balance = @measure(field)
+  if 0.0 < balance.total and balance.residual < 1.0 {
+    bound = paths.error_bound(balance.imbalances)
+    (part, whole) = (bound / error_allowance, @range(field) - bound)
+    balance.residual = if part < whole { max(balance.residual, part / whole) } else { 1.0 }
+  }
+
+  balance
 }
 
 // The highest value less the lowest, among the island's cells and their anchors.

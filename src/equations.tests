@@ -52,6 +52,15 @@ test "the residual sees a small leak from a cell whose source is cancelled by a 
   expect measured(grid, [1.0, 2.0, 3.0]).residual == 1.0 / 3.0
 }
 
+test "a guess's residual sees a slope along a dead end" {
+  island = first_island(drawn(["0+" + ".".repeat(256)]))
+  field = List.filled_by(257, node => Wide { high: 1.0 + F64(node) / 1024.0 })
+  expect island.measure(field).residual < 0.002
+
+  // The last value is off by a quarter of the answer's range.
+  expect island.measure_guess(field, Paths(island.network)).residual == 0.25 / 8.0
+}
+
 test "flows that overflow or vanish don't pass for a balance" {
   scale = each(1e200, 1e-200)
   var grid = Grid.filled(3, 1, :fixed(Fixed { value: 0.0, conductivity: scale }))

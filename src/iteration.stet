@@ -3,6 +3,7 @@ import math
 import ./cycle { Hierarchy, Search }
 import ./equations { Equations }
 import ./gauge { Gauge }
+import ./paths { Paths }
 import ./sources
 import ./trial { Trial }
 import ./wide { Wide }
@@ -103,7 +104,7 @@ fn iterate(equations: Equations, gauge: Gauge, options: Options, guess: List<F64
   var field = usual_start(equations), pinned_at = Wide { high: 0.0 }
   var trial: Trial? = none  // There's one for as long as the field comes from the guess.
   if guess is some(values) and guessed_start(equations, gauge, values) is some(start) {
-    trial = Trial(equations.measure(field), options.tolerance)
+    trial = Trial(equations.measure(field), options.tolerance, Paths(equations.network))
     field = start
     if equations.pin is some(held) { pinned_at = field[held.node] }
   }
@@ -114,9 +115,14 @@ fn iterate(equations: Equations, gauge: Gauge, options: Options, guess: List<F64
     decreases options.max_cycles - residuals.size
 
     // This is worked out afresh from the field, so that no estimate of it can drift.
-    var balance = equations.measure(field)
+    var balance = if trial is some(running) {
+      equations.measure_guess(field, running.paths)
+    } else {
+      equations.measure(field)
+    }
+
     cycles = residuals.size
-    if cycles > 0 and edit trial is some(running) and not running.keeps_guess(balance) {
+    if edit trial is some(running) and not running.keeps_guess(balance, cycles) {
       // From here on, each cycle is just what it would be without a guess.
       trial = none
       field = usual_start(equations)

@@ -1,10 +1,12 @@
 // Watches the cycles from a guess, to tell when they won't reach the answer.
 import ./equations { Balance }
+import ./paths { Paths }
 
 // How many cycles in a row may make no progress. Those that converge can pause for several.
 const patience = 20
 
 pub type Trial {
+  pub readonly paths: Paths,  // For measuring the field.
   tolerance: F64,
   usual_total: F64,  // The total imbalance at the start that's used without a guess.
   // The total imbalance and the residual, each as of when it last halved.
@@ -13,13 +15,15 @@ pub type Trial {
   idle_cycles: Int = 0,
 }
 
-pub fn Trial.new(usual: Balance, tolerance: F64) -> Trial {
-  Trial { tolerance, usual_total: usual.total }
+pub fn Trial.new(usual: Balance, tolerance: F64, take paths: Paths) -> Trial {
+  Trial { paths, tolerance, usual_total: usual.total }
 }
 
-// Takes the balance after each cycle in turn, and returns whether the guess is worth keeping.
-pub fn Trial.keeps_guess(edit self, balance: Balance) -> Bool {
-  if balance.residual <= @tolerance { return true }
+// Takes the balance at the start and after each cycle, and returns whether to keep the guess.
+pub fn Trial.keeps_guess(edit self, balance: Balance, cycles: Int) -> Bool {
+  // A residual stops at 1, however far off the field is. So that's no use even if it would pass.
+  if balance.residual <= @tolerance { return balance.residual < 1.0 }
+  if cycles == 0 { return true }
   if balance.residual.is_nan() { return false }
 
   // The whole problem is below the last digit of the guess's error. That's always so if the answer

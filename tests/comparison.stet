@@ -71,12 +71,21 @@ pub fn errors_on(cells: [Position], solved: Solution, expected: PlainSolution) -
 
 // Works out an island's residual as README.md defines it, to see if that's the last one reported.
 // If the island is insulated, its sources and inflows have to add up to exactly 0.
-pub fn has_true_residual(island: Island, solved: Solution) -> Bool {
+//
+// A guess's third share depends on how ties between paths are broken. It can be anything up to what
+// it would be if no imbalances cancelled on the way.
+pub fn has_true_residual(island: Island, solved: Solution, is_guessed: Bool = false) -> Bool {
   reported = island.residuals.last() else return false
   grid = solved.grid
   cells = island.cells
   members = cells.map(at => at.y * grid.width + at.x)
-  bottlenecks = bottlenecks_of(grid, members)
+  bottlenecks = best_paths(grid, members, (a, b) => min(a, b))
+  paths = if is_guessed {
+    best_paths(grid, members, (a, b) => 1.0 / (1.0 / a + 1.0 / b))
+  } else {
+    Map()
+  }
+
   var lower = Misfit {}, upper = Misfit {}, traffic = 0.0, levels = List<Precise>()
   for rank, at in cells {
     var imbalance = ExactSum(), rounding = 0.0
@@ -97,6 +106,9 @@ pub fn has_true_residual(island: Island, solved: Solution) -> Bool {
     bottleneck = bottlenecks.get(members[rank]) else 0.0
     lower.add(max(imbalance.value().abs() - rounding, 0.0), bottleneck)
     upper.add(imbalance.value().abs() + rounding, bottleneck)
+    if paths.get(members[rank]) is some(path) {
+      upper.bound += share(imbalance.value().abs() + rounding, path)
+    }
   }
 
   // So are the values, and their range.
@@ -107,7 +119,7 @@ pub fn has_true_residual(island: Island, solved: Solution) -> Bool {
 }
 
 // What the residual needs to know of the cells' imbalances.
-data Misfit { total: F64 = 0.0, gap: F64 = 0.0 }
+data Misfit { total: F64 = 0.0, gap: F64 = 0.0, bound: F64 = 0.0 }
 
 fn Misfit.add(edit self, imbalance: F64, bottleneck: F64) {
   @total += imbalance
@@ -115,7 +127,8 @@ fn Misfit.add(edit self, imbalance: F64, bottleneck: F64) {
 }
 
 fn Misfit.residual(self, traffic: F64, value_range: F64) -> F64 {
-  min(max(share(@total, traffic), share(@gap, value_range)), 1.0)
+  third = share(@bound / 8.0, max(value_range - @bound, 0.0))
+  min(max(max(share(@total, traffic), share(@gap, value_range)), third), 1.0)
 }
 
 // Whether each flow out of these cells is its conductance times the drop in value, as far as the
@@ -158,7 +171,8 @@ pub fn is_conserved(solved: Solution, tolerance: F64) -> Bool {
 }
 
 // Widens paths from what's fixed, always at the widest that's waiting, as in Dijkstra's algorithm.
-fn bottlenecks_of(grid: Grid, members: [Int]) -> Map<Int, F64> {
+// `extended` gives a path's width after one more conductance.
+fn best_paths(grid: Grid, members: [Int], extended: fn(F64, F64) -> F64) -> Map<Int, F64> {
   var waiting = Heap<(F64, Int)>(), best_link = (0.0, members[0])
   for member in members {
     // A cell's contacts with what's fixed lie side by side, and count as one path.
@@ -172,18 +186,18 @@ fn bottlenecks_of(grid: Grid, members: [Int]) -> Map<Int, F64> {
   }
 
   if waiting.is_empty() { waiting.push(best_link, is_wider) }
-  var bottlenecks = Map<Int, F64>()
+  var widths = Map<Int, F64>()
   while waiting.pop(is_wider) is some((width, member)) {
-    if bottlenecks.has(member) { continue }
-    bottlenecks[member] = width
+    if widths.has(member) { continue }
+    widths[member] = width
     for other in contacts(grid, member) {
       if other.cell is some(next) and other.fixed_value is none {
-        waiting.push((min(width, other.conductance), next), is_wider)
+        waiting.push((extended(width, other.conductance), next), is_wider)
       }
     }
   }
 
-  bottlenecks
+  widths
 }
 
 fn is_wider(a: (F64, Int), b: (F64, Int)) -> Bool { a.0 > b.0 }

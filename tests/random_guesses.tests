@@ -159,7 +159,8 @@ test "from a guess too, the last residual is that of the values and flows" (seed
     solved = solve_partial_from(grid, guess, Options { max_cycles })
     for island in solved.islands {
       if island.outcome is :unsolvable { continue }
-      expect has_true_residual(island, solved) and flows_follow_values(island.cells, solved)
+      expect has_true_residual(island, solved, is_guessed: true)
+        and flows_follow_values(island.cells, solved)
     }
   }
 }
