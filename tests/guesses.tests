@@ -139,6 +139,16 @@ test "a board whose heater is trimmed takes fewer cycles from its last field" {
   expect solved.value(50, 50)?.to_fixed(4) == "55.6524"
 }
 
+test "a board that can't reach its tolerance keeps its finished field, whatever the limit" {
+  set_time_limit(120s)
+  (grid, last) = (board(0.0202), solve(board(0.02)).field())
+  for max_cycles in 10..=100 {
+    solved = solve_partial_from(grid, last, Options { tolerance: 0.0, max_cycles })
+    expect solved.value(50, 50)?.to_fixed(4) == "55.6524"
+    if max_cycles >= 56 { expect solved.residuals()[max_cycles] < 1e-20 }
+  }
+}
+
 test "a board whose heater is turned off settles at the ambient value" {
   solved = solve_from(board(0.0), solve(board(0.02)).field())
   expect solved.field().all(value => value == 25.0) and cycles(solved) == 1
