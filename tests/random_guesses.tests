@@ -113,6 +113,25 @@ test "a residual of 0 that's reached without a guess is reached with one" (seed:
   }
 }
 
+test "once a field is finished, no higher limit on cycles loses it" (seed: u32) {
+  var rng = random.new(seed)
+  grid = random_grid(edit rng, 5, 6.0, is_cooled: each(false, true))
+  expected = solve_plainly(grid)
+  guess = spoiled(expected.field(), :noisy, 10.0, edit rng)
+  var finished = Set<Int>()
+  for max_cycles in 0..80 {
+    solved = solve_partial_from(grid, guess, Options { tolerance: 0.0, max_cycles })
+    for number, island in solved.islands {
+      residual = island.residuals.last() else continue
+      expect has_true_residual(island, solved, is_guessed: true)
+      if residual < 1e-20 { finished.add(number) }
+      if finished.has(number) {
+        expect residual < 1e-15 and errors_on(island.cells, solved, expected).are_within(1e-12)
+      }
+    }
+  }
+}
+
 test "an insulated island with no sources ends at 0 from any guess" (seed: u32) {
   var rng = random.new(seed)
   grid = Grid.filled(each(2..8), 1, :free(Free {}))
