@@ -24,7 +24,7 @@
 - Cells that touch only at a corner aren't connected.
 - Islands, and the cells of each, are listed in reading order.
 - If some islands are unsolvable and others didn't converge, `solve` reports the unsolvable ones.
-- In a partial solution, an island that ran out of cycles keeps the values that it had reached. If its guess was dropped, those come from the usual start.
+- In a partial solution, an island that ran out of cycles keeps the values that it had reached. If it dropped a guess whose residual was no lower, those come from the usual start.
 - Sources that don't balance are unsolvable however large they are. If their sum is too large for a float, `net_source` is infinite.
 - Tiny sources, inflows and values alone never put an island out of range. It takes overflow, or conductances near the limits of floats: beyond about 1e-270 or 1e270, or about 1e270 apart. Even those pass if nothing flows on the island at all.
 - A value or a flow that's too small for a float comes back as 0. If a side's flow does, its surface value is its cell's.

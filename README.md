@@ -165,7 +165,9 @@ After each cycle, an island that hasn't converged drops its guess for the usual 
 
 No residual is more than 1, however far off the field is. So with a tolerance of 1 or more, a guess whose residual is 1 is dropped at the start.
 
-The residual at a drop is the usual start's, and the rest are just what you'd get without a guess. All of them count toward `max_cycles`. So if a tolerance can't be reached, a partial solution that stops soon after a drop can be further off than the guess was. A guess isn't used at all if shifting it to a mean of 0 would overflow, or if it's off by some 1e338 times the sources and differences in value that drive its island.
+The residual at a drop is the usual start's, and the rest are just what you'd get without a guess. All of them count toward `max_cycles`. If they run out, and the dropped field had the lower residual, the island gives that field, and its last residual is that field's.
+
+A guess isn't used at all if shifting it to a mean of 0 would overflow, or if it's off by some 1e338 times the sources and differences in value that drive its island.
 
 ## Speed
 Coarser levels are made by merging strongly linked cells, so they follow thin walls and changes of material. Each cycle is a K-cycle with Gauss-Seidel smoothing, inside a conjugate-gradient step. On one core, a million cells take about 300 MB, and:

@@ -93,6 +93,9 @@ pub spec fn ends_within(residuals: [F64], tolerance: F64) -> Bool {
   residuals.size > 0 and residuals[residuals.size - 1] <= tolerance
 }
 
+// The field that the cycles from a guess had reached when it was dropped.
+data Dropped { field: List<Wide>, residual: F64 }
+
 // The equations are already in the gauge, and the guess isn't.
 fn iterate(equations: Equations, gauge: Gauge, options: Options, guess: List<F64>?) -> Attempt {
   claim identical(result.gauge, gauge)
@@ -110,6 +113,7 @@ fn iterate(equations: Equations, gauge: Gauge, options: Options, guess: List<F64
   }
 
   var residuals = List<F64>()
+  var dropped: Dropped? = none
   var hierarchy = Hierarchy(equations.network), search = Search(field.size)
   loop {
     decreases options.max_cycles - residuals.size
@@ -123,6 +127,8 @@ fn iterate(equations: Equations, gauge: Gauge, options: Options, guess: List<F64
 
     cycles = residuals.size
     if edit trial is some(running) and not running.keeps_guess(balance, cycles) {
+      if balance.residual < 1.0 { dropped = Dropped { field, residual: balance.residual } }
+
       // From here on, each cycle is just what it would be without a guess.
       trial = none
       field = usual_start(equations)
@@ -133,6 +139,11 @@ fn iterate(equations: Equations, gauge: Gauge, options: Options, guess: List<F64
 
     residuals.push(balance.residual)
     if verdict(balance.residual, cycles, options, is_guessed: trial is not none) is some(outcome) {
+      if outcome is :out_of_cycles and dropped is some(kept) and kept.residual < balance.residual {
+        field = kept.field
+        residuals[cycles] = kept.residual
+      }
+
       return Attempt { outcome, gauge, field, residuals }
     }
 

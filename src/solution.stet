@@ -17,7 +17,8 @@ pub data Island {
   // arbitrary, and its mean is set to 0.
   is_insulated: Bool,
   net_source: F64,  // The sum of its sources and inflows.
-  // `residuals[n]` is the residual after n cycles. An unsolvable island has none.
+  // `residuals[n]` is the residual after n cycles, but the last is always that of the field that's
+  // given, even if that's a dropped guess's. An unsolvable island has none.
   residuals: List<F64>,
 }
 
