@@ -1,0 +1,32 @@
+// Checks that large grids converge right up to README.md's limit on contrast.
+import multigrid { Free, Grid, solve }
+
+// README.md's examples of its limit, as cells and contrast.
+const examples: [(Int, F64)] = [(1000, 1e20), (100_000, 3e15)]
+
+// Layers of ten cells, between walls that are 1 apart.
+fn strip(cells: Int, contrast: F64, level: F64) -> Grid {
+  var grid = Grid.of(cells, 1, (x, _) => :free(Free {
+    conductivity: if x / 10 % 2 == 0 { 1.0 } else { contrast },
+  }))
+
+  grid.left_right = :walls(:fixed(level), :fixed(level + 1.0))
+  grid
+}
+
+fn main() -> u8 {
+  var status: u8 = 0
+  for (cells, contrast) in examples + [(100_000, 1e12)] {
+    for level in [0.0, 300.0] {
+      solved = solve(strip(cells, contrast, level))
+      Console.print("a strip of {cells} at {contrast}: {solved.residuals().size - 1} cycles")
+      flow = 2.0 / F64(cells)
+      if not solved.flow_across(:left).is_near(flow, 1e-7 * flow) {
+        Console.print("it should pass a flow of {flow}")
+        status = 1
+      }
+    }
+  }
+
+  status
+}
