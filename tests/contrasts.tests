@@ -3,6 +3,7 @@ import math
 import multigrid { Fixed, Free, Grid, Options, solve, solve_partial }
 import random
 import ./comparison { errors_on, flows_follow_values, has_true_residual }
+import ./extremes { grid_at_limit }
 import ./plain { solve_plainly }
 import ./samples { changed, random_grid }
 
@@ -111,6 +112,13 @@ test "nothing flows into a dead end, whatever remainder the sources are forgiven
   field = solve(grid, Options { balance_tolerance: 1e-2 }).field().filter_map(value => value)
   range = (field.max() else 0.0) - (field.min() else 0.0)
   expect field[cells.size - 1].is_near(field[sources.size - 1], 1e-7 * range)
+}
+
+test "strips, plates and faint films all converge at README.md's limit" (seed: u32) {
+  var rng = random.new(seed), count = Count {}
+  (longest, height) = each((8, 1), (2000, 1), (100, 4), (16, 16))
+  count.compare(grid_at_limit(rng.between(3, longest), height, edit rng))
+  expect count.converged == 1
 }
 
 // Here a few islands need more digits than the solver keeps, as README.md says.
