@@ -15,6 +15,7 @@
 9. A poor guess may cost me cycles, but not the answer. Given enough cycles, I get what I'd get without it, to within the tolerance.
 10. Without a guess, my calls work as they did before guesses existed. What converged then still does, in about the same time and memory.
 11. When a guess converges, my values are within ten times the tolerance of the answer, as a share of its range, whatever the island's shape. No float can be closer than its last digit, though.
+12. A grid within README.md's limit on contrast converges.
 
 ## Other rules that a user would notice
 - A conductivity of 0 is allowed. Nothing flows through such a cell's sides, so a free one is an island by itself, which is insulated unless it leaks.

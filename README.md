@@ -127,7 +127,14 @@ A cell's *imbalance* is its source less the net flow out of it, through its side
 
 Values are kept to about 32 digits, and on an island that's nearly level, those digits go to how far each is from that level. The flows and the residual come from those. So they stay accurate where the floats that `value` returns are too close to subtract. Tiny sources, inflows and values are scaled up while their island is solved, so they converge like any others.
 
-Those digits limit the contrast between conductivities within one island. Multiply that contrast by the island's number of cells, and by how many times larger its values are than their range. At the default tolerance, the product can be about 1e23. So a thousand cells with values from 0 to 1 allow a contrast of 1e20, and a hundred thousand with values from 300 to 301 allow 3e15. Beyond that, an island may run out of cycles, and far beyond it the values that it had reached can be far off. Loosen the tolerance, or take a constant off every fixed, held and ambient value.
+### The limit on contrast
+An island's *contrast* is the largest of its conductivities and coefficients over the smallest that isn't 0. Count those of its films and leaks, and of the fixed cells beside it. With the default options, an island of any shape converges if both of these hold:
+- Its contrast is at most 1e15.
+- Its contrast times the square of its number of cells is at most 1e23.
+
+So ten thousand cells allow a contrast of 1e15, a hundred thousand allow 1e13, and a million allow 1e11. It doesn't matter how nearly level the values are. This assumes that nothing overflows, and that the conductivities and coefficients are between 1e-250 and 1e250. A poor guess may need more cycles.
+
+Long strips and faint films set this limit, and a compact island often converges far beyond it. But it may then run out of cycles, and the values that it had reached can be far off. Loosen the tolerance, or lower the contrast.
 
 ## Starting from an earlier field
 ```stet
@@ -219,7 +226,7 @@ It isn't proved that any island converges, or that a converged one's values are 
 - The coarser levels together have at most seven times as many nodes as the finest, whatever the numbers are.
 
 ## What's only tested
-- **That the cycles converge, and to the right values and flows.** They're compared with textbook answers, and with a plain direct solver that keeps 31 digits. That's done on random grids of up to 24 by 24 with contrasts of up to 1e20, with and without surroundings, and on each awkward grid of test/large_grids.stet at 120 by 120. The limit on contrast comes from tests too. A million cells with leaks or films converge at coefficients of 1e-9, 1e-3, 1 and 1e9.
+- **That the cycles converge, and to the right values and flows.** They're compared with textbook answers, and with a plain direct solver that keeps 31 digits. That's done on random grids of up to 24 by 24 with contrasts of up to 1e20, with and without surroundings, and on each awkward grid of test/large_grids.stet at 120 by 120. The limit on contrast comes from tests too: test/contrast_limit.stet solves its examples as strips, and random grids that are right at it. A million cells with leaks or films converge at coefficients of 1e-9, 1e-3, 1 and 1e9.
 - **That the residual is what this page says.** It's worked out again from `value`, `flow` and `leak` alone, as far as their last digits can show, on random grids with contrasts of up to 1e40, and on the awkward grids at 700 by 700. Those tests also check that each flow fits the values beside it. The imbalances are compared with exact sums. A guess's third share is only checked against the most that it could be, and its bound against known errors.
 - **That nothing is lost.** What leaves a cell is exactly what enters its neighbor, and the flows of the edges, the outline, the leaks and the fixed cells add up to the sources. Each total and the surface values are compared with the plain solver.
 - **That neither a level nor tiny numbers cost the answer.** Random grids converge with the right flows when their values differ only in their last digits, and when they're scaled down as far as the smallest float. test/time_steps.stet steps plates until they settle.

@@ -1,8 +1,10 @@
 // Checks that large grids converge right up to README.md's limit on contrast.
 import multigrid { Free, Grid, solve }
+import random
+import ../tests/extremes { grid_at_limit }
 
 // README.md's examples of its limit, as cells and contrast.
-const examples: [(Int, F64)] = [(1000, 1e20), (100_000, 3e15)]
+const examples: [(Int, F64)] = [(10_000, 1e15), (100_000, 1e13), (1_000_000, 1e11)]
 
 // Layers of ten cells, between walls that are 1 apart.
 fn strip(cells: Int, contrast: F64, level: F64) -> Grid {
@@ -26,6 +28,16 @@ fn main() -> u8 {
         status = 1
       }
     }
+  }
+
+  // `solve` fails unless these converge.
+  var wire = Grid.filled(1_000_000, 1, :free(Free {})), rng = random.new(1)
+  wire.left_right = :walls(:fixed(300.0), :fixed(300.0 + 1e-11))
+  Console.print("a nearly level wire: {solve(wire).residuals().size - 1} cycles")
+  for (width, height) in [(100_000, 1), (25_000, 4), (300, 300)] {
+    cycles =
+      List.filled_by(12, _ => solve(grid_at_limit(width, height, edit rng)).residuals().size - 1)
+    Console.print("{width} by {height} at random: {cycles} cycles")
   }
 
   status

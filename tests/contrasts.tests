@@ -133,7 +133,9 @@ test "at contrasts of 1e20, 99 in 100 islands converge, and none wrongly" {
   expect count.solvable > 1000 and 100 * count.converged >= 99 * count.solvable
 }
 
-test "an island converges as long as it needs no more digits than README.md says" (seed: u32) {
+test "a small island converges well beyond README.md's limit, as long as its digits last" (
+  seed: u32,
+) {
   var rng = random.new(seed)
   contrast = each(1e16, 1e20)
   solved = solve_partial(sharpened(random_grid(edit rng, each(5, 24), 1.0), contrast))
@@ -147,7 +149,7 @@ test "an island converges as long as it needs no more digits than README.md says
   }
 }
 
-test "a plate with inclusions converges right up to that limit" {
+test "a plate with inclusions converges that far beyond it too" {
   (contrast, base) = each((1e20, 0.0), (3e17, 300.0))
   var grid = Grid.of(32, 32, (x, y) => :free(Free {
     conductivity: if x % 23 > 5 and y % 17 > 3 { contrast } else { 1.0 },

@@ -5,7 +5,7 @@ import random { Rng }
 type Material = even | layers | checks | ramp | noise | specks
 type Ties = held_ends | fixed_cells | end_films | side_films | leaks | inflows
 
-fn most_contrast(cells: Int) -> F64 { 1e23 / F64(cells) }
+fn most_contrast(cells: Int) -> F64 { min(1e15, 1e23 / F64(cells * cells)) }
 
 // The poorest conductivity is 1, and so is each coefficient.
 pub fn grid_at_limit(width: Int, height: Int, edit rng: Rng) -> Grid {
@@ -27,7 +27,7 @@ pub fn grid_at_limit(width: Int, height: Int, edit rng: Rng) -> Grid {
     :free(Free { conductivity: contrast.pow(power), source })
   })
 
-  (low, high) = (0.0, 1.0)
+  (low, high) = [(0.0, 1.0), (15.0, 16.0), (300.0, 301.0), (300.0, 300.0 + 1e-13)][rng.below(4)]
   tie(edit grid, Ties.all[rng.below(Ties.all.size)], low, high)
   grid
 }
@@ -44,7 +44,9 @@ fn tie(edit grid: Grid, ties: Ties, low: F64, high: F64) {
     :end_films => grid.left_right = :walls(:film(cold), :film(warm))
     :side_films => grid.top_bottom = :walls(:film(cold), :film(warm))
     :leaks => for y in 0..grid.height {
-      for x in 0..grid.width { grid.set_leak(x, y, if 3 * x < grid.width { warm } else { cold }) }
+      for x in 0..grid.width {
+        grid.set_leak(x, y, if 3 * x < grid.width { warm } else { cold })
+      }
     }
     :inflows => grid.left_right = :walls(:inflow(1.0), :inflow(-1.0))
   }
