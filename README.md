@@ -207,7 +207,7 @@ It isn't proved that any island converges, or that a converged one's values are 
 - The islands are just the connected sets of free cells, and each free cell is on exactly one. Their order is only tested.
 - An island is called unsolvable exactly when it's insulated and its sources and inflows don't balance. `net_source` is their sum, rounded once.
 - An island is called converged exactly when its last residual is within the tolerance. Whether one that didn't converge is out of cycles or out of range is only tested.
-- That residual is measured on the finest grid, from the very numbers that `value` and `flow` read. The equations that it's measured against hold each of the island's flows, inflows and leaks once.
+- That residual is measured on the finest grid, from the very numbers that `value` and `flow` read, even if those are a dropped field's. The equations that it's measured against hold each of the island's flows, inflows and leaks once. Taking a level off them and scaling them are only tested, and so is that a guess's field always gets the third share.
 - No island takes more than `max_cycles`, even if its guess is dropped.
 
 **Answers**

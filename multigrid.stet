@@ -74,7 +74,8 @@ pub fn solve(grid: Grid, options: Options = Options {}) -> Solution
 
   claim if succeeds {
     every island in result.islands {
-      result.residual_on(island) is some(residual) and residual <= options.tolerance
+      result.residual_on(island, is_guessed: false) is some(residual)
+        and residual <= options.tolerance
     }
   }
 
@@ -120,7 +121,7 @@ pub fn solve_partial(grid: Grid, options: Options = Options {}) -> Solution
   claim if succeeds {
     every island in result.islands {
       if island.outcome is :converged | :out_of_cycles {
-        identical(island.residuals.last(), result.residual_on(island))
+        identical(island.residuals.last(), result.residual_on(island, is_guessed: false))
       }
     }
   }
@@ -178,7 +179,7 @@ pub fn solve_partial_from(grid: Grid, guess: [F64?], options: Options = Options 
   claim succeeds
     == (guesses.is_valid(grid, guess) and grid.validate() succeeds and iteration.are_valid(options))
 
-  // No guess changes the grid or its islands, or how they're judged.
+  // No guess changes the grid or its islands, or which of them are unsolvable.
   claim if succeeds { identical(result.grid, grid) }
   claim if succeeds {
     identical(result.islands.map(island => island.cells), islands.find(grid).members)
@@ -195,7 +196,8 @@ pub fn solve_partial_from(grid: Grid, guess: [F64?], options: Options = Options 
   claim if succeeds {
     every island in result.islands {
       if island.outcome is :converged | :out_of_cycles {
-        identical(island.residuals.last(), result.residual_on(island))
+        identical(island.residuals.last(), result.residual_on(island, is_guessed: false))
+          or identical(island.residuals.last(), result.residual_on(island, is_guessed: true))
       }
     }
   }

@@ -58,6 +58,7 @@ pub data Attempt {
   gauge: Gauge = Gauge {},
   field: List<Wide>,  // Each node's reading in that gauge.
   residuals: List<F64>,
+  is_guessed: Bool = false,  // Whether the field comes from the guess, and was measured so.
 }
 
 pub fn solve(take equations: Equations, options: Options, guess: List<F64>? = none) -> Attempt {
@@ -69,8 +70,13 @@ pub fn solve(take equations: Equations, options: Options, guess: List<F64>? = no
   claim result.field.size == if result.outcome is :unsolvable { 0 } else { equations.size() }
   claim (result.outcome is :converged) == ends_within(result.residuals, options.tolerance)
   claim if result.outcome is not :unsolvable {
-    identical(result.residuals.last(), residual_of(equations, result.gauge, result.field))
+    identical(
+      result.residuals.last(),
+      residual_of(equations, result.gauge, result.field, result.is_guessed),
+    )
   }
+
+  claim if guess is none { not result.is_guessed }
 
   // Dropping a guess doesn't start the count again.
   claim result.residuals.size <= max(options.max_cycles, 0) + 1
@@ -85,8 +91,14 @@ pub fn solve(take equations: Equations, options: Options, guess: List<F64>? = no
 }
 
 // Only claims call this. It's optional so that they needn't show that it returns.
-pub fn residual_of(equations: Equations, gauge: Gauge, field: [Wide]) -> F64? {
-  equations.in_gauge(gauge).evened_out().measure(field).residual
+pub fn residual_of(equations: Equations, gauge: Gauge, field: [Wide], is_guessed: Bool) -> F64? {
+  measured(equations.in_gauge(gauge).evened_out(), field, is_guessed)
+}
+
+// This too is only for claims.
+fn measured(equations: Equations, field: [Wide], is_guessed: Bool) -> F64? {
+  if not is_guessed { return equations.measure(field).residual }
+  equations.measure_guess(field, Paths(equations.network)).residual
 }
 
 pub spec fn ends_within(residuals: [F64], tolerance: F64) -> Bool {
@@ -101,7 +113,8 @@ fn iterate(equations: Equations, gauge: Gauge, options: Options, guess: List<F64
   claim identical(result.gauge, gauge)
   claim result.outcome is not :unsolvable and result.field.size == equations.size()
   claim (result.outcome is :converged) == ends_within(result.residuals, options.tolerance)
-  claim identical(result.residuals.last(), some(equations.measure(result.field).residual))
+  claim identical(result.residuals.last(), measured(equations, result.field, result.is_guessed))
+  claim if guess is none { not result.is_guessed }
   claim result.residuals.size <= max(options.max_cycles, 0) + 1
 
   var field = usual_start(equations), pinned_at = Wide { high: 0.0 }
@@ -116,6 +129,19 @@ fn iterate(equations: Equations, gauge: Gauge, options: Options, guess: List<F64
   var dropped: Dropped? = none
   var hierarchy = Hierarchy(equations.network), search = Search(field.size)
   loop {
+    invariant if trial is some(running) {
+      guess is not none
+        and Paths(equations.network) returns _
+        and identical(running.paths, Paths(equations.network))
+    }
+
+    invariant if dropped is some(kept) {
+      guess is not none
+        and kept.field.size == equations.size()
+        and kept.residual > options.tolerance
+        and identical(some(kept.residual), measured(equations, kept.field, is_guessed: true))
+    }
+
     decreases options.max_cycles - residuals.size
 
     // This is worked out afresh from the field, so that no estimate of it can drift.
@@ -125,9 +151,13 @@ fn iterate(equations: Equations, gauge: Gauge, options: Options, guess: List<F64
       equations.measure(field)
     }
 
+    prove identical(some(balance.residual), measured(equations, field, trial is not none))
+
     cycles = residuals.size
     if edit trial is some(running) and not running.keeps_guess(balance, cycles) {
-      if balance.residual < 1.0 { dropped = Dropped { field, residual: balance.residual } }
+      if options.tolerance < balance.residual < 1.0 {
+        dropped = Dropped { field, residual: balance.residual }
+      }
 
       // From here on, each cycle is just what it would be without a guess.
       trial = none
@@ -137,14 +167,17 @@ fn iterate(equations: Equations, gauge: Gauge, options: Options, guess: List<F64
       balance = equations.measure(field)
     }
 
+    prove identical(some(balance.residual), measured(equations, field, trial is not none))
+
     residuals.push(balance.residual)
-    if verdict(balance.residual, cycles, options, is_guessed: trial is not none) is some(outcome) {
+    is_guessed = trial is not none
+    if verdict(balance.residual, cycles, options, is_guessed) is some(outcome) {
       if outcome is :out_of_cycles and dropped is some(kept) and kept.residual < balance.residual {
-        field = kept.field
         residuals[cycles] = kept.residual
+        return Attempt { outcome, gauge, field: kept.field, residuals, is_guessed: true }
       }
 
-      return Attempt { outcome, gauge, field, residuals }
+      return Attempt { outcome, gauge, field, residuals, is_guessed }
     }
 
     if equations.pin is some(held) {

@@ -43,7 +43,9 @@ pub fn of_grid(grid: Grid, options: Options, guess: [F64?]? = none) -> Solution 
   claim if succeeds {
     every island in result.islands {
       if island.outcome.has_values() {
-        identical(island.residuals.last(), result.residual_on(island))
+        identical(island.residuals.last(), result.residual_on(island, is_guessed: false))
+          or (guess is not none
+            and identical(island.residuals.last(), result.residual_on(island, is_guessed: true)))
       }
     }
   }
@@ -66,7 +68,8 @@ pub fn of_grid(grid: Grid, options: Options, guess: [F64?]? = none) -> Solution 
     is_insulated = own.is_insulated()
     net_source = own.net_source()
     guessed = if guess is some(entries) { guesses.for_island(grid, cells, entries) } else { none }
-    iteration.Attempt { outcome, gauge, field, residuals } = iteration.solve(own, options, guessed)
+    iteration.Attempt { outcome, gauge, field, residuals, is_guessed: _ } =
+      iteration.solve(own, options, guessed)
     spec before = found
     if outcome.has_values() {
       store(grid, cells, gauge, field, edit found)
@@ -364,8 +367,14 @@ pub spec fn is_judged_rightly(grid: Grid, island: Island, options: Options) -> B
 }
 
 // What the finest grid's equations make of the very numbers that `value` and `flow` read.
-pub spec fn Solution.residual_on(self, island: Island) -> F64? {
-  residual_of(@grid, island.cells, values_at(@grid, @found, island.cells))
+// It's none unless they're all in one gauge.
+pub spec fn Solution.residual_on(self, island: Island, is_guessed: Bool) -> F64? {
+  values = values_at(@grid, @found, island.cells)
+  if share_a_gauge(values) { residual_of(@grid, island.cells, values, is_guessed) } else { none }
+}
+
+spec fn share_a_gauge(values: [Value]) -> Bool {
+  every value in values { identical(value.gauge, values[0].gauge) }
 }
 
 spec fn values_at(grid: Grid, found: [Value?], cells: [Position]) -> [Value] {
@@ -376,11 +385,11 @@ spec fn values_at(grid: Grid, found: [Value?], cells: [Position]) -> [Value] {
   })
 }
 
-// Like `iteration.residual_of`, this is only for claims. It's none unless the values share a gauge.
-fn residual_of(grid: Grid, cells: [Position], values: [Value]) -> F64? {
+// Like `iteration.residual_of`, this is only for claims.
+fn residual_of(grid: Grid, cells: [Position], values: [Value], is_guessed: Bool) -> F64? {
   gauge = (try values.first()).gauge
   own = equations.of_island(grid, cells, islands.find(grid).ranks)
-  iteration.residual_of(own, gauge, values.map(value => value.reading))
+  iteration.residual_of(own, gauge, values.map(value => value.reading), is_guessed)
 }
 
 spec fn has_its_values(grid: Grid, found: [Value?], island: Island) -> Bool {
