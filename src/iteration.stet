@@ -167,8 +167,6 @@ fn iterate(equations: Equations, gauge: Gauge, options: Options, guess: List<F64
       balance = equations.measure(field)
     }
 
-    prove identical(some(balance.residual), measured(equations, field, trial is not none))
-
     residuals.push(balance.residual)
     is_guessed = trial is not none
     if verdict(balance.residual, cycles, options, is_guessed) is some(outcome) {

@@ -60,6 +60,12 @@ pub fn of_grid(grid: Grid, options: Options, guess: [F64?]? = none) -> Solution 
     invariant found.size == grid.cells.size and reports.size == number
     invariant every k, island in reports { identical(island.cells, all.members[k]) }
     invariant every island in reports { has_its_values(grid, found, island) }
+    invariant every island in reports {
+      if island.outcome.has_values() {
+        is_measured_from(grid, island, values_at(grid, found, island.cells), guess is not none)
+      }
+    }
+
     invariant every k in number..all.members.size {
       every at in all.members[k] { found[grid.index_of(at)] is none }
     }
@@ -371,6 +377,13 @@ pub spec fn is_judged_rightly(grid: Grid, island: Island, options: Options) -> B
 pub spec fn Solution.residual_on(self, island: Island, is_guessed: Bool) -> F64? {
   values = values_at(@grid, @found, island.cells)
   if share_a_gauge(values) { residual_of(@grid, island.cells, values, is_guessed) } else { none }
+}
+
+spec fn is_measured_from(grid: Grid, island: Island, values: [Value], has_guess: Bool) -> Bool {
+  last = island.residuals.last()
+  share_a_gauge(values)
+    and (identical(last, residual_of(grid, island.cells, values, is_guessed: false))
+      or (has_guess and identical(last, residual_of(grid, island.cells, values, is_guessed: true))))
 }
 
 spec fn share_a_gauge(values: [Value]) -> Bool {
