@@ -32,12 +32,16 @@ pub fn Value.wide(self) -> Wide {
   @reading.times(1.0 / @gauge.scale).plus(@gauge.origin)
 }
 
-// The two have to be on one island, unless either is given.
+// The difference, in the larger of their scales. They have to be on one island, unless either is
+// given.
+pub fn Value.minus(self, other: Value) -> F64 {
+  origins = max(@gauge.scale, other.gauge.scale) * (@gauge.origin - other.gauge.origin)
+  (origins + (@reading.high - other.reading.high)) + (@reading.low - other.reading.low)
+}
+
+// The scale comes off last, since a flow can fit a float where its drop in value doesn't.
 pub fn Value.flow_to(self, other: Value, conductance: F64) -> F64 {
-  scale = max(@gauge.scale, other.gauge.scale)
-  origins = scale * (@gauge.origin - other.gauge.origin)
-  drop = (origins + (@reading.high - other.reading.high)) + (@reading.low - other.reading.low)
-  conductance * drop / scale
+  conductance * @minus(other) / max(@gauge.scale, other.gauge.scale)
 }
 
 test "a flow keeps differences that are far below the 32nd digit of its values" {

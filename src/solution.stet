@@ -414,5 +414,6 @@ spec fn has_its_values(grid: Grid, found: [Value?], island: Island) -> Bool {
 }
 
 spec fn flow_between(from: Value?, to: Value?, conductance: F64) -> F64? {
-  (try from).flow_to(try to, conductance)
+  (a, b) = (try from, try to)
+  conductance * a.minus(b) / max(a.gauge.scale, b.gauge.scale)
 }
