@@ -12,7 +12,9 @@ pub fn grid_at_limit(width: Int, height: Int, edit rng: Rng) -> Grid {
   contrast = most_contrast(width * height)
   material = Material.all[rng.below(Material.all.size)]
   period = [1, 3, 10, width.ceil_div(2)][rng.below(4)]
-  strength = if rng.chance(0.5) { 0.0 } else { contrast.pow(rng.float()) }
+
+  // It's a whole number, since the plain solver has to add it to an inflow without rounding.
+  strength = if rng.chance(0.5) { 0.0 } else { contrast.pow(rng.float()).round() }
   var grid = Grid.of(width, height, (x, y) => {
     power = match material {
       :even => 1.0
