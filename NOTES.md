@@ -2,6 +2,7 @@
 
 ## Open questions about the spec
 - **Does rule 11 cover a guess that's dropped?** It's taken not to. By rule 9 the island then gets just what it would without a guess, so it's judged without the strict bound, and its values are only tested to be that close.
+- **Does rule 10 cover an island that only reached its tolerance by lucky rounding?** It's taken not to, since answers may change in their last bits. That takes a nearly level island, with a tolerance near 0 or a contrast far beyond README.md's limit.
 
 ## Rules that must always hold
 1. My fixed cells come back exactly as I gave them.
@@ -25,7 +26,7 @@
 - Cells that touch only at a corner aren't connected.
 - Islands, and the cells of each, are listed in reading order.
 - If some islands are unsolvable and others didn't converge, `solve` reports the unsolvable ones.
-- In a partial solution, an island that ran out of cycles keeps the values that it had reached. If it dropped a guess whose residual was no lower, those come from the usual start.
+- In a partial solution, an island that ran out of cycles keeps the values that it had reached, unless a field that it dropped has a lower residual. On a tie, it keeps those from the usual start.
 - Sources that don't balance are unsolvable however large they are. If their sum is too large for a float, `net_source` is infinite.
 - Tiny sources, inflows and values alone never put an island out of range. It takes overflow, or conductances near the limits of floats: beyond about 1e-270 or 1e270, or about 1e270 apart. Even those pass if nothing flows on the island at all.
 - A value or a flow that's too small for a float comes back as 0. If a side's flow does, its surface value is its cell's.

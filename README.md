@@ -132,7 +132,7 @@ An island's *contrast* is the largest of its conductivities and coefficients ove
 - Its contrast is at most 1e15.
 - Its contrast times the square of its number of cells is at most 1e23.
 
-So ten thousand cells allow a contrast of 1e15, a hundred thousand allow 1e13, and a million allow 1e11. It doesn't matter how nearly level the values are. This assumes that nothing overflows, and that the conductivities and coefficients are between 1e-250 and 1e250. A poor guess may need more cycles.
+So ten thousand cells allow a contrast of 1e15, a hundred thousand allow 1e13, and a million allow 1e11. It doesn't matter how nearly level the values are. This assumes that no flow overflows, no value is beyond 1e250, and the conductivities and coefficients are between 1e-250 and 1e250. A poor guess may need more cycles.
 
 Long strips and faint films set this limit, and a compact island often converges far beyond it. But it may then run out of cycles, and the values that it had reached can be far off. Loosen the tolerance, or lower the contrast.
 
@@ -187,7 +187,7 @@ Coarser levels are made by merging strongly linked cells, so they follow thin wa
 | A plate that leaks everywhere, at 1e-9 times its conductivity | 22 | 3 |
 | A wire with such a film along it | 58 | 6 |
 
-A leak in every cell adds about 100 MB, and stronger coefficients take fewer cycles. Nine million cells take about as many cycles. test/large_grids.stet and test/million_cells.stet time these and more.
+A leak in every cell adds about 100 MB, and stronger coefficients take fewer cycles. Finding a guess's paths takes as long as two to five cycles. Nine million cells take about as many cycles. test/large_grids.stet and test/million_cells.stet time these and more.
 
 ## What's proved
 These hold for every call that returns, with or without a guess. Indexes are checked at run time.
