@@ -49,6 +49,20 @@ test "sources are unsolvable even if their sum is too large for a float" {
   expect solve_partial(grid, options).field().all(value => value is none)
 }
 
+test "a net source that's too large for a float is infinite, and keeps its sign" {
+  sign = each(1.0, -1.0)
+  solved = solve_partial(Grid.filled(2, 1, :free(Free { source: sign * 1e308 })))
+  expect solved.islands.map(island => (island.outcome, island.net_source))
+    == [(:unsolvable, sign * F64.infinity())]
+}
+
+test "an unsolvable island is reported in place of one that didn't converge" {
+  (grid, options) = (drawn(["+#0.8"]), Options { max_cycles: 0 })
+  partial = solve_partial(grid, options)
+  expect partial.islands.map(island => island.outcome) == [:unsolvable, :out_of_cycles]
+  expect solve(grid, options) fails Unsolvable(report) and report.islands == partial.islands[..1]
+}
+
 test "a partial solution has values for the other islands" {
   solved = solve_partial(drawn(["+.#0+#+-"]))
   expect solved.islands.map(island => (island.outcome, island.is_insulated))

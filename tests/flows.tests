@@ -24,6 +24,22 @@ test "a long, evenly heated bar passes all of its heat to its cold end" {
   expect solve(grid, Options { tolerance: 1e-12 }).flow_across(:left).is_near(1000.0, 2e-9)
 }
 
+test "a small flow beside a large one is only as good as the tolerance times all that flows" {
+  // A bar carries a flow of 0.4, and a little of it seeps through insulation to the bottom wall.
+  var grid = Grid.of(100, 100, (_, y) => :free(Free {
+    conductivity: if 40 <= y < 60 { 1e-12 } else { 1.0 },
+  }))
+
+  grid.top_bottom = :walls(:insulated, :fixed(0.0))
+  for y in 0..40 {
+    grid.set_surface(0, y, :left, :fixed(1.0))
+    grid.set_surface(99, y, :right, :fixed(0.0))
+  }
+
+  (options, margin) = each((Options {}, 8e-9), (Options { tolerance: 1e-16 }, 1e-16))
+  expect solve(grid, options).flow_across(:bottom).is_near(2.5e-12, margin)
+}
+
 test "an edge's flow is the sum over each of its own cells" {
   // Every cell is a different power of two, so no other choice of cells has the same sum.
   var grid =

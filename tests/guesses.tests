@@ -1,7 +1,7 @@
 // Solving from a guess, on grids whose answers are known.
 import multigrid {
-  Exchange, Fixed, Free, Grid, InvalidGuess, NotConverged, Options, Position, Solution, Unsolvable,
-  solve, solve_from, solve_partial_from,
+  Exchange, Fixed, Free, Grid, InvalidGrid, InvalidGuess, NotConverged, Options, Outcome, Position,
+  Solution, Unsolvable, solve, solve_from, solve_partial, solve_partial_from,
 }
 import ../src/pictures { drawn }
 import ./comparison { has_field }
@@ -189,6 +189,38 @@ test "a guess whose cycles stall is dropped" {
   expect solved.residuals().last_items(usual.residuals().size) == usual.residuals()
 }
 
+test "a guess whose residual is 1 is dropped at the start only if the tolerance would pass it" {
+  var grid = drawn([".+"])
+  grid.left_right = :walls(:fixed(5.0), :insulated)
+  (tolerance, outcome, value) = each((0.5, Outcome.out_of_cycles, 100.0), (1.0, :converged, 5.0))
+  solved = solve_partial_from(grid, [100.0, 100.0], Options { tolerance, max_cycles: 0 })
+  expect solved.islands[0].outcome == outcome and solved.islands[0].residuals == [1.0]
+  expect solved.field() == [value, value]
+}
+
+test "a dropped field is given back until the later one has a lower residual" {
+  var grid = drawn(["..."])
+  grid.left_right = :walls(:fixed(0.0), :fixed(8.0))
+  guess = List.filled<F64?>(3, 4.0)
+  early = solve_partial_from(grid, guess, Options { tolerance: 0.0, max_cycles: 36 })
+  for x, expected in [4.0 / 3.0, 4.0, 20.0 / 3.0] {
+    expect early.value(x, 0) is some(value) and value.is_near(expected, 5e-13)
+  }
+
+  late = solve_partial_from(grid, guess, Options { tolerance: 0.0, max_cycles: 100 })
+  usual = solve_partial(grid, Options { tolerance: 0.0, max_cycles: 64 })
+  expect late.residuals()[100] < early.residuals()[36]
+  expect late.field() == usual.field() and late.residuals().last_items(65) == usual.residuals()
+}
+
+test "one island keeps its guess while another drops its own" {
+  solved = solve_from(drawn(["0.8.2"]), [none, 4.0, none, 1e308, none])
+  expect solved.field() == [0.0, 4.0, 8.0, 5.0, 2.0]
+
+  (kept, dropped) = (solved.islands[0].residuals, solved.islands[1].residuals)
+  expect kept == [0.0] and dropped[0].is_nan() and dropped[1..] == [1.0, 0.0]
+}
+
 test "an insulated island that converges in one long step still has a mean of 0" {
   solved = solve_from(drawn(["+-"]), [F64(2).powi(each(45..55)), 0.0])
   expect has_field(solved, [0.5, -0.5])
@@ -224,4 +256,14 @@ test "a number that isn't finite is refused, in any kind of cell" {
   expect solve_from(grid, guess) fails InvalidGuess.not_finite(Position { x: 2, y: 0 })
   expect solve_partial_from(grid, guess) fails InvalidGuess.not_finite(Position { x: 2, y: 0 })
   expect "{InvalidGuess.not_finite(Position { x: 2, y: 0 })}" == "the guess at (2, 0) isn't finite"
+}
+
+test "a guess's length is checked first, then its entries in reading order, and then the grid" {
+  var grid = drawn(["..", ".."])
+  grid.set(0, 0, :free(Free { conductivity: -1.0 }))
+  nan = F64.nan()
+  (first, second) = (Position { x: 0, y: 0 }, Position { x: 1, y: 0 })
+  expect solve_from(grid, [nan, nan, nan]) fails InvalidGuess.length(3, 4)
+  expect solve_from(grid, [0.0, nan, nan, 0.0]) fails InvalidGuess.not_finite(second)
+  expect solve_from(grid, [0.0, 0.0, 0.0, 0.0]) fails InvalidGrid.conductivity(first)
 }

@@ -1,5 +1,5 @@
 // Sources and values that are too small for floats to do arithmetic on.
-import multigrid { Free, Grid, Unsolvable, solve, solve_from, solve_partial }
+import multigrid { Fixed, Free, Grid, Unsolvable, solve, solve_from, solve_partial }
 import ./stepping { stepped }
 
 fn held_cell(free: Free) -> Grid {
@@ -23,6 +23,14 @@ test "the tiles under the far tail of a heat spot are at their outline's value" 
 test "a vanishing source converges, and still leaves through the wall" {
   solved = solve(held_cell(Free { source: 1e-310 }))
   expect solved.value(0, 0) == 25.0 and solved.flow_across(:left) == 1e-310
+}
+
+test "a fixed cell takes the flows of two islands that are scaled differently" {
+  var grid = Grid.of(3, 1, (x, _) => :free(Free { source: [1e-310, 0.0, 1e-20][x] }))
+  grid.set(1, 0, :fixed(Fixed { value: 25.0 }))
+  solved = solve(grid)
+  expect solved.field() == [25.0, 25.0, 25.0]
+  expect solved.flow(1, 0, :left) == -1e-310 and solved.flow(1, 0, :right) == -1e-20
 }
 
 test "a source that overflows is still out of range" {
