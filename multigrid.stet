@@ -15,7 +15,7 @@ pub type Free = grids.Free
 pub type Fixed = grids.Fixed
 pub type Exchange = grids.Exchange
 pub type Surface = grids.Surface
-pub type Edge = grids.Surface  // The surface of a wall.
+pub type Edge = grids.Surface  // An older name for Surface, which callers may still use.
 pub type Edges = grids.Edges
 pub type Side = grids.Side
 pub type Position = grids.Position

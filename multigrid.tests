@@ -12,6 +12,11 @@ test "a plate between two fixed edges is a straight slope" {
   for x in 0..10 { expect has_value(solved, x, 1, 95.0 - 10.0 * F64(x)) }
 }
 
+test "Edge is another name for Surface" {
+  wall: Surface = Edge.fixed(1.0)
+  expect wall == :fixed(1.0)
+}
+
 test "fixed cells come back to the last bit, and inactive ones have no value" {
   value = each(0.1, -0.0, 5e-324, 1e300)
   var grid = drawn(["0.#1"])

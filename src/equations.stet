@@ -273,13 +273,13 @@ pub fn Equations.measure_guess(self, field: [Wide], paths: Paths) -> Balance {
 fn Equations.range(self, field: [Wide]) -> F64 {
   var lowest = 0.0, highest = 0.0
   for value in field {
-    offset = value.minus(field[0])
+    offset = value.rounded_minus(field[0])
     if offset < lowest { lowest = offset }
     if offset > highest { highest = offset }
   }
 
   for anchor in @anchors {
-    offset = Wide { high: anchor.value }.minus(field[0])
+    offset = Wide { high: anchor.value }.rounded_minus(field[0])
     lowest = min(lowest, offset)
     highest = max(highest, offset)
   }
@@ -333,7 +333,7 @@ spec fn leak_at(grid: Grid, node: u32, at: Position) -> [Anchor] {
 }
 
 spec fn anchor_at(grid: Grid, node: u32, at: Position, side: Side) -> [Anchor] {
-  if not grid.leads_to_fixed(at, side) { return [] }
+  if not grid.leads_to_given_value(at, side) { return [] }
   match grid.face(at, side) {
     :outside(value, conductance) => [Anchor { node, value, conductance }]
     :cell(next, conductance) if grid.get(next.x, next.y) is :fixed(fixed) => [

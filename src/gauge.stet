@@ -32,16 +32,16 @@ pub fn Value.wide(self) -> Wide {
   @reading.times(1.0 / @gauge.scale).plus(@gauge.origin)
 }
 
-// The difference, in the larger of their scales. They have to be on one island, unless either is
-// given.
-pub fn Value.minus(self, other: Value) -> F64 {
+// How far it's above the other, times the larger of their scales. They have to be on one island,
+// unless either is given.
+pub fn Value.scaled_drop_to(self, other: Value) -> F64 {
   origins = max(@gauge.scale, other.gauge.scale) * (@gauge.origin - other.gauge.origin)
   (origins + (@reading.high - other.reading.high)) + (@reading.low - other.reading.low)
 }
 
 // The scale comes off last, since a flow can fit a float where its drop in value doesn't.
 pub fn Value.flow_to(self, other: Value, conductance: F64) -> F64 {
-  conductance * @minus(other) / max(@gauge.scale, other.gauge.scale)
+  conductance * @scaled_drop_to(other) / max(@gauge.scale, other.gauge.scale)
 }
 
 test "a flow keeps differences that are far below the 32nd digit of its values" {

@@ -175,7 +175,7 @@ pub fn Grid.validate(self) fails InvalidGrid {
       and every cell in @cells { is_valid(cell) })
 
   for side in Side.all {
-    wall = @edge(side) else continue
+    wall = @wall_surface(side) else continue
     if wall.has_good_numbers() { continue }
     if wall is :fixed(_) { fail :edge_value(side) } else { fail :edge_surface(side) }
   }
@@ -213,7 +213,7 @@ fn Exchange.has_good_numbers(self) -> Bool {
 }
 
 // Returns none if that side wraps around.
-fn Grid.edge(self, side: Side) -> Surface? {
+fn Grid.wall_surface(self, side: Side) -> Surface? {
   edges = if side is :left | :right { @left_right } else { @top_bottom }
   :walls(first, second) = edges else return none
   if side is :left | :top { first } else { second }
@@ -247,7 +247,7 @@ internal inline fn Grid.surface(self, at: Position, side: Side) -> Surface? {
   if @get(at.x, at.y) is :inactive { return none }
   if @has(next.x, next.y) and @get(next.x, next.y) is not :inactive { return none }
   if @surfaces.get((at, side)) is some(own) { return own }
-  if @has(next.x, next.y) { @outline } else { @edge(side) }
+  if @has(next.x, next.y) { @outline } else { @wall_surface(side) }
 }
 
 // A cell's leak, if it has one that can pass any flow.
@@ -384,12 +384,17 @@ pub spec fn Grid.free_neighbor(self, at: Position, side: Side) -> Position? {
 
 // Whether flow can pass between this cell and a fixed cell, or a held or ambient value, through
 // that side.
-pub spec fn Grid.leads_to_fixed(self, at: Position, side: Side) -> Bool {
+pub spec fn Grid.leads_to_given_value(self, at: Position, side: Side) -> Bool {
   @has(at.x, at.y) and match @face(at, side) {
     :closed | :inflow(_) => false
     :outside(_, _) => true
     :cell(next, _) => @get(next.x, next.y) is :fixed(_)
   }
+}
+
+// Another name for that, which callers' claims may use.
+pub spec fn Grid.leads_to_fixed(self, at: Position, side: Side) -> Bool {
+  @leads_to_given_value(at, side)
 }
 
 pub spec fn Grid.has_leak(self, at: Position) -> Bool {
@@ -398,7 +403,7 @@ pub spec fn Grid.has_leak(self, at: Position) -> Bool {
 
 pub spec fn Grid.insulates(self, cells: [Position]) -> Bool {
   every at in cells {
-    not @has_leak(at) and every side in Side.all { not @leads_to_fixed(at, side) }
+    not @has_leak(at) and every side in Side.all { not @leads_to_given_value(at, side) }
   }
 }
 

@@ -179,7 +179,7 @@ fn iterate(equations: Equations, gauge: Gauge, options: Options, guess: List<F64
     }
 
     if equations.pin is some(held) {
-      balance.imbalances[held.node] -= held.conductance * field[held.node].minus(pinned_at)
+      balance.imbalances[held.node] -= held.conductance * field[held.node].rounded_minus(pinned_at)
     }
 
     // The search multiplies imbalances together, so they're scaled to keep that in range.
@@ -191,8 +191,8 @@ fn iterate(equations: Equations, gauge: Gauge, options: Options, guess: List<F64
     // would stay behind, where no residual sees it, so that level is taken off exactly.
     if trial is not none and equations.pin is some(held) {
       level = field[held.node]
-      for edit value in field { value = value.less(level) }
-      pinned_at = pinned_at.less(level)
+      for edit value in field { value = value.minus(level) }
+      pinned_at = pinned_at.minus(level)
     }
 
     // Taking off the mean can round away small differences, so it's done before they're measured.
@@ -217,7 +217,7 @@ fn guessed_start(equations: Equations, gauge: Gauge, guess: [F64]) -> List<Wide>
   var start = guess.map(value => gauge.reading_of(value))
   if equations.is_insulated() {
     mean = wide.mean(guess).times(gauge.scale)
-    for edit reading in start { reading = reading.less(mean) }
+    for edit reading in start { reading = reading.minus(mean) }
   }
 
   if start.all(reading => reading.high.is_finite()) { start } else { none }

@@ -415,5 +415,5 @@ spec fn has_its_values(grid: Grid, found: [Value?], island: Island) -> Bool {
 
 spec fn flow_between(from: Value?, to: Value?, conductance: F64) -> F64? {
   (a, b) = (try from, try to)
-  conductance * a.minus(b) / max(a.gauge.scale, b.gauge.scale)
+  conductance * a.scaled_drop_to(b) / max(a.gauge.scale, b.gauge.scale)
 }

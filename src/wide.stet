@@ -8,32 +8,34 @@ import math { ExactSum }
 pub data Wide { high: F64, low: F64 = 0.0 }
 
 pub inline fn Wide.plus(self, x: F64) -> Wide {
-  sum = exact_sum(@high, x)
-  exact_sum(sum.high, sum.low + @low)
+  sum = two_sum(@high, x)
+  two_sum(sum.high, sum.low + @low)
 }
 
-pub inline fn Wide.minus(self, other: Wide) -> F64 { (@high - other.high) + (@low - other.low) }
+pub inline fn Wide.minus(self, other: Wide) -> Wide { @plus(-other.high).plus(-other.low) }
 
-// `self.minus(other)`, without rounding it to one float.
-pub inline fn Wide.less(self, other: Wide) -> Wide { @plus(-other.high).plus(-other.low) }
+// The difference, as one float.
+pub inline fn Wide.rounded_minus(self, other: Wide) -> F64 {
+  (@high - other.high) + (@low - other.low)
+}
 
 // This is exact, unless it overflows or underflows.
 pub inline fn Wide.times(self, power_of_two: F64) -> Wide {
   Wide { high: power_of_two * @high, low: power_of_two * @low }
 }
 
-// `factor * self.minus(other)`, without rounding it to one float.
+// The difference times a factor, which needn't be a power of two.
 pub inline fn Wide.scaled_minus(self, other: Wide, factor: F64) -> Wide {
   // The lows may cancel what the highs leave, so that's done before anything is multiplied.
-  highs = exact_sum(@high, -other.high)
-  difference = exact_sum(highs.high, highs.low + (@low - other.low))
+  highs = two_sum(@high, -other.high)
+  difference = two_sum(highs.high, highs.low + (@low - other.low))
   product = factor * difference.high
-  exact_sum(product, factor.mul_add(difference.high, -product) + factor * difference.low)
+  two_sum(product, factor.mul_add(difference.high, -product) + factor * difference.low)
 }
 
 // Adds x to a float, and returns what rounding lost.
 pub inline fn add_rounded(edit total: F64, x: F64) -> F64 {
-  sum = exact_sum(total, x)
+  sum = two_sum(total, x)
   total = sum.high
   sum.low
 }
@@ -47,11 +49,11 @@ pub fn mean(numbers: [F64]) -> Wide {
   rough = math.sum_of(numbers, number => number / count).clamp(-F64.max_value(), F64.max_value())
   var remainder = ExactSum()
   for number in numbers { remainder.add_all([number, -rough]) }
-  exact_sum(rough, remainder.value() / count)
+  two_sum(rough, remainder.value() / count)
 }
 
 // Knuth's two-sum. The order of these steps is what recovers the rounding error.
-inline fn exact_sum(a: F64, b: F64) -> Wide {
+inline fn two_sum(a: F64, b: F64) -> Wide {
   high = a + b
   from_b = high - a
   Wide { high, low: (a - (high - from_b)) + (b - from_b) }
@@ -59,7 +61,7 @@ inline fn exact_sum(a: F64, b: F64) -> Wide {
 
 test "a change far below the last digit is kept" {
   start = Wide { high: 300.0 }
-  expect start.plus(1e-25).minus(start) == 1e-25
+  expect start.plus(1e-25).rounded_minus(start) == 1e-25
   expect start.plus(1e-25).plus(-300.0) == Wide { high: 1e-25 }
 }
 
@@ -75,6 +77,6 @@ test "the mean of equal numbers is that number" {
 }
 
 test "a mean keeps what's below its numbers' last digits" {
-  expect mean([1e16, 1e16 + 2.0]).minus(Wide { high: 1e16 }) == 1.0
+  expect mean([1e16, 1e16 + 2.0]).rounded_minus(Wide { high: 1e16 }) == 1.0
   expect mean([1e308, 1e308, 5.0, -1e308, -1e308]) == Wide { high: 1.0 }
 }

@@ -1,4 +1,4 @@
-import multigrid { Cell, Edge, Edges, Fixed, Free, Grid, Options, Position, Side, solve_partial }
+import multigrid { Cell, Edges, Fixed, Free, Grid, Options, Position, Side, solve_partial }
 import random
 import ./plain { solve_plainly }
 import ./samples { changed, random_grid, random_surface }

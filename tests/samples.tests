@@ -1,14 +1,18 @@
 // Random grids, for the tests in this folder.
-import multigrid { Edge, Edges, Exchange, Fixed, Free, Grid, Position, Side, Surface }
+import multigrid { Edges, Exchange, Fixed, Free, Grid, Position, Side, Surface }
 import random { Rng }
 import ./plain { surface_on }
 
-fn random_edge(edit rng: Rng) -> Edge {
+fn held_or_insulated(edit rng: Rng) -> Surface {
   if rng.chance(0.25) { :fixed(rng.normal()) } else { :insulated }
 }
 
 fn random_edges(edit rng: Rng) -> Edges {
-  if rng.chance(0.4) { :wraparound } else { :walls(random_edge(edit rng), random_edge(edit rng)) }
+  if rng.chance(0.4) {
+    :wraparound
+  } else {
+    :walls(held_or_insulated(edit rng), held_or_insulated(edit rng))
+  }
 }
 
 // Conductivities span `decades` powers of ten, and a few are 0. Sources are whole numbers, so that
@@ -45,7 +49,11 @@ fn random_exchange(edit rng: Rng, decades: F64) -> Exchange {
 
 pub fn random_surface(edit rng: Rng, decades: F64) -> Surface {
   if rng.chance(0.25) { return :inflow(F64(rng.between(-1, 1))) }
-  if rng.chance(0.4) { :film(random_exchange(edit rng, decades)) } else { random_edge(edit rng) }
+  if rng.chance(0.4) {
+    :film(random_exchange(edit rng, decades))
+  } else {
+    held_or_insulated(edit rng)
+  }
 }
 
 fn add_surroundings(edit grid: Grid, edit rng: Rng, decades: F64) {
