@@ -1,19 +1,11 @@
-// One island's equations on the finest grid, and how far a field is from meeting them.
+// One island's equations on the finest grid.
 import math { ExactSum }
 import ./bottlenecks
-import ./gauge { Gauge, scale_for }
+import ./gauge { Gauge }
 import ./grid { Grid, Position, Side }
 import ./network { Link, Network }
-import ./paths { Paths }
 import ./sources as sourcing
-import ./wide { Wide, add_rounded }
-
-// Adding or subtracting anything smaller can't make a float overflow.
-const largest_origin = 1e290
-
-// How many times the tolerance a guess's values may be off. README.md promises ten, which leaves
-// room for rounding.
-const error_allowance = 8.0
+import ./wide { Wide }
 
 // A face or a leak that ties one of the island's cells to a fixed cell, or a held or ambient value.
 pub data Anchor { node: u32, value: F64, conductance: F64 }
@@ -111,34 +103,6 @@ pub fn Equations.level(self) -> F64 {
   @anchors.max_by(anchor => anchor.conductance)?.value else 0.0
 }
 
-// The gauge to solve it in. An origin only saves digits if the values are near each other. The
-// anchors' readings are then still floats, since floats within a factor of two subtract exactly.
-pub fn Equations.gauge(self) -> Gauge {
-  (level, (gains, _)) = (@level(), @gains())
-  is_nearly_level = 16.0 * @least_range(level, gains) < level.abs()
-  origin = if is_nearly_level and level.abs() < largest_origin { level } else { 0.0 }
-
-  // The largest number that drives any flow sets the scale. A source and an inflow that cancel
-  // within their cell drive none, so they only have to be kept from overflowing.
-  var size = 0.0
-  for anchor in @anchors { size = max(size, (anchor.value - origin).abs()) }
-  for gain in gains { size = max(size, gain.abs()) }
-  if size > 0.0 {
-    for source in @sources { size = max(size, 1e-300 * source.abs()) }
-  }
-
-  Gauge { origin, scale: scale_for(size) }
-}
-
-// The answer's range is at least the drop that it takes to carry off all the gains, or any one
-// node's, and it covers every anchor.
-fn Equations.least_range(self, level: F64, gains: [F64]) -> F64 {
-  var least = math.sum(gains).abs() / math.sum(@network.grounds)
-  for node, gain in gains { least = max(least, gain.abs() * @network.resistances[node]) }
-  for anchor in @anchors { least = max(least, (anchor.value - level).abs()) }
-  least
-}
-
 // The same problem, with readings in place of values.
 pub fn Equations.in_gauge(take self, gauge: Gauge) -> Equations {
   claim result.size() == @size()
@@ -165,10 +129,10 @@ pub fn Equations.evened_out(take self) -> Equations {
 pub fn Equations.net_source(self) -> F64 { math.exact_sum(@sources) }
 
 // What they add up to without their signs.
-fn Equations.gross_source(self) -> F64 { math.sum_of(@sources, source => source.abs()) }
+pub fn Equations.gross_source(self) -> F64 { math.sum_of(@sources, source => source.abs()) }
 
 // What each node's source and inflows add up to, as a float and the rest that's too small for it.
-fn Equations.gains(self) -> (List<F64>, List<F64>) {
+pub fn Equations.gains(self) -> (List<F64>, List<F64>) {
   var gains = copy @sources[..@size()]
   var rests = gains.map(source => -source.abs() * @leftover_share)
   for number, node in @inlets {
@@ -197,98 +161,6 @@ fn Equations.gains(self) -> (List<F64>, List<F64>) {
   }
 
   (gains, rests)
-}
-
-pub data Balance {
-  imbalances: List<F64>,  // Each node's source and inflows, less the net flow out of it.
-  total: F64,             // Their sum, without their signs.
-  residual: F64,          // NaN if the island's numbers are too large or too small for floats.
-}
-
-// The residual is the larger of two shares, so that it doesn't depend on units or on an offset.
-// One is the total imbalance, against all the flow that enters and leaves the island. That bounds
-// the error of every flow, but values behind a poor conductor can be far off while little flows.
-// So the other takes the gap in value that would drive each cell's imbalance through its
-// bottleneck. Cells may share a bottleneck, so it sets the gaps' sum against the range of values.
-pub fn Equations.measure(self, field: [Wide]) -> Balance {
-  require field.size == @size(), field.size > 0
-
-  // The flows and their sums keep as many digits as the values do. Rounded to floats, they'd leave
-  // imbalances that no cycle could remove, and a source would swallow a small leak.
-  var (imbalances, lost) = @gains()
-  var traffic = @gross_source()
-  for link in @network.links {
-    flow = field[link.from].scaled_minus(field[link.to], link.conductance)
-    lost[link.from] += add_rounded(edit imbalances[link.from], -flow.high) - flow.low
-    lost[link.to] += add_rounded(edit imbalances[link.to], flow.high) + flow.low
-  }
-
-  for anchor in @anchors {
-    flow = field[anchor.node].scaled_minus(Wide { high: anchor.value }, anchor.conductance)
-    lost[anchor.node] += add_rounded(edit imbalances[anchor.node], -flow.high) - flow.low
-    traffic += flow.high.abs()
-  }
-
-  for node, rest in lost { imbalances[node] += rest }
-
-  var gap = 0.0
-  for node, imbalance in imbalances {
-    if imbalance != 0.0 { gap += imbalance.abs() / @bottlenecks[node] }
-  }
-
-  total = math.sum_of(imbalances, imbalance => imbalance.abs())
-
-  // A field that's far off may have no traffic or range yet. Its share is then 1.
-  traffic = max(traffic, total)
-  range = max(@range(field), gap)
-
-  // Flows that overflowed, or that vanished though the values differ, would pass for a balance.
-  // They vanish first in the narrowest bottleneck. Nor could any cycle help if the values'
-  // differences vanish, or if a cell's conductances add up to infinity.
-  faintest = min(traffic, min(range, range * @narrowest))
-  is_level = range == 0.0 and total == 0.0
-  is_in_range = total.is_finite()
-    and traffic.is_finite()
-    and range.is_finite()
-    and (is_level or (faintest >= F64.smallest_normal() and not @network.resistances.has(0.0)))
-  residual = if is_in_range { max(share(total, traffic), share(gap, range)) } else { F64.nan() }
-  Balance { imbalances, total, residual }
-}
-
-// Those gaps are only an estimate. They miss an even slope along a dead end, which cycles from a
-// level start don't leave, but a guess can have. So a field that comes from one has a third share:
-// a true bound on its error, against the least that the answer's range could be.
-pub fn Equations.measure_guess(self, field: [Wide], paths: Paths) -> Balance {
-  var balance = @measure(field)
-  if 0.0 < balance.total and balance.residual < 1.0 {
-    bound = paths.error_bound(balance.imbalances)
-    (part, whole) = (bound / error_allowance, @range(field) - bound)
-    balance.residual = if part < whole { max(balance.residual, part / whole) } else { 1.0 }
-  }
-
-  balance
-}
-
-// The highest value less the lowest, among the island's cells and their anchors.
-fn Equations.range(self, field: [Wide]) -> F64 {
-  var lowest = 0.0, highest = 0.0
-  for value in field {
-    offset = value.rounded_minus(field[0])
-    if offset < lowest { lowest = offset }
-    if offset > highest { highest = offset }
-  }
-
-  for anchor in @anchors {
-    offset = Wide { high: anchor.value }.rounded_minus(field[0])
-    lowest = min(lowest, offset)
-    highest = max(highest, offset)
-  }
-
-  highest - lowest
-}
-
-fn share(part: F64, whole: F64) -> F64 {
-  if part == 0.0 { 0.0 } else { part / whole }
 }
 
 // ### Words for claims

@@ -1,15 +1,58 @@
 // How an island's values are written down, so that their digits go to the differences between them.
+import math
+import ./equations { Equations }
 import ./wide { Wide }
+
+// An island is nearly level if its level is more than this many times the least that its range can
+// be. An origin may then save a digit or more. This has to be at least 2, so that each anchor's
+// reading is one float: floats within a factor of two subtract exactly.
+const nearly_level_ratio = 16.0
+
+// Adding or subtracting anything smaller can't make a float overflow.
+const largest_origin = 1e290
 
 // Numbers below 2 to this power, about 1e-30, are scaled up to it. That leaves room on both sides
 // for any conductances but those at the limits of floats.
 const least_exponent = -100
 
+// A source and an inflow that cancel within their cell drive no flow, but scaling mustn't make them
+// overflow. Counting each at this share of its size keeps it from being scaled beyond about 1e270.
+const cancelled_share = 1e-300
+
 // A value's reading is how far it is above the origin, times the scale, which is a power of two.
 pub data Gauge { origin: F64 = 0.0, scale: F64 = 1.0 }
 
+// Chooses the gauge to solve an island in.
+pub fn Gauge.for_island(equations: Equations) -> Gauge {
+  (level, (gains, _)) = (equations.level(), equations.gains())
+  is_nearly_level = nearly_level_ratio * least_range(equations, level, gains) < level.abs()
+  origin = if is_nearly_level and level.abs() < largest_origin { level } else { 0.0 }
+
+  // The largest number that drives any flow sets the scale.
+  var size = 0.0
+  for anchor in equations.anchors { size = max(size, (anchor.value - origin).abs()) }
+  for gain in gains { size = max(size, gain.abs()) }
+  if size > 0.0 {
+    for source in equations.sources { size = max(size, cancelled_share * source.abs()) }
+  }
+
+  Gauge { origin, scale: scale_for(size) }
+}
+
+// The answer's range is at least the drop that it takes to carry off all the gains, or any one
+// node's, and it covers every anchor.
+fn least_range(equations: Equations, level: F64, gains: [F64]) -> F64 {
+  var least = math.sum(gains).abs() / math.sum(equations.network.grounds)
+  for node, gain in gains {
+    least = max(least, gain.abs() * equations.network.resistances[node])
+  }
+
+  for anchor in equations.anchors { least = max(least, (anchor.value - level).abs()) }
+  least
+}
+
 // The scale that keeps numbers of this size from underflowing. It's 1 unless they're tiny.
-pub fn scale_for(size: F64) -> F64 {
+fn scale_for(size: F64) -> F64 {
   (_, exponent) = size.frexp()
   F64(1).ldexp(max(least_exponent - exponent, 0))
 }

@@ -4,6 +4,7 @@ import ./cycle { Hierarchy, Search }
 import ./equations { Equations }
 import ./gauge { Gauge }
 import ./paths { Paths }
+import ./residual { measure, measure_guess }
 import ./sources
 import ./trial { Trial }
 import ./wide { Wide }
@@ -86,7 +87,7 @@ pub fn solve(take equations: Equations, options: Options, guess: List<F64>? = no
     return Attempt { outcome: :unsolvable, field: [], residuals: [] }
   }
 
-  gauge = equations.gauge()
+  gauge = Gauge.for_island(equations)
   iterate(equations.in_gauge(gauge).evened_out(), gauge, options, guess)
 }
 
@@ -97,8 +98,8 @@ pub fn residual_of(equations: Equations, gauge: Gauge, field: [Wide], is_guessed
 
 // This too is only for claims.
 fn measured(equations: Equations, field: [Wide], is_guessed: Bool) -> F64? {
-  if not is_guessed { return equations.measure(field).residual }
-  equations.measure_guess(field, Paths(equations.network)).residual
+  if not is_guessed { return measure(equations, field).residual }
+  measure_guess(equations, field, Paths(equations.network)).residual
 }
 
 pub spec fn ends_within(residuals: [F64], tolerance: F64) -> Bool {
@@ -120,7 +121,7 @@ fn iterate(equations: Equations, gauge: Gauge, options: Options, guess: List<F64
   var field = usual_start(equations), pinned_at = Wide { high: 0.0 }
   var trial: Trial? = none  // There's one for as long as the field comes from the guess.
   if guess is some(values) and guessed_start(equations, gauge, values) is some(start) {
-    trial = Trial(equations.measure(field), options.tolerance, Paths(equations.network))
+    trial = Trial(measure(equations, field), options.tolerance, Paths(equations.network))
     field = start
     if equations.pin is some(held) { pinned_at = field[held.node] }
   }
@@ -146,9 +147,9 @@ fn iterate(equations: Equations, gauge: Gauge, options: Options, guess: List<F64
 
     // This is worked out afresh from the field, so that no estimate of it can drift.
     var balance = if trial is some(running) {
-      equations.measure_guess(field, running.paths)
+      measure_guess(equations, field, running.paths)
     } else {
-      equations.measure(field)
+      measure(equations, field)
     }
 
     prove identical(some(balance.residual), measured(equations, field, trial is not none))
@@ -164,7 +165,7 @@ fn iterate(equations: Equations, gauge: Gauge, options: Options, guess: List<F64
       field = usual_start(equations)
       pinned_at = Wide { high: 0.0 }
       search.restart()
-      balance = equations.measure(field)
+      balance = measure(equations, field)
     }
 
     residuals.push(balance.residual)

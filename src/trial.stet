@@ -1,6 +1,6 @@
 // Watches the cycles from a guess, to tell when they won't reach the answer.
-import ./equations { Balance }
 import ./paths { Paths }
+import ./residual { Balance }
 
 // How many cycles in a row may make no progress. Those that converge can pause for several.
 const patience = 20
