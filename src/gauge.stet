@@ -24,7 +24,8 @@ pub data Gauge { origin: F64 = 0.0, scale: F64 = 1.0 }
 
 // Chooses the gauge to solve an island in.
 pub fn Gauge.for_island(equations: Equations) -> Gauge {
-  (level, (gains, _)) = (equations.level(), equations.gains())
+  level = equations.level()
+  gains = equations.sources.rough_gains(equations.is_insulated())
   is_nearly_level = nearly_level_ratio * least_range(equations, level, gains) < level.abs()
   origin = if is_nearly_level and level.abs() < largest_origin { level } else { 0.0 }
 
@@ -33,7 +34,7 @@ pub fn Gauge.for_island(equations: Equations) -> Gauge {
   for anchor in equations.anchors { size = max(size, (anchor.value - origin).abs()) }
   for gain in gains { size = max(size, gain.abs()) }
   if size > 0.0 {
-    for source in equations.sources { size = max(size, cancelled_share * source.abs()) }
+    for source in equations.sources.amounts() { size = max(size, cancelled_share * source.abs()) }
   }
 
   Gauge { origin, scale: scale_for(size) }

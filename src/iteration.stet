@@ -3,6 +3,7 @@ import math
 import ./cycle { Hierarchy, Search }
 import ./equations { Equations }
 import ./gauge { Gauge }
+import ./gauged { Gauged }
 import ./paths { Paths }
 import ./residual { measure, measure_guess }
 import ./sources
@@ -67,7 +68,7 @@ pub fn solve(take equations: Equations, options: Options, guess: List<F64>? = no
 
   claim (result.outcome is :unsolvable)
     == (equations.anchors.is_empty()
-      and not sources.are_balanced(equations.sources, options.balance_tolerance))
+      and not sources.are_balanced(equations.sources.amounts(), options.balance_tolerance))
   claim result.field.size == if result.outcome is :unsolvable { 0 } else { equations.size() }
   claim (result.outcome is :converged) == ends_within(result.residuals, options.tolerance)
   claim if result.outcome is not :unsolvable {
@@ -83,23 +84,23 @@ pub fn solve(take equations: Equations, options: Options, guess: List<F64>? = no
   claim result.residuals.size <= max(options.max_cycles, 0) + 1
 
   if equations.is_insulated()
-      and not sources.are_balanced(equations.sources, options.balance_tolerance) {
+      and not sources.are_balanced(equations.sources.amounts(), options.balance_tolerance) {
     return Attempt { outcome: :unsolvable, field: [], residuals: [] }
   }
 
   gauge = Gauge.for_island(equations)
-  iterate(equations.in_gauge(gauge).evened_out(), gauge, options, guess)
+  iterate(Gauged(equations, gauge), options, guess)
 }
 
 // Only claims call this. It's optional so that they needn't show that it returns.
 pub fn residual_of(equations: Equations, gauge: Gauge, field: [Wide], is_guessed: Bool) -> F64? {
-  measured(equations.in_gauge(gauge).evened_out(), field, is_guessed)
+  measured(Gauged(equations, gauge), field, is_guessed)
 }
 
 // This too is only for claims.
-fn measured(equations: Equations, field: [Wide], is_guessed: Bool) -> F64? {
-  if not is_guessed { return measure(equations, field).residual }
-  measure_guess(equations, field, Paths(equations.network)).residual
+fn measured(gauged: Gauged, field: [Wide], is_guessed: Bool) -> F64? {
+  if not is_guessed { return measure(gauged, field).residual }
+  measure_guess(gauged, field, Paths(gauged.network)).residual
 }
 
 pub spec fn ends_within(residuals: [F64], tolerance: F64) -> Bool {
@@ -109,50 +110,49 @@ pub spec fn ends_within(residuals: [F64], tolerance: F64) -> Bool {
 // The field that the cycles from a guess had reached when it was dropped.
 data Dropped { field: List<Wide>, residual: F64 }
 
-// The equations are already in the gauge, and the guess isn't.
-fn iterate(equations: Equations, gauge: Gauge, options: Options, guess: List<F64>?) -> Attempt {
-  claim identical(result.gauge, gauge)
-  claim result.outcome is not :unsolvable and result.field.size == equations.size()
+fn iterate(gauged: Gauged, options: Options, guess: List<F64>?) -> Attempt {
+  claim identical(result.gauge, gauged.gauge)
+  claim result.outcome is not :unsolvable and result.field.size == gauged.size()
   claim (result.outcome is :converged) == ends_within(result.residuals, options.tolerance)
-  claim identical(result.residuals.last(), measured(equations, result.field, result.is_guessed))
+  claim identical(result.residuals.last(), measured(gauged, result.field, result.is_guessed))
   claim if guess is none { not result.is_guessed }
   claim result.residuals.size <= max(options.max_cycles, 0) + 1
 
-  var field = usual_start(equations), pinned_at = Wide { high: 0.0 }
+  var field = gauged.usual_start(), pinned_at = Wide { high: 0.0 }
   var trial: Trial? = none  // There's one for as long as the field comes from the guess.
-  if guess is some(values) and guessed_start(equations, gauge, values) is some(start) {
-    trial = Trial(measure(equations, field), options.tolerance, Paths(equations.network))
+  if guess is some(values) and guessed_start(gauged, values) is some(start) {
+    trial = Trial(measure(gauged, field), options.tolerance, Paths(gauged.network))
     field = start
-    if equations.pin is some(held) { pinned_at = field[held.node] }
+    if gauged.pin is some(held) { pinned_at = field[held.node] }
   }
 
   var residuals = List<F64>()
   var dropped: Dropped? = none
-  var hierarchy = Hierarchy(equations.network), search = Search(field.size)
+  var hierarchy = Hierarchy(gauged.network), search = Search(field.size)
   loop {
     invariant if trial is some(running) {
       guess is not none
-        and Paths(equations.network) returns _
-        and identical(running.paths, Paths(equations.network))
+        and Paths(gauged.network) returns _
+        and identical(running.paths, Paths(gauged.network))
     }
 
     invariant if dropped is some(kept) {
       guess is not none
-        and kept.field.size == equations.size()
+        and kept.field.size == gauged.size()
         and kept.residual > options.tolerance
-        and identical(some(kept.residual), measured(equations, kept.field, is_guessed: true))
+        and identical(some(kept.residual), measured(gauged, kept.field, is_guessed: true))
     }
 
     decreases options.max_cycles - residuals.size
 
     // This is worked out afresh from the field, so that no estimate of it can drift.
     var balance = if trial is some(running) {
-      measure_guess(equations, field, running.paths)
+      measure_guess(gauged, field, running.paths)
     } else {
-      measure(equations, field)
+      measure(gauged, field)
     }
 
-    prove identical(some(balance.residual), measured(equations, field, trial is not none))
+    prove identical(some(balance.residual), measured(gauged, field, trial is not none))
 
     cycles = residuals.size
     if edit trial is some(running) and not running.keeps_guess(balance, cycles) {
@@ -162,10 +162,10 @@ fn iterate(equations: Equations, gauge: Gauge, options: Options, guess: List<F64
 
       // From here on, each cycle is just what it would be without a guess.
       trial = none
-      field = usual_start(equations)
+      field = gauged.usual_start()
       pinned_at = Wide { high: 0.0 }
       search.restart()
-      balance = measure(equations, field)
+      balance = measure(gauged, field)
     }
 
     residuals.push(balance.residual)
@@ -173,13 +173,19 @@ fn iterate(equations: Equations, gauge: Gauge, options: Options, guess: List<F64
     if verdict(balance.residual, cycles, options, is_guessed) is some(outcome) {
       if outcome is :out_of_cycles and dropped is some(kept) and kept.residual < balance.residual {
         residuals[cycles] = kept.residual
-        return Attempt { outcome, gauge, field: kept.field, residuals, is_guessed: true }
+        return Attempt {
+          outcome,
+          gauge: gauged.gauge,
+          field: kept.field,
+          residuals,
+          is_guessed: true,
+        }
       }
 
-      return Attempt { outcome, gauge, field, residuals, is_guessed }
+      return Attempt { outcome, gauge: gauged.gauge, field, residuals, is_guessed }
     }
 
-    if equations.pin is some(held) {
+    if gauged.pin is some(held) {
       balance.imbalances[held.node] -= held.conductance * field[held.node].rounded_minus(pinned_at)
     }
 
@@ -190,14 +196,14 @@ fn iterate(equations: Equations, gauge: Gauge, options: Options, guess: List<F64
 
     // A step from a guess can leave a level that dwarfs the field's range. The rounding of its mean
     // would stay behind, where no residual sees it, so that level is taken off exactly.
-    if trial is not none and equations.pin is some(held) {
+    if trial is not none and gauged.pin is some(held) {
       level = field[held.node]
       for edit value in field { value = value.minus(level) }
       pinned_at = pinned_at.minus(level)
     }
 
     // Taking off the mean can round away small differences, so it's done before they're measured.
-    if equations.is_insulated() {
+    if gauged.is_insulated() {
       count = F64(field.size)
       mean = math.sum_of(field, value => value.high / count)
       for edit value in field { value = value.plus(-mean) }
@@ -206,18 +212,13 @@ fn iterate(equations: Equations, gauge: Gauge, options: Options, guess: List<F64
   }
 }
 
-// Starting at a fixed value makes the result independent of an offset, and exact if it's level.
-fn usual_start(equations: Equations) -> List<Wide> {
-  List.filled(equations.size(), Wide { high: equations.level() })
-}
-
 // Returns none if scaling it, or shifting it to a mean of 0, overflows.
-fn guessed_start(equations: Equations, gauge: Gauge, guess: [F64]) -> List<Wide>? {
-  require guess.size == equations.size(), guess.size > 0
+fn guessed_start(gauged: Gauged, guess: [F64]) -> List<Wide>? {
+  require guess.size == gauged.size(), guess.size > 0
 
-  var start = guess.map(value => gauge.reading_of(value))
-  if equations.is_insulated() {
-    mean = wide.mean(guess).times(gauge.scale)
+  var start = guess.map(value => gauged.gauge.reading_of(value))
+  if gauged.is_insulated() {
+    mean = wide.mean(guess).times(gauged.gauge.scale)
     for edit reading in start { reading = reading.minus(mean) }
   }
 

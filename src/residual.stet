@@ -1,6 +1,6 @@
-// Measures how far a field is from meeting an island's equations.
+// Measures how far a field of readings is from meeting an island's equations.
 import math
-import ./equations { Equations }
+import ./gauged { Gauged }
 import ./paths { Paths }
 import ./wide { Wide, add_rounded }
 
@@ -19,21 +19,21 @@ pub data Balance {
 // the error of every flow, but values behind a poor conductor can be far off while little flows.
 // So the other takes the gap in value that would drive each cell's imbalance through its
 // bottleneck. Cells may share a bottleneck, so it sets the gaps' sum against the range of values.
-pub fn measure(equations: Equations, field: [Wide]) -> Balance {
-  require field.size == equations.size(), field.size > 0
+pub fn measure(gauged: Gauged, field: [Wide]) -> Balance {
+  require field.size == gauged.size(), field.size > 0
 
   // The flows and their sums keep as many digits as the values do. Rounded to floats, they'd leave
   // imbalances that no cycle could remove, and a source would swallow a small leak.
-  var (imbalances, lost) = equations.gains()
-  var traffic = equations.gross_source()
-  for link in equations.network.links {
+  var imbalances = copy gauged.gains.rounded, lost = copy gauged.gains.rests
+  var traffic = gauged.gains.gross
+  for link in gauged.network.links {
     flow = field[link.from].scaled_minus(field[link.to], link.conductance)
     lost[link.from] += add_rounded(edit imbalances[link.from], -flow.high) - flow.low
     lost[link.to] += add_rounded(edit imbalances[link.to], flow.high) + flow.low
   }
 
-  for anchor in equations.anchors {
-    flow = field[anchor.node].scaled_minus(Wide { high: anchor.value }, anchor.conductance)
+  for anchor in gauged.anchors {
+    flow = field[anchor.node].scaled_minus(Wide { high: anchor.reading }, anchor.conductance)
     lost[anchor.node] += add_rounded(edit imbalances[anchor.node], -flow.high) - flow.low
     traffic += flow.high.abs()
   }
@@ -42,25 +42,25 @@ pub fn measure(equations: Equations, field: [Wide]) -> Balance {
 
   var gap = 0.0
   for node, imbalance in imbalances {
-    if imbalance != 0.0 { gap += imbalance.abs() / equations.bottlenecks[node] }
+    if imbalance != 0.0 { gap += imbalance.abs() / gauged.bottlenecks[node] }
   }
 
   total = math.sum_of(imbalances, imbalance => imbalance.abs())
 
   // A field that's far off may have no traffic or range yet. Its share is then 1.
   traffic = max(traffic, total)
-  range = max(range_of(equations, field), gap)
+  range = max(range_of(gauged, field), gap)
 
   // Flows that overflowed, or that vanished though the values differ, would pass for a balance.
   // They vanish first in the narrowest bottleneck. Nor could any cycle help if the values'
   // differences vanish, or if a cell's conductances add up to infinity.
-  faintest = min(traffic, min(range, range * equations.narrowest))
+  faintest = min(traffic, min(range, range * gauged.narrowest))
   is_level = range == 0.0 and total == 0.0
   is_in_range = total.is_finite()
     and traffic.is_finite()
     and range.is_finite()
     and (is_level
-      or (faintest >= F64.smallest_normal() and not equations.network.resistances.has(0.0)))
+      or (faintest >= F64.smallest_normal() and not gauged.network.resistances.has(0.0)))
   residual = if is_in_range { max(share(total, traffic), share(gap, range)) } else { F64.nan() }
   Balance { imbalances, total, residual }
 }
@@ -68,11 +68,11 @@ pub fn measure(equations: Equations, field: [Wide]) -> Balance {
 // Those gaps are only an estimate. They miss an even slope along a dead end, which cycles from a
 // level start don't leave, but a guess can have. So a field that comes from one has a third share:
 // a true bound on its error, against the least that the answer's range could be.
-pub fn measure_guess(equations: Equations, field: [Wide], paths: Paths) -> Balance {
-  var balance = measure(equations, field)
+pub fn measure_guess(gauged: Gauged, field: [Wide], paths: Paths) -> Balance {
+  var balance = measure(gauged, field)
   if 0.0 < balance.total and balance.residual < 1.0 {
     bound = paths.error_bound(balance.imbalances)
-    (part, whole) = (bound / error_allowance, range_of(equations, field) - bound)
+    (part, whole) = (bound / error_allowance, range_of(gauged, field) - bound)
     balance.residual = if part < whole { max(balance.residual, part / whole) } else { 1.0 }
   }
 
@@ -80,7 +80,7 @@ pub fn measure_guess(equations: Equations, field: [Wide], paths: Paths) -> Balan
 }
 
 // The highest value less the lowest, among the island's cells and their anchors.
-fn range_of(equations: Equations, field: [Wide]) -> F64 {
+fn range_of(gauged: Gauged, field: [Wide]) -> F64 {
   var lowest = 0.0, highest = 0.0
   for value in field {
     offset = value.rounded_minus(field[0])
@@ -88,8 +88,8 @@ fn range_of(equations: Equations, field: [Wide]) -> F64 {
     if offset > highest { highest = offset }
   }
 
-  for anchor in equations.anchors {
-    offset = Wide { high: anchor.value }.rounded_minus(field[0])
+  for anchor in gauged.anchors {
+    offset = Wide { high: anchor.reading }.rounded_minus(field[0])
     lowest = min(lowest, offset)
     highest = max(highest, offset)
   }

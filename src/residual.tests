@@ -1,10 +1,14 @@
 import math { ExactSum }
 import random
+import ./gauge { Gauge }
 import ./grid { Fixed, Free, Grid }
 import ./pictures { drawn, first_island }
 
+// The first island, in a gauge whose readings are just its values.
+fn as_given(grid: Grid) -> Gauged { Gauged(first_island(grid), Gauge {}) }
+
 fn measured(grid: Grid, values: [F64]) -> Balance {
-  measure(first_island(grid), values.map(high => Wide { high }))
+  measure(as_given(grid), values.map(high => Wide { high }))
 }
 
 test "the residual sets the imbalances against the flow in and out" {
@@ -34,7 +38,7 @@ test "the residual sees a small leak from a cell whose source is cancelled by a 
 }
 
 test "a guess's residual sees a slope along a dead end" {
-  island = first_island(drawn(["0+" + ".".repeat(256)]))
+  island = as_given(drawn(["0+" + ".".repeat(256)]))
   field = List.filled_by(257, node => Wide { high: 1.0 + F64(node) / 1024.0 })
   expect measure(island, field).residual < 0.002
 
@@ -50,9 +54,9 @@ test "flows that overflow or vanish don't pass for a balance" {
 }
 
 // Each node's source less the net flow out of it, rounded only once.
-fn exact_imbalances(island: Equations, field: [Wide]) -> List<F64> {
+fn exact_imbalances(island: Gauged, field: [Wide]) -> List<F64> {
   var sums = List.filled(field.size, ExactSum())
-  for node, source in island.sources { sums[node].add(source) }
+  for node, source in island.gains.rounded { sums[node].add(source) }
   for link in island.network.links {
     (from, to) = (field[link.from], field[link.to])
     for part in [from.high, from.low, -to.high, -to.low] {
@@ -62,7 +66,7 @@ fn exact_imbalances(island: Equations, field: [Wide]) -> List<F64> {
   }
 
   for anchor in island.anchors {
-    for part in [field[anchor.node].high, field[anchor.node].low, -anchor.value] {
+    for part in [field[anchor.node].high, field[anchor.node].low, -anchor.reading] {
       sums[anchor.node].add_product(-anchor.conductance, part)
     }
   }
@@ -77,8 +81,8 @@ test "an imbalance keeps as many digits as the values do" (seed: u32) {
   field = List.filled_by(16, _ => Wide { high: rng.float() }.plus(1e-16 * rng.float()))
 
   // These sources balance the field but for their last digits.
-  var island = first_island(grid)
-  island.sources = exact_imbalances(island, field).map(imbalance => -imbalance)
+  var island = as_given(grid)
+  island.gains.rounded = exact_imbalances(island, field).map(imbalance => -imbalance)
 
   found = measure(island, field).imbalances
   for node, expected in exact_imbalances(island, field) {

@@ -72,7 +72,7 @@ pub fn of_grid(grid: Grid, options: Options, guess: [F64?]? = none) -> Solution 
 
     own = equations.of_island(grid, cells, ranks)
     is_insulated = own.is_insulated()
-    net_source = own.net_source()
+    net_source = own.sources.net()
     guessed = if guess is some(entries) { guesses.for_island(grid, cells, entries) } else { none }
     iteration.Attempt { outcome, gauge, field, residuals, is_guessed: _ } =
       iteration.solve(own, options, guessed)

@@ -1,5 +1,86 @@
-// Decides whether an insulated island's sources balance.
-import math
+// An island's sources and inflows: whether they balance, and what each node gains from them.
+import math { ExactSum }
+import ./wide { Wide }
+
+pub data Inflow { node: u32, amount: F64 }
+
+// Each inflow counts as a source of its own, since adding it to its node's would round it.
+pub data Sources { own: List<F64>, inflows: List<Inflow> }
+
+pub data Gains {
+  // What each node's source and inflows add up to, as a float and the rest that's too small for it.
+  rounded: List<F64>,
+  rests: List<F64>,
+  gross: F64,  // The sum of all the sources and inflows, without their signs.
+}
+
+// Each node's own source, and then each inflow.
+pub fn Sources.amounts(self) -> List<F64> { @own + @inflows.map(inflow => inflow.amount) }
+
+// What they add up to, rounded only once.
+pub fn Sources.net(self) -> F64 { math.exact_sum(@amounts()) }
+
+pub fn Sources.scaled(take self, scale: F64) -> Sources {
+  for edit source in @own { source *= scale }
+  for edit inflow in @inflows { inflow.amount *= scale }
+  self
+}
+
+pub fn Sources.gains(self) -> Gains { @gains_less(0.0) }
+
+// The gains once each source has given up a share of its size that's too small for its float.
+fn Sources.gains_less(self, share: F64) -> Gains {
+  var rounded = copy @own, rests = @own.map(source => -source.abs() * share)
+  for Inflow { node, amount } in @inflows {
+    sum = Wide { high: rounded[node] }.plus(rests[node]).plus(amount).plus(-amount.abs() * share)
+    rounded[node] = sum.high
+    rests[node] = sum.low
+  }
+
+  Gains { rounded, rests, gross: math.sum_of(@amounts(), amount => amount.abs()) }
+}
+
+// The gains once the sources have given up what they add up to, in proportion to their sizes. No
+// field could balance an insulated island otherwise.
+pub fn Sources.evened_out(take self) -> Gains {
+  // The floats give up as much as they can.
+  share = remainder_share(@amounts())
+  for edit source in @own { source -= source.abs() * share }
+  for edit inflow in @inflows { inflow.amount -= inflow.amount.abs() * share }
+
+  // The rests give up what that rounding left, which still leaves some in the 32nd digit.
+  @without_remainder(@gains_less(remainder_share(@amounts())))
+}
+
+// Roughly what drives flow at each node. A gauge is chosen from this, since tiny sources can't be
+// evened out until they're scaled.
+pub fn Sources.rough_gains(self, is_insulated: Bool) -> List<F64> {
+  if is_insulated { @without_remainder(@gains()).rounded } else { @gains().rounded }
+}
+
+// If inflows cancel the sources within their cells, a tiny remainder can be all that's left of the
+// gains. So where there are inflows, one node takes it.
+fn Sources.without_remainder(self, take gains: Gains) -> Gains {
+  if @inflows.is_empty() { return gains }
+
+  taker = @node_of_largest()
+  var others = ExactSum()
+  for node, gain in gains.rounded {
+    if node != taker { others.add_all([-gain, -gains.rests[node]]) }
+  }
+
+  gains.rounded[taker] = others.value()
+  others.add(-gains.rounded[taker])
+  gains.rests[taker] = others.value()
+  gains
+}
+
+// On a tie, a node's own source comes before an inflow.
+fn Sources.node_of_largest(self) -> Int {
+  node = @own.find_max_by(source => source.abs()) else panic("an island has a node")
+  largest = @inflows.max_by(inflow => inflow.amount.abs()) else return node
+  if largest.amount.abs() > @own[node].abs() { largest.node } else { node }
+}
 
 // Whether they add up to no more than `tolerance` times the sum of their sizes.
 pub fn are_balanced(sources: [F64], tolerance: F64) -> Bool {
@@ -11,14 +92,8 @@ pub fn are_balanced(sources: [F64], tolerance: F64) -> Bool {
   tolerance > 0.0 and remainder_share(sources).abs() <= tolerance
 }
 
-// Takes what they add up to out of them, in proportion to their sizes, as far as floats can.
-pub fn even_out(edit sources: [F64]) {
-  share = remainder_share(sources)
-  for edit source in sources { source -= source.abs() * share }
-}
-
 // Their sum over the sum of their sizes, which is from -1 to 1.
-pub fn remainder_share(sources: [F64]) -> F64 {
+fn remainder_share(sources: [F64]) -> F64 {
   largest = sources.max_by(source => source.abs()) else 0.0
   if largest == 0.0 { return 0.0 }
 

@@ -14,10 +14,21 @@ test are_balanced {
 }
 
 test "the loosest tolerance forgives even sources that are all of one sign, and leaves none" {
-  var sources = List.filled_by(each(1..40), i => 0.1 * F64(i + 1))
-  expect are_balanced(sources, 1.0)
-  even_out(edit sources)
-  expect sources.all(source => source == 0.0)
+  own = List.filled_by(each(1..40), i => 0.1 * F64(i + 1))
+  expect are_balanced(own, 1.0)
+  gains = Sources { own, inflows: [] }.evened_out()
+  expect (gains.rounded + gains.rests).all(gain => gain == 0.0)
+}
+
+test "an inflow is added to its own node's source without rounding" {
+  sources = Sources { own: [-2.0, 1.0], inflows: [Inflow { node: 1, amount: 1e-20 }] }
+  expect sources.gains() == Gains { rounded: [-2.0, 1.0], rests: [0.0, 1e-20], gross: 3.0 }
+}
+
+test "a remainder that an insulated island will give up isn't taken to drive any flow" {
+  sources = Sources { own: [1e-310, 1.0], inflows: [Inflow { node: 1, amount: -0.75 }] }
+  expect sources.rough_gains(is_insulated: true) == [1e-310, -1e-310]
+  expect sources.rough_gains(is_insulated: false) == [1e-310, 0.25]
 }
 
 // Every float is a whole multiple of 2^-1126, with room to spare.
