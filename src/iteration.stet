@@ -1,6 +1,6 @@
 // Solves one island, by running cycles until its residual is small enough.
-import math
-import ./cycle { Hierarchy, Search }
+import ./cycle { Hierarchy }
+import ./descent { Descent }
 import ./equations { Equations }
 import ./gauge { Gauge }
 import ./gauged { Gauged }
@@ -118,17 +118,16 @@ fn iterate(gauged: Gauged, options: Options, guess: List<F64>?) -> Attempt {
   claim if guess is none { not result.is_guessed }
   claim result.residuals.size <= max(options.max_cycles, 0) + 1
 
-  var field = gauged.usual_start(), pinned_at = Wide { high: 0.0 }
+  var field = gauged.usual_start()
   var trial: Trial? = none  // There's one for as long as the field comes from the guess.
   if guess is some(values) and guessed_start(gauged, values) is some(start) {
     trial = Trial(measure(gauged, field), options.tolerance, Paths(gauged.network))
     field = start
-    if gauged.pin is some(held) { pinned_at = field[held.node] }
   }
 
   var residuals = List<F64>()
   var dropped: Dropped? = none
-  var hierarchy = Hierarchy(gauged.network), search = Search(field.size)
+  var hierarchy = Hierarchy(gauged.network), descent = Descent(gauged, field)
   loop {
     invariant if trial is some(running) {
       guess is not none
@@ -147,25 +146,23 @@ fn iterate(gauged: Gauged, options: Options, guess: List<F64>?) -> Attempt {
 
     // This is worked out afresh from the field, so that no estimate of it can drift.
     var balance = if trial is some(running) {
-      measure_guess(gauged, field, running.paths)
+      measure_guess(gauged, descent.field, running.paths)
     } else {
-      measure(gauged, field)
+      measure(gauged, descent.field)
     }
 
-    prove identical(some(balance.residual), measured(gauged, field, trial is not none))
+    prove identical(some(balance.residual), measured(gauged, descent.field, trial is not none))
 
     cycles = residuals.size
     if edit trial is some(running) and not running.keeps_guess(balance, cycles) {
       if options.tolerance < balance.residual < 1.0 {
-        dropped = Dropped { field, residual: balance.residual }
+        dropped = Dropped { field: descent.field, residual: balance.residual }
       }
 
       // From here on, each cycle is just what it would be without a guess.
       trial = none
-      field = gauged.usual_start()
-      pinned_at = Wide { high: 0.0 }
-      search.restart()
-      balance = measure(gauged, field)
+      descent = Descent(gauged, gauged.usual_start())
+      balance = measure(gauged, descent.field)
     }
 
     residuals.push(balance.residual)
@@ -182,33 +179,21 @@ fn iterate(gauged: Gauged, options: Options, guess: List<F64>?) -> Attempt {
         }
       }
 
-      return Attempt { outcome, gauge: gauged.gauge, field, residuals, is_guessed }
+      return Attempt {
+        outcome,
+        gauge: gauged.gauge,
+        field: descent.into_field(),
+        residuals,
+        is_guessed,
+      }
     }
 
-    if gauged.pin is some(held) {
-      balance.imbalances[held.node] -= held.conductance * field[held.node].rounded_minus(pinned_at)
-    }
-
-    // The search multiplies imbalances together, so they're scaled to keep that in range.
-    for edit imbalance in balance.imbalances { imbalance /= balance.total }
-    distance = search.step(edit hierarchy, balance.imbalances) * balance.total
-    for node, slope in search.direction { field[node] = field[node].plus(distance * slope) }
+    descent.step(gauged, edit hierarchy, balance)
 
     // A step from a guess can leave a level that dwarfs the field's range. The rounding of its mean
     // would stay behind, where no residual sees it, so that level is taken off exactly.
-    if trial is not none and gauged.pin is some(held) {
-      level = field[held.node]
-      for edit value in field { value = value.minus(level) }
-      pinned_at = pinned_at.minus(level)
-    }
-
-    // Taking off the mean can round away small differences, so it's done before they're measured.
-    if gauged.is_insulated() {
-      count = F64(field.size)
-      mean = math.sum_of(field, value => value.high / count)
-      for edit value in field { value = value.plus(-mean) }
-      pinned_at = pinned_at.plus(-mean)
-    }
+    if trial is not none and gauged.pin is some(pin) { descent.shift_to_zero_at(pin.node) }
+    if gauged.is_insulated() { descent.shift_to_zero_mean() }
   }
 }
 
