@@ -3,10 +3,10 @@
 
 pub module
 
+import ./src/attempt
 import ./src/grid as grids
 import ./src/guesses
 import ./src/islands
-import ./src/iteration
 import ./src/solution
 
 pub type Grid = grids.Grid
@@ -21,10 +21,10 @@ pub type Side = grids.Side
 pub type Position = grids.Position
 pub type InvalidGrid = grids.InvalidGrid
 
-pub type Options = iteration.Options
-pub type InvalidOption = iteration.InvalidOption
+pub type Options = attempt.Options
+pub type InvalidOption = attempt.InvalidOption
 pub type InvalidGuess = guesses.InvalidGuess
-pub type Outcome = iteration.Outcome
+pub type Outcome = attempt.Outcome
 
 pub type Solution = solution.Solution
 pub type Island = solution.Island
@@ -68,7 +68,7 @@ pub fn solve(grid: Grid, options: Options = Options {}) -> Solution
   claim if succeeds { identical(result.grid, grid) }
   claim if succeeds {
     every island in result.islands {
-      island.outcome is :converged and iteration.ends_within(island.residuals, options.tolerance)
+      island.outcome is :converged and attempt.ends_within(island.residuals, options.tolerance)
     }
   }
 
@@ -113,7 +113,7 @@ pub fn solve_partial(grid: Grid, options: Options = Options {}) -> Solution
   claim if succeeds { identical(result.grid, grid) }
   claim if succeeds {
     every island in result.islands {
-      (island.outcome is :converged) == iteration.ends_within(island.residuals, options.tolerance)
+      (island.outcome is :converged) == attempt.ends_within(island.residuals, options.tolerance)
     }
   }
 
@@ -127,7 +127,7 @@ pub fn solve_partial(grid: Grid, options: Options = Options {}) -> Solution
   }
 
   // It only refuses bad numbers.
-  claim succeeds == (grid.validate() succeeds and iteration.are_valid(options))
+  claim succeeds == (grid.validate() succeeds and attempt.are_valid(options))
 
   // `islands.find` claims that these are just the connected sets of free cells.
   claim if succeeds {
@@ -177,7 +177,7 @@ pub fn solve_from(grid: Grid, guess: [F64?], options: Options = Options {}) -> S
 pub fn solve_partial_from(grid: Grid, guess: [F64?], options: Options = Options {}) -> Solution
     fails InvalidGrid | InvalidGuess | InvalidOption {
   claim succeeds
-    == (guesses.is_valid(grid, guess) and grid.validate() succeeds and iteration.are_valid(options))
+    == (guesses.is_valid(grid, guess) and grid.validate() succeeds and attempt.are_valid(options))
 
   // No guess changes the grid or its islands, or which of them are unsolvable.
   claim if succeeds { identical(result.grid, grid) }
@@ -189,7 +189,7 @@ pub fn solve_partial_from(grid: Grid, guess: [F64?], options: Options = Options 
     every island in result.islands {
       solution.is_judged_rightly(grid, island, options)
         and (island.outcome is :converged)
-          == iteration.ends_within(island.residuals, options.tolerance)
+          == attempt.ends_within(island.residuals, options.tolerance)
     }
   }
 

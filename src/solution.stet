@@ -1,11 +1,12 @@
 // Solves each island of a grid, and answers questions about the result.
 import math { ExactSum }
+import ./attempt { Attempt, Options, Outcome }
 import ./equations
 import ./gauge { Gauge, Value }
 import ./grid { Grid, Position, Side }
 import ./guesses
 import ./islands
-import ./iteration { Options, Outcome }
+import ./iteration
 import ./sources
 import ./wide { Wide }
 
@@ -74,7 +75,7 @@ pub fn of_grid(grid: Grid, options: Options, guess: [F64?]? = none) -> Solution 
     is_insulated = own.is_insulated()
     net_source = own.sources.net()
     guessed = if guess is some(entries) { guesses.for_island(grid, cells, entries) } else { none }
-    iteration.Attempt { outcome, gauge, field, residuals, is_guessed: _ } =
+    Attempt { outcome, gauge, field, residuals, is_guessed: _ } =
       iteration.solve(own, options, guessed)
     spec before = found
     if outcome.has_values() {
