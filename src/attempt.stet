@@ -57,6 +57,13 @@ pub spec fn are_valid(options: Options) -> Bool {
     and 0.0 <= options.balance_tolerance <= 1.0
 }
 
+// Whether an island is called converged just if its last residual is within the tolerance, and took
+// no more cycles than it may. Dropping a guess doesn't start the count again.
+pub spec fn keeps_to(options: Options, outcome: Outcome, residuals: [F64]) -> Bool {
+  (outcome is :converged) == ends_within(residuals, options.tolerance)
+    and residuals.size <= max(options.max_cycles, 0) + 1
+}
+
 pub spec fn ends_within(residuals: [F64], tolerance: F64) -> Bool {
   residuals.size > 0 and residuals[residuals.size - 1] <= tolerance
 }

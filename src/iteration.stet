@@ -1,14 +1,14 @@
 // Solves one island, by running cycles until its residual is small enough.
-import ./attempt { Attempt, Options, Outcome, ends_within }
+import ./attempt { Attempt, Options, Outcome }
 import ./cycle { Hierarchy }
 import ./descent { Descent }
 import ./equations { Equations }
 import ./gauge { Gauge }
 import ./gauged { Gauged }
 import ./paths { Paths }
-import ./residual { measure, measure_guess }
+import ./residual { measure, measure_guess, residual_of }
 import ./sources
-import ./trial { Trial }
+import ./trial { Dropped, Trial, better_of, guessed_start }
 import ./wide { Wide }
 
 pub fn solve(take equations: Equations, options: Options, guess: List<F64>? = none) -> Attempt {
@@ -17,19 +17,13 @@ pub fn solve(take equations: Equations, options: Options, guess: List<F64>? = no
   claim (result.outcome is :unsolvable)
     == (equations.anchors.is_empty()
       and not sources.are_balanced(equations.sources.amounts(), options.balance_tolerance))
-  claim result.field.size == if result.outcome is :unsolvable { 0 } else { equations.size() }
-  claim (result.outcome is :converged) == ends_within(result.residuals, options.tolerance)
-  claim if result.outcome is not :unsolvable {
-    identical(
-      result.residuals.last(),
-      residual_of(equations, result.gauge, result.field, result.is_guessed),
-    )
+  claim if result.outcome is :unsolvable {
+    result.field.is_empty() and result.residuals.is_empty()
+  } else {
+    is_truthful(result, Gauged(equations, result.gauge), options)
   }
 
   claim if guess is none { not result.is_guessed }
-
-  // Dropping a guess doesn't start the count again.
-  claim result.residuals.size <= max(options.max_cycles, 0) + 1
 
   if equations.is_insulated()
       and not sources.are_balanced(equations.sources.amounts(), options.balance_tolerance) {
@@ -37,126 +31,119 @@ pub fn solve(take equations: Equations, options: Options, guess: List<F64>? = no
   }
 
   gauge = Gauge.for_island(equations)
-  iterate(Gauged(equations, gauge), options, guess)
-}
-
-// Only claims call this. It's optional so that they needn't show that it returns.
-pub fn residual_of(equations: Equations, gauge: Gauge, field: [Wide], is_guessed: Bool) -> F64? {
-  measured(Gauged(equations, gauge), field, is_guessed)
-}
-
-// This too is only for claims.
-fn measured(gauged: Gauged, field: [Wide], is_guessed: Bool) -> F64? {
-  if not is_guessed { return measure(gauged, field).residual }
-  measure_guess(gauged, field, Paths(gauged.network)).residual
-}
-
-// The field that the cycles from a guess had reached when it was dropped.
-data Dropped { field: List<Wide>, residual: F64 }
-
-fn iterate(gauged: Gauged, options: Options, guess: List<F64>?) -> Attempt {
-  claim identical(result.gauge, gauged.gauge)
-  claim result.outcome is not :unsolvable and result.field.size == gauged.size()
-  claim (result.outcome is :converged) == ends_within(result.residuals, options.tolerance)
-  claim identical(result.residuals.last(), measured(gauged, result.field, result.is_guessed))
-  claim if guess is none { not result.is_guessed }
-  claim result.residuals.size <= max(options.max_cycles, 0) + 1
-
-  var field = gauged.usual_start()
-  var trial: Trial? = none  // There's one for as long as the field comes from the guess.
+  gauged = Gauged(equations, gauge)
   if guess is some(values) and guessed_start(gauged, values) is some(start) {
-    trial = Trial(measure(gauged, field), options.tolerance, Paths(gauged.network))
-    field = start
+    return from_guess(gauged, options, start)
   }
 
-  var residuals = List<F64>()
-  var dropped: Dropped? = none
-  var hierarchy = Hierarchy(gauged.network), descent = Descent(gauged, field)
+  from_usual_start(gauged, options, Hierarchy(gauged.network), residuals: [])
+}
+
+// It's given the residuals of any cycles that a guess has used up. Apart from counting toward the
+// limit, those change nothing.
+fn from_usual_start(
+  gauged: Gauged,
+  options: Options,
+  take hierarchy: Hierarchy,
+  take residuals: List<F64>,
+) -> Attempt {
+  proved require residuals.size <= max(options.max_cycles, 0)
+
+  claim is_truthful(result, gauged, options) and not result.is_guessed
+
+  var descent = Descent(gauged, gauged.usual_start())
   loop {
-    invariant if trial is some(running) {
-      guess is not none
-        and Paths(gauged.network) returns _
-        and identical(running.paths, Paths(gauged.network))
-    }
-
-    invariant if dropped is some(kept) {
-      guess is not none
-        and kept.field.size == gauged.size()
-        and kept.residual > options.tolerance
-        and identical(some(kept.residual), measured(gauged, kept.field, is_guessed: true))
-    }
-
+    invariant residuals.size <= max(options.max_cycles, 0)
     decreases options.max_cycles - residuals.size
 
     // This is worked out afresh from the field, so that no estimate of it can drift.
-    var balance = if trial is some(running) {
-      measure_guess(gauged, descent.field, running.paths)
-    } else {
-      measure(gauged, descent.field)
+    balance = measure(gauged, descent.field)
+    cycles = residuals.size
+    residuals.push(balance.residual)
+    if outcome_after(cycles, balance.residual, options) is some(outcome) {
+      return Attempt { outcome, gauge: gauged.gauge, field: descent.into_field(), residuals }
     }
 
-    prove identical(some(balance.residual), measured(gauged, descent.field, trial is not none))
+    descent.step(gauged, edit hierarchy, balance)
+    if gauged.is_insulated() { descent.shift_to_zero_mean() }
+  }
+}
 
-    cycles = residuals.size
-    if edit trial is some(running) and not running.keeps_guess(balance, cycles) {
-      if options.tolerance < balance.residual < 1.0 {
-        dropped = Dropped { field: descent.field, residual: balance.residual }
-      }
+// Returns none if it's worth another cycle.
+fn outcome_after(cycles: Int, residual: F64, options: Options) -> Outcome? {
+  if residual <= options.tolerance { return :converged }
+  if residual.is_nan() { return :out_of_range }
+  if cycles >= options.max_cycles { :out_of_cycles } else { none }
+}
 
-      // From here on, each cycle is just what it would be without a guess.
-      trial = none
-      descent = Descent(gauged, gauged.usual_start())
-      balance = measure(gauged, descent.field)
+fn from_guess(gauged: Gauged, options: Options, take start: List<Wide>) -> Attempt {
+  claim is_truthful(result, gauged, options)
+
+  paths = Paths(gauged.network)
+  var hierarchy = Hierarchy(gauged.network)
+  match take try_guess(gauged, options, start, paths, edit hierarchy) {
+    :kept(kept) => kept
+    :dropped(dropped, residuals) =>
+      better_of(dropped, from_usual_start(gauged, options, hierarchy, residuals))
+  }
+}
+
+// A dropped guess comes with the residuals from before its drop.
+type Ending = kept(Attempt) | dropped(Dropped, List<F64>)
+
+// These cycles are measured more strictly, and a Trial decides when they end. The paths are taken
+// so that they're freed before any cycles from the usual start.
+fn try_guess(
+  gauged: Gauged,
+  options: Options,
+  take start: List<Wide>,
+  take paths: Paths,
+  edit hierarchy: Hierarchy,
+) -> Ending {
+  proved require Paths(gauged.network) returns _ and identical(paths, Paths(gauged.network))
+
+  claim match result {
+    :kept(kept) => is_truthful(kept, gauged, options)
+    :dropped(dropped, _) =>
+      identical(some(dropped.residual), residual_of(gauged, dropped.field, is_guessed: true))
+  }
+
+  var trial = Trial(measure(gauged, gauged.usual_start()), options)
+  var descent = Descent(gauged, start), residuals = List<F64>()
+  loop {
+    invariant residuals.size <= max(options.max_cycles, 0)
+    decreases options.max_cycles - residuals.size
+
+    balance = measure_guess(gauged, descent.field, paths)
+    verdict = trial.judge(balance, cycles: residuals.size)
+    if verdict is :drop_guess {
+      field = descent.into_field()
+      return :dropped(Dropped { field, residual: balance.residual }, residuals)
     }
 
     residuals.push(balance.residual)
-    is_guessed = trial is not none
-    if verdict(balance.residual, cycles, options, is_guessed) is some(outcome) {
-      if outcome is :out_of_cycles and dropped is some(kept) and kept.residual < balance.residual {
-        residuals[cycles] = kept.residual
-        return Attempt {
-          outcome,
-          gauge: gauged.gauge,
-          field: kept.field,
-          residuals,
-          is_guessed: true,
-        }
-      }
-
-      return Attempt {
-        outcome,
-        gauge: gauged.gauge,
-        field: descent.into_field(),
-        residuals,
-        is_guessed,
-      }
+    if verdict is :stop(outcome) {
+      field = descent.into_field()
+      return :kept(Attempt { outcome, gauge: gauged.gauge, field, residuals, is_guessed: true })
     }
 
     descent.step(gauged, edit hierarchy, balance)
 
     // A step from a guess can leave a level that dwarfs the field's range. The rounding of its mean
     // would stay behind, where no residual sees it, so that level is taken off exactly.
-    if trial is not none and gauged.pin is some(pin) { descent.shift_to_zero_at(pin.node) }
+    if gauged.pin is some(pin) { descent.shift_to_zero_at(pin.node) }
     if gauged.is_insulated() { descent.shift_to_zero_mean() }
   }
 }
 
-// Returns none if scaling it, or shifting it to a mean of 0, overflows.
-fn guessed_start(gauged: Gauged, guess: [F64]) -> List<Wide>? {
-  require guess.size == gauged.size(), guess.size > 0
+// ### Words for claims
 
-  var start = guess.map(value => gauged.gauge.reading_of(value))
-  if gauged.is_insulated() {
-    mean = wide.mean(guess).times(gauged.gauge.scale)
-    for edit reading in start { reading = reading.minus(mean) }
-  }
-
-  if start.all(reading => reading.high.is_finite()) { start } else { none }
-}
-
-// Returns none if it's worth another cycle. A guess can be out of range where the answer isn't.
-fn verdict(residual: F64, cycles: Int, options: Options, is_guessed: Bool) -> Outcome? {
-  if residual <= options.tolerance { return :converged }
-  if residual.is_nan() and not is_guessed { return :out_of_range }
-  if cycles >= options.max_cycles { :out_of_cycles } else { none }
+// Whether it has a field for the island, its last residual is that field's, and its outcome and
+// cycles keep to the options.
+spec fn is_truthful(tried: Attempt, gauged: Gauged, options: Options) -> Bool {
+  tried.outcome is not :unsolvable
+    and identical(tried.gauge, gauged.gauge)
+    and tried.field.size == gauged.size()
+    and identical(tried.residuals.last(), residual_of(gauged, tried.field, tried.is_guessed))
+    and attempt.keeps_to(options, tried.outcome, tried.residuals)
 }

@@ -100,3 +100,12 @@ fn range_of(gauged: Gauged, field: [Wide]) -> F64 {
 fn share(part: F64, whole: F64) -> F64 {
   if part == 0.0 { 0.0 } else { part / whole }
 }
+
+// ### Words for claims
+
+// The residual of a field that does or doesn't come from a guess. Only claims call this, and it's
+// optional so that they needn't show that it returns.
+pub fn residual_of(gauged: Gauged, field: [Wide], is_guessed: Bool) -> F64? {
+  if not is_guessed { return measure(gauged, field).residual }
+  measure_guess(gauged, field, Paths(gauged.network)).residual
+}

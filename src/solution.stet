@@ -3,10 +3,12 @@ import math { ExactSum }
 import ./attempt { Attempt, Options, Outcome }
 import ./equations
 import ./gauge { Gauge, Value }
+import ./gauged { Gauged }
 import ./grid { Grid, Position, Side }
 import ./guesses
 import ./islands
 import ./iteration
+import ./residual
 import ./sources
 import ./wide { Wide }
 
@@ -399,11 +401,11 @@ spec fn values_at(grid: Grid, found: [Value?], cells: [Position]) -> [Value] {
   })
 }
 
-// Like `iteration.residual_of`, this is only for claims.
+// Like `residual.residual_of`, this is only for claims.
 fn residual_of(grid: Grid, cells: [Position], values: [Value], is_guessed: Bool) -> F64? {
   gauge = (try values.first()).gauge
   own = equations.of_island(grid, cells, islands.find(grid).ranks)
-  iteration.residual_of(own, gauge, values.map(value => value.reading), is_guessed)
+  residual.residual_of(Gauged(own, gauge), values.map(value => value.reading), is_guessed)
 }
 
 spec fn has_its_values(grid: Grid, found: [Value?], island: Island) -> Bool {
