@@ -6,7 +6,6 @@ pub module
 import ./src/attempt
 import ./src/grid as grids
 import ./src/guesses
-import ./src/islands
 import ./src/solution
 
 pub type Grid = grids.Grid
@@ -65,37 +64,35 @@ fn name_of(island: Island) -> Text {
 // Solves the grid, and fails unless every island converges.
 pub fn solve(grid: Grid, options: Options = Options {}) -> Solution
     fails InvalidGrid | InvalidOption | Unsolvable | NotConverged {
-  claim if succeeds { identical(result.grid, grid) }
-  claim if succeeds {
-    every island in result.islands {
-      island.outcome is :converged and attempt.ends_within(island.residuals, options.tolerance)
-    }
-  }
-
-  claim if succeeds {
-    every island in result.islands {
-      result.residual_on(island, is_guessed: false) is some(residual)
-        and residual <= options.tolerance
-    }
-  }
-
   // So all that `solve_partial` claims of its result holds of this one too.
-  claim if succeeds { identical(result, solve_partial(grid, options)) }
-
-  // It refuses no more than it has to, and each report lists just the islands that it's about.
-  claim if solve_partial(grid, options) returns partial {
-    succeeds == partial.islands.all(island => island.outcome is :converged)
-      and (fails Unsolvable) == partial.islands.any(island => island.outcome is :unsolvable)
-      and if fails Unsolvable(report) {
-        identical(report.islands, partial.islands.filter(island => island.outcome is :unsolvable))
-      }
+  claim if succeeds {
+    solve_partial(grid, options) returns partial and identical(result, partial)
   }
 
-  claim if solve_partial(grid, options) returns partial and fails NotConverged(report) {
-    identical(report.islands, partial.islands.filter(island => island.outcome is not :converged))
+  claim if solve_partial(grid, options) returns partial {
+    (succeeds and has_converged(partial))
+      or (fails Unsolvable(report) and report.is_due(partial))
+      or (fails NotConverged(report) and report.is_due(partial))
   }
 
   all_converged(solve_partial(grid, options))
+}
+
+// Like `solve`, but starts from a guess, such as an earlier solution's `field()`. That has an entry
+// for each cell, row by row, and any of them may be missing.
+pub fn solve_from(grid: Grid, guess: [F64?], options: Options = Options {}) -> Solution
+    fails InvalidGrid | InvalidGuess | InvalidOption | Unsolvable | NotConverged {
+  claim if succeeds {
+    solve_partial_from(grid, guess, options) returns partial and identical(result, partial)
+  }
+
+  claim if solve_partial_from(grid, guess, options) returns partial {
+    (succeeds and has_converged(partial))
+      or (fails Unsolvable(report) and report.is_due(partial))
+      or (fails NotConverged(report) and report.is_due(partial))
+  }
+
+  all_converged(solve_partial_from(grid, guess, options))
 }
 
 fn all_converged(take solved: Solution) -> Solution fails Unsolvable | NotConverged {
@@ -110,102 +107,37 @@ fn all_converged(take solved: Solution) -> Solution fails Unsolvable | NotConver
 // Solves the islands that it can. The caller has to look at each one's outcome.
 pub fn solve_partial(grid: Grid, options: Options = Options {}) -> Solution
     fails InvalidGrid | InvalidOption {
-  claim if succeeds { identical(result.grid, grid) }
-  claim if succeeds {
-    every island in result.islands {
-      (island.outcome is :converged) == attempt.ends_within(island.residuals, options.tolerance)
-    }
-  }
-
-  // That last residual is the one of the field that the caller gets.
-  claim if succeeds {
-    every island in result.islands {
-      if island.outcome is :converged | :out_of_cycles {
-        identical(island.residuals.last(), result.residual_on(island, is_guessed: false))
-      }
-    }
-  }
-
-  // It only refuses bad numbers.
   claim succeeds == (grid.validate() succeeds and attempt.are_valid(options))
-
-  // `islands.find` claims that these are just the connected sets of free cells.
-  claim if succeeds {
-    identical(result.islands.map(island => island.cells), islands.find(grid).members)
-  }
-
-  claim if succeeds {
-    every island in result.islands { solution.is_judged_rightly(grid, island, options) }
-  }
-
-  // The caller is never handed a value on an unsolvable island, and always is on one that
-  // converged.
-  claim if succeeds {
-    every island in result.islands {
-      every at in island.cells {
-        grid.is_free(at)
-          and (result.value(at.x, at.y) is none) == (island.outcome is :unsolvable | :out_of_range)
-          and identical(result.field()[at.y * grid.width + at.x], result.value(at.x, at.y))
-      }
-    }
-  }
+  claim if succeeds { solution.is_sound(result, grid, options, has_guess: false) }
 
   solution.of_grid(grid, options)
-}
-
-// Like `solve`, but starts from a guess, such as an earlier solution's `field()`. That has an entry
-// for each cell, row by row, and any of them may be missing.
-pub fn solve_from(grid: Grid, guess: [F64?], options: Options = Options {}) -> Solution
-    fails InvalidGrid | InvalidGuess | InvalidOption | Unsolvable | NotConverged {
-  claim if succeeds { identical(result, solve_partial_from(grid, guess, options)) }
-  claim if solve_partial_from(grid, guess, options) returns partial {
-    succeeds == partial.islands.all(island => island.outcome is :converged)
-      and (fails Unsolvable) == partial.islands.any(island => island.outcome is :unsolvable)
-      and if fails Unsolvable(report) {
-        identical(report.islands, partial.islands.filter(island => island.outcome is :unsolvable))
-      }
-  }
-
-  claim if solve_partial_from(grid, guess, options) returns partial and fails NotConverged(report) {
-    identical(report.islands, partial.islands.filter(island => island.outcome is not :converged))
-  }
-
-  all_converged(solve_partial_from(grid, guess, options))
 }
 
 // Like `solve_partial`, but starts from a guess. With a limit of 0 cycles, it just measures that.
 pub fn solve_partial_from(grid: Grid, guess: [F64?], options: Options = Options {}) -> Solution
     fails InvalidGrid | InvalidGuess | InvalidOption {
   claim succeeds
-    == (guesses.is_valid(grid, guess) and grid.validate() succeeds and attempt.are_valid(options))
-
-  // No guess changes the grid or its islands, or which of them are unsolvable.
-  claim if succeeds { identical(result.grid, grid) }
-  claim if succeeds {
-    identical(result.islands.map(island => island.cells), islands.find(grid).members)
-  }
-
-  claim if succeeds {
-    every island in result.islands {
-      solution.is_judged_rightly(grid, island, options)
-        and (island.outcome is :converged)
-          == attempt.ends_within(island.residuals, options.tolerance)
-    }
-  }
-
-  claim if succeeds {
-    every island in result.islands {
-      if island.outcome is :converged | :out_of_cycles {
-        identical(island.residuals.last(), result.residual_on(island, is_guessed: false))
-          or identical(island.residuals.last(), result.residual_on(island, is_guessed: true))
-      }
-    }
-  }
-
-  claim if succeeds {
-    every island in result.islands { island.residuals.size <= options.max_cycles + 1 }
-  }
+    == (grid.validate() succeeds and attempt.are_valid(options) and guesses.is_valid(grid, guess))
+  claim if succeeds { solution.is_sound(result, grid, options, has_guess: true) }
 
   guesses.validate(grid, guess)
   solution.of_grid(grid, options, guess)
+}
+
+// ### Words for claims
+
+// A partial solution meets just one of these three, so it settles how a whole solve has to end.
+spec fn has_converged(partial: Solution) -> Bool {
+  partial.islands.all(island => island.outcome is :converged)
+}
+
+spec fn Unsolvable.is_due(self, partial: Solution) -> Bool {
+  partial.islands.any(island => island.outcome is :unsolvable)
+    and identical(@islands, partial.islands.filter(island => island.outcome is :unsolvable))
+}
+
+spec fn NotConverged.is_due(self, partial: Solution) -> Bool {
+  not has_converged(partial)
+    and not partial.islands.any(island => island.outcome is :unsolvable)
+    and identical(@islands, partial.islands.filter(island => island.outcome is not :converged))
 }

@@ -64,6 +64,6 @@ pub spec fn keeps_to(options: Options, outcome: Outcome, residuals: [F64]) -> Bo
     and residuals.size <= max(options.max_cycles, 0) + 1
 }
 
-pub spec fn ends_within(residuals: [F64], tolerance: F64) -> Bool {
+spec fn ends_within(residuals: [F64], tolerance: F64) -> Bool {
   residuals.size > 0 and residuals[residuals.size - 1] <= tolerance
 }

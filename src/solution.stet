@@ -8,7 +8,7 @@ import ./grid { Grid, Position, Side }
 import ./guesses
 import ./islands
 import ./iteration
-import ./residual
+import ./residual { residual_of }
 import ./sources
 import ./wide { Wide }
 
@@ -34,23 +34,9 @@ pub type Solution {
 
 // A guess has to have passed `guesses.validate`.
 pub fn of_grid(grid: Grid, options: Options, guess: [F64?]? = none) -> Solution {
-  claim if succeeds { identical(result.grid, grid) }
+  claim succeeds == (grid.validate() succeeds and attempt.are_valid(options))
   claim if succeeds {
-    identical(result.islands.map(island => island.cells), islands.find(grid).members)
-  }
-
-  claim if succeeds {
-    every island in result.islands { is_judged_rightly(grid, island, options) }
-  }
-
-  claim if succeeds {
-    every island in result.islands {
-      if island.outcome.has_values() {
-        identical(island.residuals.last(), result.residual_on(island, is_guessed: false))
-          or (guess is not none
-            and identical(island.residuals.last(), result.residual_on(island, is_guessed: true)))
-      }
-    }
+    is_sound(result, grid, options, has_guess: guess is not none)
   }
 
   grid.validate()
@@ -63,10 +49,9 @@ pub fn of_grid(grid: Grid, options: Options, guess: [F64?]? = none) -> Solution 
     invariant found.size == grid.cells.size and reports.size == number
     invariant every k, island in reports { identical(island.cells, all.members[k]) }
     invariant every island in reports { has_its_values(grid, found, island) }
+    invariant every island in reports { is_judged_rightly(grid, island, options) }
     invariant every island in reports {
-      if island.outcome.has_values() {
-        is_measured_from(grid, island, values_at(grid, found, island.cells), guess is not none)
-      }
+      is_measured_from(grid, island, values_at(grid, found, island.cells), guess is not none)
     }
 
     invariant every k in number..all.members.size {
@@ -77,12 +62,16 @@ pub fn of_grid(grid: Grid, options: Options, guess: [F64?]? = none) -> Solution 
     is_insulated = own.is_insulated()
     net_source = own.sources.net()
     guessed = if guess is some(entries) { guesses.for_island(grid, cells, entries) } else { none }
-    Attempt { outcome, gauge, field, residuals, is_guessed: _ } =
+    Attempt { outcome, gauge, field, residuals, is_guessed } =
       iteration.solve(own, options, guessed)
     spec before = found
     if outcome.has_values() {
       store(grid, cells, gauge, field, edit found)
       prove identical(values_at(grid, found, cells).map(value => value.reading), field)
+      prove identical(
+        residuals.last(),
+        remeasure(grid, cells, values_at(grid, found, cells), is_guessed),
+      )
     }
 
     // No cell is on two islands, so the earlier ones keep the values that they were measured with.
@@ -365,28 +354,61 @@ pub fn Solution.flow_out_of(self, cells: [Position]) -> F64 fails NoValue | Over
 
 // ### Words for claims
 
-// Whether it's called unsolvable just if it touches nothing fixed and its sources don't balance,
-// and what they add up to is reported as it is.
-pub spec fn is_judged_rightly(grid: Grid, island: Island, options: Options) -> Bool {
+// All that a solve promises of its solution, with or without a guess.
+pub spec fn is_sound(solved: Solution, grid: Grid, options: Options, has_guess: Bool) -> Bool {
+  identical(solved.grid, grid)
+    // `islands.find` claims that these are just the connected sets of free cells.
+    and identical(solved.islands.map(island => island.cells), islands.find(grid).members)
+    and every island in solved.islands {
+      is_judged_rightly(grid, island, options)
+        and gives_its_values(solved, island)
+        and is_measured_from(grid, island, values_at(grid, solved.found, island.cells), has_guess)
+    }
+}
+
+// Whether it's called unsolvable just if it's insulated and its sources don't balance, what they
+// add up to is reported as it is, and its outcome and cycles keep to the options.
+spec fn is_judged_rightly(grid: Grid, island: Island, options: Options) -> Bool {
   island.is_insulated == grid.insulates(island.cells)
     and identical(island.net_source, math.exact_sum(grid.sources_of(island.cells)))
     and (island.outcome is :unsolvable)
       == (island.is_insulated
         and not sources.are_balanced(grid.sources_of(island.cells), options.balance_tolerance))
+    and attempt.keeps_to(options, island.outcome, island.residuals)
 }
 
-// What the finest grid's equations make of the very numbers that `value` and `flow` read.
-// It's none unless they're all in one gauge.
-pub spec fn Solution.residual_on(self, island: Island, is_guessed: Bool) -> F64? {
-  values = values_at(@grid, @found, island.cells)
-  if share_a_gauge(values) { residual_of(@grid, island.cells, values, is_guessed) } else { none }
+// Whether `value` and `field` agree, and give nothing just if it's unsolvable or out of range.
+spec fn gives_its_values(solved: Solution, island: Island) -> Bool {
+  every at in island.cells {
+    solved.grid.is_free(at)
+      and (solved.value(at.x, at.y) is none) == (island.outcome is :unsolvable | :out_of_range)
+      and identical(solved.field()[at.y * solved.grid.width + at.x], solved.value(at.x, at.y))
+  }
 }
 
+// Whether its last residual is that of these values, if it has any. Only with a guess may that be
+// the stricter one.
 spec fn is_measured_from(grid: Grid, island: Island, values: [Value], has_guess: Bool) -> Bool {
   last = island.residuals.last()
-  share_a_gauge(values)
-    and (identical(last, residual_of(grid, island.cells, values, is_guessed: false))
-      or (has_guess and identical(last, residual_of(grid, island.cells, values, is_guessed: true))))
+  if island.outcome.has_values() {
+    share_a_gauge(values)
+      and (identical(last, remeasure(grid, island.cells, values, is_guessed: false))
+        or (has_guess and identical(last, remeasure(grid, island.cells, values, is_guessed: true))))
+  }
+}
+
+// That residual, of the very numbers that `value` and `flow` read, for a caller's own claims.
+pub spec fn Solution.residual_on(self, island: Island, is_guessed: Bool) -> F64? {
+  values = values_at(@grid, @found, island.cells)
+  if share_a_gauge(values) { remeasure(@grid, island.cells, values, is_guessed) } else { none }
+}
+
+// Builds these cells' equations afresh from the grid, and finds the residual of these values, which
+// have to share a gauge. Only claims call this.
+fn remeasure(grid: Grid, cells: [Position], values: [Value], is_guessed: Bool) -> F64? {
+  gauge = (try values.first()).gauge
+  own = equations.of_island(grid, cells, islands.find(grid).ranks)
+  residual_of(Gauged(own, gauge), values.map(value => value.reading), is_guessed)
 }
 
 spec fn share_a_gauge(values: [Value]) -> Bool {
@@ -399,13 +421,6 @@ spec fn values_at(grid: Grid, found: [Value?], cells: [Position]) -> [Value] {
   } else {
     Value.given(0.0)
   })
-}
-
-// Like `residual.residual_of`, this is only for claims.
-fn residual_of(grid: Grid, cells: [Position], values: [Value], is_guessed: Bool) -> F64? {
-  gauge = (try values.first()).gauge
-  own = equations.of_island(grid, cells, islands.find(grid).ranks)
-  residual.residual_of(Gauged(own, gauge), values.map(value => value.reading), is_guessed)
 }
 
 spec fn has_its_values(grid: Grid, found: [Value?], island: Island) -> Bool {
