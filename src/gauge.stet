@@ -33,9 +33,8 @@ pub fn Gauge.for_island(equations: Equations) -> Gauge {
   var size = 0.0
   for anchor in equations.anchors { size = max(size, (anchor.value - origin).abs()) }
   for gain in gains { size = max(size, gain.abs()) }
-  if size > 0.0 {
-    for source in equations.sources.amounts() { size = max(size, cancelled_share * source.abs()) }
-  }
+  (_, largest_source) = equations.sources.largest()
+  if size > 0.0 { size = max(size, cancelled_share * largest_source) }
 
   Gauge { origin, scale: scale_for(size) }
 }

@@ -55,6 +55,7 @@ pub fn Sources.evened_out(take self) -> Gains {
 // Roughly what drives flow at each node. A gauge is chosen from this, since tiny sources can't be
 // evened out until they're scaled.
 pub fn Sources.rough_gains(self, is_insulated: Bool) -> List<F64> {
+  if @inflows.is_empty() { return @own }
   if is_insulated { @without_remainder(@gains()).rounded } else { @gains().rounded }
 }
 
@@ -63,7 +64,7 @@ pub fn Sources.rough_gains(self, is_insulated: Bool) -> List<F64> {
 fn Sources.without_remainder(self, take gains: Gains) -> Gains {
   if @inflows.is_empty() { return gains }
 
-  taker = @node_of_largest()
+  (taker, _) = @largest()
   var others = ExactSum()
   for node, gain in gains.rounded {
     if node != taker { others.add_all([-gain, -gains.rests[node]]) }
@@ -75,11 +76,18 @@ fn Sources.without_remainder(self, take gains: Gains) -> Gains {
   gains
 }
 
-// On a tie, a node's own source comes before an inflow.
-fn Sources.node_of_largest(self) -> Int {
-  node = @own.find_max_by(source => source.abs()) else panic("an island has a node")
-  largest = @inflows.max_by(inflow => inflow.amount.abs()) else return node
-  if largest.amount.abs() > @own[node].abs() { largest.node } else { node }
+// The node and the size of the largest source or inflow. On a tie, it's the first of `amounts`.
+pub fn Sources.largest(self) -> (Int, F64) {
+  var largest = (0, 0.0)
+  for node, source in @own {
+    if source.abs() > largest.1 { largest = (node, source.abs()) }
+  }
+
+  for Inflow { node, amount } in @inflows {
+    if amount.abs() > largest.1 { largest = (Int(node), amount.abs()) }
+  }
+
+  largest
 }
 
 // Whether they add up to no more than `tolerance` times the sum of their sizes.
