@@ -1,15 +1,12 @@
 import ./src/pictures { drawn }
-
-fn has_value(solved: Solution, x: Int, y: Int, expected: F64) -> Bool {
-  solved.value(x, y) is some(value) and value.is_near(expected, 1e-6)
-}
+import ./tests/nearness { is_about }
 
 test "a plate between two fixed edges is a straight slope" {
   var grid = Grid.filled(10, 3, :free(Free {}))
   grid.left_right = :walls(:fixed(100.0), :fixed(0.0))
   grid.top_bottom = each(Edges.wraparound, :walls(:insulated, :insulated))
   solved = solve(grid)
-  for x in 0..10 { expect has_value(solved, x, 1, 95.0 - 10.0 * F64(x)) }
+  for x in 0..10 { expect is_about(solved.value(x, 1), 95.0 - 10.0 * F64(x)) }
 }
 
 test "Edge is another name for Surface" {
@@ -43,7 +40,7 @@ test "sources on different islands don't balance each other" {
   var grid = drawn(["+#-"])
   expect solve(grid) fails Unsolvable { .. }
   grid.left_right = :wraparound
-  expect has_value(solve(grid), 0, 0, 0.5)
+  expect is_about(solve(grid).value(0, 0), 0.5)
 }
 
 test "sources are unsolvable even if their sum is too large for a float" {
@@ -73,7 +70,7 @@ test "a partial solution has values for the other islands" {
   expect solved.islands.map(island => (island.outcome, island.is_insulated))
     == [(:unsolvable, true), (:converged, false), (:converged, true)]
   expect solved.value(0, 0) is none and solved.value(1, 0) is none
-  expect has_value(solved, 4, 0, 1.0) and has_value(solved, 7, 0, -0.5)
+  expect is_about(solved.value(4, 0), 1.0) and is_about(solved.value(7, 0), -0.5)
 }
 
 test "a faint island is judged by its own residual" {
@@ -108,7 +105,7 @@ test "an island is out of range if the flows through just its poorest conductor 
   grid.set(2, 0, :fixed(Fixed { value: 2e-30 }))
   grid.set(1, 2, :fixed(Fixed { value: 9e-30 }))
   grid.set(1, 1, :free(Free { conductivity: 1e-270 }))
-  expect solve(grid).value(1, 1) is some(value) and value.is_near(5e-30, 1e-37)
+  expect is_about(solve(grid).value(1, 1), 5e-30, 1e-37)
 
   grid.set(1, 1, :free(Free { conductivity: 1e-300 }))
   expect solve_partial(grid).islands[0].outcome == :out_of_range

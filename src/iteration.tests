@@ -1,3 +1,4 @@
+import ../tests/nearness { are_about }
 import ./gauge { Value }
 import ./grid { Fixed, Free, Grid }
 import ./pictures { drawn, first_island }
@@ -6,10 +7,9 @@ fn Attempt.values(self) -> List<Wide> {
   @field.map(reading => Value { gauge: @gauge, reading }.wide())
 }
 
-fn has_field(attempt: Attempt, expected: [F64]) -> Bool {
+fn converges_to(attempt: Attempt, expected: [F64?]) -> Bool {
   attempt.outcome == :converged
-    and attempt.field.size == expected.size
-    and every node, value in attempt.values() { value.high.is_near(expected[node], 1e-7) }
+    and are_about(attempt.values().map(value => some(value.high)), expected, 1e-7)
 }
 
 fn row_of_sources(sources: [F64]) -> Equations {
@@ -18,7 +18,7 @@ fn row_of_sources(sources: [F64]) -> Equations {
 
 test "a bar between two fixed cells is a straight line" {
   attempt = solve(first_island(drawn(["0.....6"])), Options {})
-  expect has_field(attempt, [1.0, 2.0, 3.0, 4.0, 5.0])
+  expect converges_to(attempt, [1.0, 2.0, 3.0, 4.0, 5.0])
 }
 
 test "an island with one level all around it is exact at once" {
@@ -27,8 +27,8 @@ test "an island with one level all around it is exact at once" {
 }
 
 test "an insulated island that balances has a mean of 0" {
-  expect has_field(solve(first_island(drawn(["+..-"])), Options {}), [1.5, 0.5, -0.5, -1.5])
-  expect has_field(solve(first_island(drawn(["."])), Options {}), [0.0])
+  expect converges_to(solve(first_island(drawn(["+..-"])), Options {}), [1.5, 0.5, -0.5, -1.5])
+  expect converges_to(solve(first_island(drawn(["."])), Options {}), [0.0])
 }
 
 test "an insulated island that doesn't balance is unsolvable, however loose the tolerance" {
@@ -45,7 +45,7 @@ test "rounding in the sources is forgiven, unless the caller says not to" {
 
 test "a remainder that's allowed is shared out by the sources' sizes" {
   attempt = solve(row_of_sources([3.0, 0.0, -1.0]), Options { balance_tolerance: 0.5 })
-  expect has_field(attempt, [1.5, 0.0, -1.5])
+  expect converges_to(attempt, [1.5, 0.0, -1.5])
 }
 
 test "the cycles stop at the first residual that's small enough, or at their limit" {
@@ -66,7 +66,9 @@ test "cycles that can't reach their tolerance don't spoil the field" {
 }
 
 test "a step that leaves no flow at the fixed cells isn't taken for an underflow" {
-  expect has_field(solve(first_island(drawn(["o.9", ".##", "0##"])), Options {}), [4.5, 9.0, 0.0])
+  expect converges_to(solve(first_island(drawn(["o.9", ".##", "0##"])), Options {}), [
+    4.5, 9.0, 0.0,
+  ])
 }
 
 test "the rounding of large flows doesn't keep small ones from settling" {

@@ -4,17 +4,6 @@ import multigrid { Grid, Island, Position, Side, Solution }
 import ./plain { Contact, PlainSolution, contact, contacts, leak_contact }
 import ./precise { Precise }
 
-// Whether it has just these values, row by row, to six places.
-pub fn has_field(solved: Solution, expected: [F64?]) -> Bool {
-  field = solved.field()
-  field.size == expected.size and every index, value in field { is_about(value, expected[index]) }
-}
-
-pub fn is_about(found: F64?, expected: F64?) -> Bool {
-  (some(a), some(b)) = (found, expected) else return found == expected
-  a.is_near(b, 1e-6)
-}
-
 // A way out of a cell is one of its sides, or none for its leak.
 const ways: [Side?] = [:left, :right, :top, :bottom, none]
 

@@ -2,7 +2,7 @@
 import math
 import multigrid { Free, Grid, Options, Position, Side, solve, solve_partial }
 import random { Rng }
-import ./comparison { is_about }
+import ./nearness { is_about }
 import ./plain { is_on_outline, solve_plainly, source, surface_on }
 import ./samples { positions, random_grid }
 

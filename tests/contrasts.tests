@@ -4,6 +4,7 @@ import multigrid { Fixed, Free, Grid, Options, solve, solve_partial }
 import random
 import ./comparison { errors_on, flows_follow_values, has_true_residual }
 import ./extremes { grid_at_limit }
+import ./nearness { is_about }
 import ./plain { solve_plainly }
 import ./samples { changed, random_grid }
 
@@ -192,7 +193,7 @@ test "what rounding leaves of the sources doesn't pass into a dead end" {
     source: sources[x],
   })))
 
-  expect solved.value(5, 0) is some(value) and value.is_near(-0.7 / 6.0, 1e-8)
+  expect is_about(solved.value(5, 0), -0.7 / 6.0, 1e-8)
 }
 
 test "a wide, poor conductor isn't called converged while its level is off" {

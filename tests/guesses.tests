@@ -4,7 +4,7 @@ import multigrid {
   Solution, Unsolvable, solve, solve_from, solve_partial, solve_partial_from,
 }
 import ../src/pictures { drawn }
-import ./comparison { has_field }
+import ./nearness { are_about, are_all_about }
 import ./samples { positions }
 
 fn bar() -> Grid {
@@ -48,7 +48,7 @@ test "a limit of 0 cycles measures the guess" {
 
 test "a guess that's off converges, and the first residual is its own" {
   solved = solve_from(bar(), [1.0, 3.0, 5.0, 7.5])
-  expect has_field(solved, [1.0, 3.0, 5.0, 7.0]) and solved.residuals()[0] == 2.0 / 3.0
+  expect are_about(solved.field(), [1.0, 3.0, 5.0, 7.0]) and solved.residuals()[0] == 2.0 / 3.0
 }
 
 // A long, poor conductor that leads nowhere, with a source in its last cell.
@@ -60,13 +60,9 @@ fn probe(far_source: F64) -> Grid {
   })
 }
 
-fn are_near(values: [F64?], expected: F64, margin: F64) -> Bool {
-  values.all(value => value?.is_near(expected, margin) else false)
-}
-
 test "a stale field doesn't pass once the source at the end of a probe is gone" {
   (stale, options) = (solve(probe(1e-4)).field(), Options { tolerance: 1e-3 })
-  expect are_near(solve_from(probe(0.0), stale, options).field()[1..], 1.0, 0.01)
+  expect are_all_about(solve_from(probe(0.0), stale, options).field()[1..], 1.0, 0.01)
 
   measured = solve_partial_from(probe(0.0), stale, Options { ..options, max_cycles: 0 })
   expect measured.islands[0].outcome == :out_of_cycles
@@ -76,7 +72,7 @@ test "a faint slope along a dead end is removed, and a guess without one takes n
   var wire = drawn(["+" + ".".repeat(999)])
   wire.left_right = :walls(:fixed(0.0), :insulated)
   sloping = List.filled_by(1000, x => some(0.5 + 2e-9 * (F64(x) + 0.5)))
-  expect are_near(solve_from(wire, sloping).field(), 0.5, 5e-8)
+  expect are_all_about(solve_from(wire, sloping).field(), 0.5, 5e-8)
   expect cycles(solve_from(wire, List.filled<F64?>(1000, 0.5))) == 0
 }
 
@@ -158,7 +154,7 @@ const absurd: List<F64?> = [1e308, -1e308, 1e308, -1e308]
 
 test "a guess whose flows overflow is dropped, at the cost of one cycle" {
   solved = solve_from(bar(), absurd)
-  expect has_field(solved, [1.0, 3.0, 5.0, 7.0])
+  expect are_about(solved.field(), [1.0, 3.0, 5.0, 7.0])
   expect solved.residuals()[0].is_nan() and solved.residuals()[1..] == solve(bar()).residuals()
 }
 
@@ -203,9 +199,7 @@ test "a dropped field is given back until the later one has a lower residual" {
   grid.left_right = :walls(:fixed(0.0), :fixed(8.0))
   guess = List.filled<F64?>(3, 4.0)
   early = solve_partial_from(grid, guess, Options { tolerance: 0.0, max_cycles: 36 })
-  for x, expected in [4.0 / 3.0, 4.0, 20.0 / 3.0] {
-    expect early.value(x, 0) is some(value) and value.is_near(expected, 5e-13)
-  }
+  expect are_about(early.field(), [4.0 / 3.0, 4.0, 20.0 / 3.0], 5e-13)
 
   late = solve_partial_from(grid, guess, Options { tolerance: 0.0, max_cycles: 100 })
   usual = solve_partial(grid, Options { tolerance: 0.0, max_cycles: 64 })
@@ -223,7 +217,7 @@ test "one island keeps its guess while another drops its own" {
 
 test "an insulated island that converges in one long step still has a mean of 0" {
   solved = solve_from(drawn(["+-"]), [F64(2).powi(each(45..55)), 0.0])
-  expect has_field(solved, [0.5, -0.5])
+  expect are_about(solved.field(), [0.5, -0.5])
 }
 
 test "a guess that can't be shifted to a mean of 0 isn't used" {

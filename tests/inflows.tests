@@ -4,7 +4,7 @@ import multigrid {
 }
 import random
 import ../src/pictures { drawn, film }
-import ./comparison { has_field, is_about }
+import ./nearness { are_about, is_about }
 
 fn heated_bar(right: Surface) -> Grid {
   var grid = Grid.filled(3, 1, :free(Free { conductivity: 2.0 }))
@@ -14,7 +14,7 @@ fn heated_bar(right: Surface) -> Grid {
 
 test "inflows that balance leave an island insulated" {
   solved = solve(heated_bar(:inflow(-6.0)))
-  expect solved.islands[0].is_insulated and has_field(solved, [3.0, 0.0, -3.0])
+  expect solved.islands[0].is_insulated and are_about(solved.field(), [3.0, 0.0, -3.0])
   expect solved.flow_across(:left) == -6.0 and solved.flow_across(:right) == 6.0
   expect is_about(solved.surface_value(0, 0, :left), 4.5)
 }
@@ -33,7 +33,7 @@ test "inflows that don't balance are unsolvable" {
 test "a film takes away what an inflow brings" {
   solved = solve(heated_bar(film(3.0, 10.0)))
   expect not solved.islands[0].is_insulated and solved.islands[0].net_source == 6.0
-  expect has_field(solved, [19.5, 16.5, 13.5])
+  expect are_about(solved.field(), [19.5, 16.5, 13.5])
   expect is_about(solved.surface_value(2, 0, :right), 12.0)
 }
 
@@ -53,12 +53,12 @@ test "each inflow counts by itself in the net source and the balance" {
   grid.set_surface(0, 0, :bottom, :inflow(-1e20))
   strict = solve_partial(grid, Options { balance_tolerance: 0.0 }).islands[0]
   expect strict.outcome == :unsolvable and strict.net_source == 1.0
-  expect has_field(solve(grid), [0.0, 0.0])
+  expect are_about(solve(grid).field(), [0.0, 0.0])
 }
 
 test "an inflow gives up its share of a remainder that's allowed" {
   solved = solve(heated_bar(:inflow(-3.0)), Options { balance_tolerance: 0.5 })
-  expect has_field(solved, [2.0, 0.0, -2.0]) and solved.flow_across(:left) == -6.0
+  expect are_about(solved.field(), [2.0, 0.0, -2.0]) and solved.flow_across(:left) == -6.0
 }
 
 test "an inflow isn't rounded away beside its cell's source" {

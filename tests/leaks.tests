@@ -1,7 +1,7 @@
 // Cells that lose flow out of the plane.
 import multigrid { Exchange, Fixed, Free, Grid, NoValue, Overflow, Position, solve, solve_partial }
 import ../src/pictures { drawn, film }
-import ./comparison { has_field }
+import ./nearness { are_about }
 import ./samples { positions }
 
 fn leaking(take grid: Grid, coefficient: F64, ambient: F64) -> Grid {
@@ -13,7 +13,7 @@ test "a fixed cell gives off its own leak too" {
   var grid = leaking(drawn([".."]), 1.0, 20.0)
   grid.set(0, 0, :fixed(Fixed { value: 100.0 }))
   solved = solve(grid)
-  expect solved.value(0, 0) == 100.0 and has_field(solved, [100.0, 60.0])
+  expect solved.value(0, 0) == 100.0 and are_about(solved.field(), [100.0, 60.0])
   expect solved.leak(0, 0) == 80.0 and solved.leak(1, 0).is_near(40.0, 1e-6)
   expect solved.total_leak().is_near(120.0, 1e-6)
   expect solved.flow_out_of([Position { x: 0, y: 0 }]).is_near(120.0, 1e-6)
@@ -23,7 +23,7 @@ test "a cell that doesn't conduct still leaks" {
   var grid = leaking(Grid.filled(1, 1, :free(Free { conductivity: 0.0, source: 3.0 })), 0.5, 10.0)
   grid.left_right = :walls(:inflow(7.0), :insulated)
   solved = solve(grid)
-  expect has_field(solved, [16.0]) and not solved.islands[0].is_insulated
+  expect are_about(solved.field(), [16.0]) and not solved.islands[0].is_insulated
   expect solved.leak(0, 0).is_near(3.0, 1e-6) and solved.flow_across(:left) == 0.0
 }
 

@@ -3,13 +3,13 @@ import multigrid {
   Fixed, Free, Grid, NoValue, Options, Overflow, Side, Surface, solve, solve_partial,
 }
 import ../src/pictures { drawn, film }
-import ./comparison { has_field, is_about }
+import ./nearness { are_about, is_about }
 
 test "a bar between two films" {
   var grid = drawn([".."])
   grid.left_right = :walls(film(2.0, 90.0), film(0.5, 0.0))
   solved = solve(grid)
-  expect has_field(solved, [70.0, 50.0]) and not solved.islands[0].is_insulated
+  expect are_about(solved.field(), [70.0, 50.0]) and not solved.islands[0].is_insulated
   expect solved.flow_across(:left).is_near(-20.0, 1e-6)
   expect solved.flow_across(:right).is_near(20.0, 1e-6)
   expect is_about(solved.surface_value(0, 0, :left), 80.0)
@@ -27,7 +27,7 @@ fn cooled_row(row: Str) -> Grid {
 
 test "a film on the outline cools each island by itself" {
   solved = solve(cooled_row(".#."))
-  expect solved.islands.size == 2 and has_field(solved, [26.0, none, 20.0])
+  expect solved.islands.size == 2 and are_about(solved.field(), [26.0, none, 20.0])
   expect solved.flow_across_outline().is_near(6.0, 1e-6)
   expect is_about(solved.surface_value(0, 0, :right), 23.0)
 
@@ -39,7 +39,7 @@ test "flow reaches the outline around a wraparound edge" {
   var grid = cooled_row(".#.")
   grid.left_right = :wraparound
   solved = solve(grid)
-  expect solved.islands.size == 1 and has_field(solved, [24.0, none, 22.0])
+  expect solved.islands.size == 1 and are_about(solved.field(), [24.0, none, 22.0])
   expect solved.flow_across(:left).is_near(2.0, 1e-6)
   expect solved.flow_across_outline().is_near(6.0, 1e-6)
 }
@@ -49,7 +49,7 @@ test "a single side's surface overrides the outline's" {
   grid.left_right = :wraparound
   grid.set_surface(2, 0, :left, :fixed(0.0))
   solved = solve(grid)
-  expect has_field(solved, [15.6, none, 5.2])
+  expect are_about(solved.field(), [15.6, none, 5.2])
   expect solved.flow_across_outline().is_near(6.0, 1e-6)
 }
 
@@ -59,7 +59,7 @@ test "a single side's surface overrides its wall's, and its flow crosses that ed
   grid.set_surface(0, 0, :left, :insulated)
   grid.set_surface(0, 1, :left, film(2.0, 1.0))
   solved = solve(grid)
-  expect has_field(solved, [3.0, 2.0])
+  expect are_about(solved.field(), [3.0, 2.0])
   expect solved.flow_across(:left).is_near(1.0, 1e-6) and solved.flow_across_outline() == 0.0
 }
 
@@ -67,7 +67,7 @@ test "a side on the outline never counts as flow across an edge" {
   var grid = cooled_row(".#")
   grid.left_right = :wraparound
   solved = solve(grid)
-  expect has_field(solved, [23.0, none])
+  expect are_about(solved.field(), [23.0, none])
   expect solved.flow(0, 0, :left).is_near(3.0, 1e-6)
     and solved.flow(0, 0, :right).is_near(3.0, 1e-6)
   expect solved.flow_across_outline().is_near(6.0, 1e-6)

@@ -1,5 +1,6 @@
 // Sources and values that are too small for floats to do arithmetic on.
 import multigrid { Fixed, Free, Grid, Unsolvable, solve, solve_from, solve_partial }
+import ./nearness { are_all_about }
 import ./stepping { stepped }
 
 fn held_cell(free: Free) -> Grid {
@@ -42,7 +43,7 @@ test "a plate cools all the way to 0" {
   var plate = Grid.filled(10, 10, :free(Free {}))
   plate.left_right = :walls(:fixed(0.0), :fixed(0.0))
   solved = stepped(plate, List.filled<F64?>(100, 100.0), 0.01, 400, is_guessed: each(false, true))
-  expect solved.field().all(value => value?.is_near(0.0, 1e-270) else false)
+  expect are_all_about(solved.field(), 0.0, 1e-270)
 }
 
 test "a vanishing source converges beside a source and an inflow that cancel" {
