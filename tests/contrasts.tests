@@ -21,11 +21,8 @@ fn two_materials(rows: [Str]) -> Grid {
 
 // Makes each conductivity that isn't 0 one of two, which are `contrast` apart.
 fn sharpened(grid: Grid, contrast: F64) -> Grid {
-  changed(
-    grid,
-    was => if was > 1.0 { contrast.sqrt() } else { was.sign() / contrast.sqrt() },
-    was => was,
-  )
+  root = contrast.sqrt()
+  changed(grid, conductance: was => if was > 1.0 { root } else { was.sign() / root })
 }
 
 data Count { solvable: Int = 0, converged: Int = 0 }

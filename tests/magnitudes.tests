@@ -3,7 +3,7 @@ import multigrid { Options, Side, solve_partial }
 import random
 import ./comparison { errors_on, flows_follow_values }
 import ./plain { solve_plainly }
-import ./samples { driven, random_grid }
+import ./samples { changed, random_grid }
 
 const tolerance = Options {}.tolerance
 
@@ -14,13 +14,13 @@ test "a constant that's added to every value costs neither convergence nor a flo
   // The values differ in the level's last digits, or else only by what faint sources add.
   last_digit = F64(1).ldexp(level.frexp().1 - 53)
   (step, strength) = each((last_digit, 0.0), (last_digit, last_digit), (0.0, 1e-30 * last_digit))
-  near_zero = driven(
+  near_zero = changed(
     random_grid(edit rng, 12, 14.0, is_cooled: true),
-    value => (2.0 * value).round() * step,
-    source => source * strength,
+    value: was => (2.0 * was).round() * step,
+    source: was => was * strength,
   )
 
-  solved = solve_partial(driven(near_zero, value => value + level, source => source))
+  solved = solve_partial(changed(near_zero, value: was => was + level))
   expected = solve_plainly(near_zero)
   for number, island in solved.islands {
     if expected.islands[number].is_insulated { continue }
@@ -34,14 +34,14 @@ test "however tiny the sources, inflows and values, the answer just shrinks with
   power = each(-1074, rng.between(-1074, -950), rng.between(-950, 0))
 
   // Whole numbers shrink without rounding.
-  grid = driven(
+  grid = changed(
     random_grid(edit rng, 8, 12.0, is_cooled: each(false, true)),
-    value => (2.0 * value).round(),
-    source => source,
+    value: was => (2.0 * was).round(),
   )
 
   usual = solve_partial(grid)
-  tiny = solve_partial(driven(grid, value => value.ldexp(power), source => source.ldexp(power)))
+  tiny =
+    solve_partial(changed(grid, value: was => was.ldexp(power), source: was => was.ldexp(power)))
   for number, island in usual.islands {
     expect tiny.islands[number].outcome == island.outcome
     for at in island.cells {

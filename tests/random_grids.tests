@@ -153,9 +153,9 @@ test "the overall residual is the worst that stopping at that cycle would leave"
 
 test "a change of units changes no residual" (seed: u32) {
   var rng = random.new(seed)
-  grid = random_grid(edit rng, 12, 3.0)
+  grid = random_grid(edit rng, 12, 3.0, is_cooled: each(false, true))
   scale = F64(1).ldexp(each(-600, 600))
-  scaled = changed(grid, conductivity => conductivity * scale, source => source * scale)
+  scaled = changed(grid, conductance: was => was * scale, source: was => was * scale)
   expect solve_partial(scaled).residuals() == solve_partial(grid).residuals()
 }
 
@@ -171,7 +171,9 @@ test "in any units at all, an island gets the same answer or is out of range" (s
   // These powers of two keep every number exact.
   stiffer = each(rng.between(-1074, 1021), rng.between(1015, 1021))
   stronger = rng.between(-1074, 1021)
-  scaled = solve_partial(changed(grid, was => was.ldexp(stiffer), was => was.ldexp(stronger)))
+  scaled = solve_partial(
+    changed(grid, conductance: was => was.ldexp(stiffer), source: was => was.ldexp(stronger))
+  )
   if scaled.islands[0].outcome is :out_of_range {
     expect [stiffer, stronger, stronger - stiffer].any(power => power.abs() > 1000)
     expect stiffer.abs() > 900 or max(stronger, stronger - stiffer) > 1000

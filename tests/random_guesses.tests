@@ -188,11 +188,8 @@ test "no guess at all causes a panic, or a value that isn't finite" (
   cells: [Cell; 4],
   guess: [F64?; 4],
 ) {
-  grid = Grid.of(2, 2, (x, y) => cells[2 * y + x])
+  grid = changed(Grid.of(2, 2, (x, y) => cells[2 * y + x]), conductance: was => was.abs())
   options = Options { max_cycles: each(0, 1, 200) }
-  solved = solve_partial_from(changed(grid, was => was.abs(), was => was), guess, options) catch _ {
-    return
-  }
-
+  solved = solve_partial_from(grid, guess, options) catch _ { return }
   expect solved.field().all(value => value?.is_finite() else true)
 }

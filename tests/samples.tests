@@ -81,57 +81,58 @@ fn add_surroundings(edit grid: Grid, edit rng: Rng, decades: F64) {
   }
 }
 
-// The same grid with each cell's numbers changed.
-pub fn changed(grid: Grid, conductivity: fn(F64) -> F64, source: fn(F64) -> F64) -> Grid {
-  var other = Grid.of(grid.width, grid.height, (x, y) => match grid.get(x, y) {
-    :inactive => :inactive
-    :fixed(fixed) => :fixed(Fixed { ..fixed, conductivity: conductivity(fixed.conductivity) })
-    :free(free) =>
-      :free(Free { conductivity: conductivity(free.conductivity), source: source(free.source) })
+pub fn same(number: F64) -> F64 { number }
+
+// The same grid with other numbers. `conductance` changes its conductivities and coefficients,
+// `value` its fixed, held and ambient values, and `source` its sources and inflows.
+pub fn changed(
+  grid: Grid,
+  conductance: fn(F64) -> F64 = same,
+  value: fn(F64) -> F64 = same,
+  source: fn(F64) -> F64 = same,
+) -> Grid {
+  var other = with_surfaces(grid, surface => match surface {
+    :insulated => :insulated
+    :fixed(held) => :fixed(value(held))
+    :film(film) => :film(changed_exchange(film, conductance, value))
+    :inflow(amount) => :inflow(source(amount))
   })
 
-  other.left_right = grid.left_right
-  other.top_bottom = grid.top_bottom
-  other
-}
-
-// The same grid with other fixed, held and ambient values, and other sources and inflows.
-pub fn driven(grid: Grid, value: fn(F64) -> F64, source: fn(F64) -> F64) -> Grid {
-  var other = copy grid
   for at in positions(grid) {
     other.set(at.x, at.y, match grid.get(at.x, at.y) {
       :inactive => :inactive
-      :fixed(fixed) => :fixed(Fixed { ..fixed, value: value(fixed.value) })
-      :free(free) => :free(Free { ..free, source: source(free.source) })
+      :fixed(fixed) =>
+        :fixed(Fixed { value: value(fixed.value), conductivity: conductance(fixed.conductivity) })
+      :free(free) =>
+        :free(Free { conductivity: conductance(free.conductivity), source: source(free.source) })
     })
   }
 
   for at, leak in grid.leaks {
-    other.set_leak(at.x, at.y, Exchange { ..leak, ambient: value(leak.ambient) })
+    other.set_leak(at.x, at.y, changed_exchange(leak, conductance, value))
   }
 
-  for (at, side), surface in grid.surfaces {
-    other.set_surface(at.x, at.y, side, driven_surface(surface, value, source))
-  }
-
-  other.outline = driven_surface(grid.outline, value, source)
-  other.left_right = driven_edges(grid.left_right, value, source)
-  other.top_bottom = driven_edges(grid.top_bottom, value, source)
   other
 }
 
-fn driven_edges(edges: Edges, value: fn(F64) -> F64, source: fn(F64) -> F64) -> Edges {
-  :walls(first, second) = edges else return edges
-  :walls(driven_surface(first, value, source), driven_surface(second, value, source))
+fn changed_exchange(was: Exchange, conductance: fn(F64) -> F64, value: fn(F64) -> F64) -> Exchange {
+  Exchange { coefficient: conductance(was.coefficient), ambient: value(was.ambient) }
 }
 
-fn driven_surface(surface: Surface, value: fn(F64) -> F64, source: fn(F64) -> F64) -> Surface {
-  match surface {
-    :insulated => :insulated
-    :fixed(held) => :fixed(value(held))
-    :film(film) => :film(Exchange { ..film, ambient: value(film.ambient) })
-    :inflow(amount) => :inflow(source(amount))
+// Changes the surface of each wall, the outline and each single side.
+fn with_surfaces(grid: Grid, change: fn(Surface) -> Surface) -> Grid {
+  var other = copy grid
+  if grid.left_right is :walls(left, right) {
+    other.left_right = :walls(change(left), change(right))
   }
+
+  if grid.top_bottom is :walls(top, bottom) {
+    other.top_bottom = :walls(change(top), change(bottom))
+  }
+
+  other.outline = change(grid.outline)
+  for (at, side), own in grid.surfaces { other.set_surface(at.x, at.y, side, change(own)) }
+  other
 }
 
 pub fn positions(grid: Grid) -> List<Position> {
