@@ -1,6 +1,7 @@
 // Checks that large grids converge right up to README.md's limit on contrast.
 import multigrid { Free, Grid, solve }
 import random
+import ../tests/answers { cycles }
 import ../tests/extremes { grid_at_limit }
 
 // README.md's examples of its limit, as cells and contrast.
@@ -21,7 +22,7 @@ fn main() -> u8 {
   for (cells, contrast) in examples + [(100_000, 1e12)] {
     for level in [0.0, 300.0] {
       solved = solve(strip(cells, contrast, level))
-      Console.print("a strip of {cells} at {contrast}: {solved.residuals().size - 1} cycles")
+      Console.print("a strip of {cells} at {contrast}: {cycles(solved)} cycles")
       flow = 2.0 / F64(cells)
       if not solved.flow_across(:left).is_near(flow, 1e-7 * flow) {
         Console.print("it should pass a flow of {flow}")
@@ -33,11 +34,10 @@ fn main() -> u8 {
   // `solve` fails unless these converge.
   var wire = Grid.filled(1_000_000, 1, :free(Free {})), rng = random.new(1)
   wire.left_right = :walls(:fixed(300.0), :fixed(300.0 + 1e-11))
-  Console.print("a nearly level wire: {solve(wire).residuals().size - 1} cycles")
+  Console.print("a nearly level wire: {cycles(solve(wire))} cycles")
   for (width, height) in [(100_000, 1), (25_000, 4), (300, 300)] {
-    cycles =
-      List.filled_by(12, _ => solve(grid_at_limit(width, height, edit rng)).residuals().size - 1)
-    Console.print("{width} by {height} at random: {cycles} cycles")
+    counts = List.filled_by(12, _ => cycles(solve(grid_at_limit(width, height, edit rng))))
+    Console.print("{width} by {height} at random: {counts} cycles")
   }
 
   status

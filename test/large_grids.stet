@@ -1,6 +1,7 @@
 // Times the solver on large, awkward grids, and checks that each takes few cycles and gets the
 // right answer. Its argument is the length of a side.
 import multigrid { Grid, Options, Solution }
+import ../tests/answers { cycles }
 import ../tests/comparison { errors_on, flows_follow_values, has_true_residual, is_conserved }
 import ../tests/plain { solve_plainly }
 import ../tests/scenes { Scene, grid_for }
@@ -23,9 +24,7 @@ fn agrees_with_plain_solver(grid: Grid) -> Bool {
 
 // Returns what's wrong, if anything is.
 fn fault_in(scene: Scene, solved: Solution) -> Text? {
-  if solved.residuals().size - 1 > scene.most_cycles {
-    return "should take at most {scene.most_cycles} cycles"
-  }
+  if cycles(solved) > scene.most_cycles { return "should take at most {scene.most_cycles} cycles" }
 
   for island in solved.islands {
     if not has_true_residual(island, solved) { return "should report the residual of its flows" }
@@ -55,8 +54,7 @@ fn main() -> u8 {
     start = Clock.monotonic()
     solved = multigrid.solve(grid)
     took = Clock.monotonic() - start
-    cycles = solved.residuals().size - 1
-    Console.print("{scene.name.pad_end(12)}{"{cycles}".pad_start(3)} cycles {took.ms()} ms")
+    Console.print("{scene.name.pad_end(12)}{"{cycles(solved)}".pad_start(3)} cycles {took.ms()} ms")
     if fault_in(scene, solved) is some(fault) {
       Console.print("{scene.name} {fault}")
       status = 1

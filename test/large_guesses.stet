@@ -2,6 +2,7 @@
 // cost the answer.
 import multigrid { Grid, Options, Solution, solve, solve_from }
 import random
+import ../tests/answers { cycles }
 import ../tests/comparison { errors_on, is_conserved }
 import ../tests/plain { solve_plainly }
 import ../tests/scenes { Scene, grid_for }
@@ -24,12 +25,10 @@ fn entries_for(guess: Guess, answer: [F64?]) -> List<F64?> {
 // Returns whether every guess gives an answer that `is_right` accepts, in few enough cycles.
 fn tries(name: Str, grid: Grid, guesses: [Guess], is_right: fn(Solution) -> Bool) -> Bool {
   usual = solve(grid)
-  usual_cycles = usual.residuals().size - 1
-  var report = "{name}: {usual_cycles} cycles", has_passed = true
+  var report = "{name}: {cycles(usual)} cycles", has_passed = true
   for guess in guesses {
     solved = solve_from(grid, entries_for(guess, usual.field()))
-    cycles = solved.residuals().size - 1
-    report.add(", {guess.name} {cycles}")
+    report.add(", {guess.name} {cycles(solved)}")
     if not is_right(solved) {
       report.add(" (should get the right answer)")
       has_passed = false
@@ -37,7 +36,7 @@ fn tries(name: Str, grid: Grid, guesses: [Guess], is_right: fn(Solution) -> Bool
 
     // In the inclusions, rounding values of 300 to floats drives more flow than the walls do.
     is_good = guess is :own or (guess is :trimmed and name != Scene.inclusions.name)
-    if is_good and cycles > 1 and cycles >= usual_cycles {
+    if is_good and cycles(solved) > 1 and cycles(solved) >= cycles(usual) {
       report.add(" (should save cycles)")
       has_passed = false
     }

@@ -1,6 +1,7 @@
 // Checks that a million cells with films or leaks throughout converge within the default cycles,
 // from the faintest coefficients to the strongest, and that nothing is lost.
 import multigrid { Exchange, Free, Grid, Options }
+import ../tests/answers { cycles }
 import ../tests/comparison { is_conserved }
 
 type Scene = board | wire
@@ -32,9 +33,7 @@ fn main() -> u8 {
       start = Clock.monotonic()
       solved = multigrid.solve(grid)
       took = Clock.monotonic() - start
-      Console.print(
-        "{scene.name} at {coefficient}: {solved.residuals().size - 1} cycles {took.ms()} ms"
-      )
+      Console.print("{scene.name} at {coefficient}: {cycles(solved)} cycles {took.ms()} ms")
       if not is_conserved(solved, Options {}.tolerance) {
         Console.print("{scene.name} should have flows that add up to its sources")
         status = 1

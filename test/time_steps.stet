@@ -1,7 +1,7 @@
 // Checks that plates with faint leaks converge as they settle, however nearly level they get.
 import multigrid { Free, Grid, Solution, solve }
 import ../tests/nearness { are_all_about }
-import ../tests/stepping { leaking_to, stepped }
+import ../tests/leaky_grids { leaking, stepped }
 
 fn plate(side: Int, conductivity: F64) -> Grid {
   Grid.filled(side, side, :free(Free { conductivity }))
@@ -29,7 +29,8 @@ fn main() -> u8 {
     }
   }
 
-  large = leaking_to(plate(1000, 1.0), two_levels(1000, 333, 300.0000001, 300.0), 1e-9)
+  ambients = two_levels(1000, 333, 300.0000001, 300.0)
+  large = leaking(plate(1000, 1.0), 1e-9, index => ambients[index])
   verdicts.push(report_settling("a side of 1000", solve(large), 300.0000000333, 1e-10))
   if verdicts.has(false) { 1 } else { 0 }
 }

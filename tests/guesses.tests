@@ -1,11 +1,12 @@
 // Solving from a guess, on grids whose answers are known.
 import multigrid {
-  Exchange, Fixed, Free, Grid, InvalidGrid, InvalidGuess, NotConverged, Options, Outcome, Position,
-  Solution, Unsolvable, solve, solve_from, solve_partial, solve_partial_from,
+  Fixed, Free, Grid, InvalidGrid, InvalidGuess, NotConverged, Options, Outcome, Position, Solution,
+  Unsolvable, solve, solve_from, solve_partial, solve_partial_from,
 }
 import ../src/pictures { drawn }
+import ./answers { cycles }
+import ./leaky_grids { board }
 import ./nearness { are_about, are_all_about }
-import ./samples { positions }
 
 fn bar() -> Grid {
   var grid = drawn(["...."])
@@ -13,24 +14,9 @@ fn bar() -> Grid {
   grid
 }
 
-fn board(source: F64) -> Grid {
-  var grid = Grid.of(100, 100, (x, y) => :free(Free {
-    conductivity: 0.03,
-    source: if 45 <= x <= 54 and 45 <= y <= 54 { source } else { 0.0 },
-  }))
-
-  for at in positions(grid) {
-    grid.set_leak(at.x, at.y, Exchange { coefficient: 0.00002, ambient: 25.0 })
-  }
-
-  grid
-}
-
 fn start_of(grid: Grid, guess: [F64?]) -> Solution {
   solve_partial_from(grid, guess, Options { max_cycles: 0 })
 }
-
-fn cycles(solved: Solution) -> Int { solved.residuals().size - 1 }
 
 test "a guess that's right takes no cycle" {
   solved = solve_from(bar(), [1.0, 3.0, 5.0, 7.0])

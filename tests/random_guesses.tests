@@ -3,6 +3,7 @@ import multigrid {
   Cell, Fixed, Free, Grid, Options, Solution, solve, solve_from, solve_partial, solve_partial_from,
 }
 import random { Rng }
+import ./answers { answers_on }
 import ./comparison { errors_on, flows_follow_values, has_true_residual }
 import ./plain { contacts, solve_plainly }
 import ./samples { changed, random_grid }
@@ -22,13 +23,6 @@ fn spoiled(answer: [F64?], flaw: Flaw, decades: F64, edit rng: Rng) -> List<F64?
       :patchy => if rng.chance(0.5) { none } else { some(value + noise) }
     }
   })
-}
-
-// An island's residuals and values, as their bits.
-fn answers_on(solved: Solution, number: Int) -> List<u64> {
-  island = solved.islands[number]
-  values = island.cells.filter_map(at => solved.value(at.x, at.y))
-  (island.residuals + values).map(answer => answer.bits())
 }
 
 test "no guess costs the answer" (seed: u32) {

@@ -3,20 +3,9 @@ import multigrid {
   Edges, Exchange, Free, Grid, Options, Position, Side, Solution, Surface, solve_partial,
 }
 import random
+import ./answers { answers_at }
 import ./plain { contacts, surface_on }
 import ./samples { positions, random_grid }
-
-// Every number that a caller can ask about one cell, as its bits, or none if it has none.
-fn answers_at(solved: Solution, at: Position) -> List<u64?> {
-  var answers: List<F64?> = [solved.value(at.x, at.y)]
-  answers.push(some(solved.leak(at.x, at.y)) catch _ { none })
-  for side in Side.all {
-    answers.push(some(solved.flow(at.x, at.y, side)) catch _ { none })
-    answers.push(solved.surface_value(at.x, at.y, side) catch _ { none })
-  }
-
-  answers.map(answer => answer?.bits())
-}
 
 test "an ambient value behind a coefficient of 0 changes no bit of an answer" (seed: u32) {
   var rng = random.new(seed)

@@ -1,7 +1,7 @@
 // Sources and values that are too small for floats to do arithmetic on.
 import multigrid { Fixed, Free, Grid, Unsolvable, solve, solve_from, solve_partial }
 import ./nearness { are_all_about }
-import ./stepping { stepped }
+import ./leaky_grids { stepped }
 
 fn held_cell(free: Free) -> Grid {
   var grid = Grid.filled(1, 1, :free(free))
