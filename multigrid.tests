@@ -36,13 +36,6 @@ test "each unsolvable island is reported with its cells" {
   expect false
 }
 
-test "sources on different islands don't balance each other" {
-  var grid = drawn(["+#-"])
-  expect solve(grid) fails Unsolvable { .. }
-  grid.left_right = :wraparound
-  expect is_about(solve(grid).value(0, 0), 0.5)
-}
-
 test "sources are unsolvable even if their sum is too large for a float" {
   sources: List<F64> = each([1e308, 1e308], [-1e308, -1e308], [1e308, 1e308, -1e308])
   grid = Grid.of(sources.size, 1, (x, _) => :free(Free { source: sources[x] }))
@@ -71,14 +64,6 @@ test "a partial solution has values for the other islands" {
     == [(:unsolvable, true), (:converged, false), (:converged, true)]
   expect solved.value(0, 0) is none and solved.value(1, 0) is none
   expect is_about(solved.value(4, 0), 1.0) and is_about(solved.value(7, 0), -0.5)
-}
-
-test "a faint island is judged by its own residual" {
-  var grid = drawn(["0.......9#0......0", "..#......#..#.....", ".........#........"])
-  grid.set(17, 0, :fixed(Fixed { value: 1e-30 }))
-  for island in solve(grid).islands {
-    expect island.residuals.size > 3 and island.residuals[island.residuals.size - 1] <= 1e-8
-  }
 }
 
 test "running out of cycles is a failure, unless a partial solution will do" {

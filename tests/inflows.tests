@@ -1,7 +1,5 @@
 // Sides that pass a given flow, which counts as a source.
-import multigrid {
-  Fixed, Free, Grid, Options, Position, Side, Surface, Unsolvable, solve, solve_partial,
-}
+import multigrid { Free, Grid, Options, Position, Side, Surface, Unsolvable, solve, solve_partial }
 import random
 import ../src/pictures { drawn, film }
 import ./nearness { are_about, is_about }

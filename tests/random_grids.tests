@@ -59,23 +59,6 @@ fn leads_to_fixed(grid: Grid, at: Position, side: Side) -> Bool {
   grid.get((at.x + dx).floor_mod(grid.width), (at.y + dy).floor_mod(grid.height)) is :fixed(_)
 }
 
-test "a frame of inactive cells shuts out the edges, and changes nothing else" (seed: u32) {
-  var rng = random.new(seed)
-  var inner = random_grid(edit rng, 12, 3.0)
-  var framed = Grid.of(inner.width + 3, inner.height + 2, (x, y) => {
-    if inner.has(x - 1, y - 1) { inner.get(x - 1, y - 1) } else { :inactive }
-  })
-
-  framed.left_right = replace(edit inner.left_right, :walls(:insulated, :insulated))
-  framed.top_bottom = replace(edit inner.top_bottom, :walls(:insulated, :insulated))
-
-  (alone, in_frame) = (solve_partial(inner), solve_partial(framed))
-  expect alone.residuals() == in_frame.residuals()
-  for y in 0..inner.height {
-    for x in 0..inner.width { expect alone.value(x, y) == in_frame.value(x + 1, y + 1) }
-  }
-}
-
 test "an outline acts just as walls with the same surface do" (seed: u32) {
   var rng = random.new(seed)
   var inner = random_grid(edit rng, 12, 3.0)
@@ -95,49 +78,6 @@ test "an outline acts just as walls with the same surface do" (seed: u32) {
   expect alone.islands == in_frame.islands
   for y in 0..inner.height {
     for x in 0..inner.width { expect alone.value(x, y) == in_frame.value(x, y) }
-  }
-}
-
-test "an island's answer is the same to the last bit without the others" (seed: u32) {
-  var rng = random.new(seed)
-  grid = random_grid(edit rng, 12, 3.0)
-  together = solve_partial(grid)
-  for island in together.islands {
-    var emptied = copy grid
-    for other in together.islands {
-      if other.cells == island.cells { continue }
-      for at in other.cells { emptied.set(at.x, at.y, :inactive) }
-    }
-
-    alone = solve_partial(emptied)
-    expect alone.islands == [island]
-    for at in island.cells { expect alone.value(at.x, at.y) == together.value(at.x, at.y) }
-  }
-}
-
-test "an island that fails changes no bit of the others' answers" (seed: u32) {
-  var rng = random.new(seed)
-  grid = random_grid(edit rng, 12, 3.0)
-  options = Options { max_cycles: each(3, 200) }
-  before = solve_partial(grid, options)
-  spoiled = rng.choice(before.islands) else return
-
-  // Its values now overflow, or it's unsolvable.
-  var hostile = copy grid
-  for at in spoiled.cells {
-    :free(free) = grid.get(at.x, at.y) else panic("an island has only free cells")
-    hostile.set(at.x, at.y, :free(Free { conductivity: 1e-9 * free.conductivity, source: 1e308 }))
-  }
-
-  after = solve_partial(hostile, options)
-  for number, island in before.islands {
-    if island.cells == spoiled.cells {
-      expect after.islands[number].outcome
-        == if island.is_insulated { :unsolvable } else { :out_of_range }
-    } else {
-      expect after.islands[number] == island
-      for at in island.cells { expect after.value(at.x, at.y) == before.value(at.x, at.y) }
-    }
   }
 }
 

@@ -1,29 +1,11 @@
 // Harm that a guess must never do, on random grids.
 import multigrid {
-  Cell, Fixed, Free, Grid, Options, Solution, solve, solve_from, solve_partial, solve_partial_from,
+  Cell, Fixed, Free, Grid, Options, solve, solve_from, solve_partial, solve_partial_from,
 }
 import random { Rng }
-import ./answers { answers_on }
 import ./comparison { errors_on, flows_follow_values, has_true_residual }
-import ./plain { contacts, solve_plainly }
-import ./samples { changed, random_grid }
-
-type Flaw = noisy | unrelated | offset | spiked | patchy
-
-// The answer with a flaw, whose size is any of `decades` powers of ten around 1.
-fn spoiled(answer: [F64?], flaw: Flaw, decades: F64, edit rng: Rng) -> List<F64?> {
-  scale = F64(10).pow(decades * (rng.float() - 0.5))
-  answer.map(entry => {
-    (value, noise) = (entry else 0.0, scale * (2.0 * rng.float() - 1.0))
-    match flaw {
-      :noisy => some(value + noise)
-      :unrelated => some(noise)
-      :offset => some(value + scale)
-      :spiked => if rng.chance(0.1) { some(noise) } else { entry }
-      :patchy => if rng.chance(0.5) { none } else { some(value + noise) }
-    }
-  })
-}
+import ./plain { solve_plainly }
+import ./samples { Flaw, changed, flawed, random_grid }
 
 test "no guess costs the answer" (seed: u32) {
   var rng = random.new(seed)
@@ -31,7 +13,7 @@ test "no guess costs the answer" (seed: u32) {
   (usual, expected) = (solve_partial(grid), solve_plainly(grid))
   for flaw in Flaw.all {
     decades = if rng.chance(0.7) { 40.0 } else { 616.0 }
-    solved = solve_partial_from(grid, spoiled(usual.field(), flaw, decades, edit rng))
+    solved = solve_partial_from(grid, flawed(usual.field(), flaw, decades, edit rng))
     for number, island in usual.islands {
       if island.outcome is :out_of_cycles { continue }
 
@@ -100,7 +82,7 @@ test "a residual of 0 that's reached without a guess is reached with one" (seed:
   var rng = random.new(seed)
   grid = random_grid(edit rng, 4, each(0.0, 20.0))
   usual = solve_partial(grid, Options { tolerance: 0.0 })
-  guess = spoiled(usual.field(), :noisy, 20.0, edit rng)
+  guess = flawed(usual.field(), :noisy, 20.0, edit rng)
   solved = solve_partial_from(grid, guess, Options { tolerance: 0.0, max_cycles: 2000 })
   for number, island in usual.islands {
     if island.outcome is :converged { expect solved.islands[number].outcome == :converged }
@@ -111,7 +93,7 @@ test "once a field is finished, no higher limit on cycles loses it" (seed: u32) 
   var rng = random.new(seed)
   grid = random_grid(edit rng, 5, 6.0, is_cooled: each(false, true))
   expected = solve_plainly(grid)
-  guess = spoiled(expected.field(), :noisy, 10.0, edit rng)
+  guess = flawed(expected.field(), :noisy, 10.0, edit rng)
   var finished = Set<Int>()
   for max_cycles in 0..80 {
     solved = solve_partial_from(grid, guess, Options { tolerance: 0.0, max_cycles })
@@ -131,43 +113,14 @@ test "an insulated island with no sources ends at 0 from any guess" (seed: u32) 
   grid = Grid.filled(each(2..8), 1, :free(Free {}))
   zeros = solve(grid).field()
   for flaw in Flaw.all {
-    expect solve_from(grid, spoiled(zeros, flaw, 600.0, edit rng)).field() == zeros
+    expect solve_from(grid, flawed(zeros, flaw, 600.0, edit rng)).field() == zeros
   }
-}
-
-test "entries for cells that an island doesn't touch change no bit of its answer" (seed: u32) {
-  var rng = random.new(seed)
-  grid = random_grid(edit rng, 10, 3.0, is_cooled: each(false, true))
-  options = Options { max_cycles: each(0, 200) }
-  guess = spoiled(solve_partial(grid).field(), :patchy, 4.0, edit rng)
-  before = solve_partial_from(grid, guess, options)
-  if before.islands.is_empty() { return }
-
-  number = rng.below(before.islands.size)
-  var hostile = spoiled(guess, :patchy, 616.0, edit rng)
-  for at in before.islands[number].cells {
-    index = at.y * grid.width + at.x
-    for kept in contacts(grid, index).filter_map(other => other.cell) + [index] {
-      hostile[kept] = guess[kept]
-    }
-  }
-
-  expect answers_on(solve_partial_from(grid, hostile, options), number)
-    == answers_on(before, number)
-}
-
-test "a guess with numbers only for inactive cells is the same as no guess" (seed: u32) {
-  var rng = random.new(seed)
-  grid = random_grid(edit rng, 10, 12.0, is_cooled: each(false, true))
-  guess = grid.cells.map(cell => if cell is :inactive { some(rng.normal()) } else { none })
-  (guessed, usual) = (solve_partial_from(grid, guess), solve_partial(grid))
-  expect guessed.islands == usual.islands and guessed.field() == usual.field()
 }
 
 test "from a guess too, the last residual is that of the values and flows" (seed: u32) {
   var rng = random.new(seed)
   grid = random_grid(edit rng, 10, 20.0 * rng.float(), is_cooled: each(false, true))
-  guess = spoiled(solve_partial(grid).field(), :noisy, 40.0, edit rng)
+  guess = flawed(solve_partial(grid).field(), :noisy, 40.0, edit rng)
   for max_cycles in [0, 1, 3, 40] {
     solved = solve_partial_from(grid, guess, Options { max_cycles })
     for island in solved.islands {

@@ -135,6 +135,23 @@ fn with_surfaces(grid: Grid, change: fn(Surface) -> Surface) -> Grid {
   other
 }
 
+pub type Flaw = noisy | unrelated | offset | spiked | patchy
+
+// A guess that is the answer with a flaw, whose size is any of `decades` powers of ten around 1.
+pub fn flawed(answer: [F64?], flaw: Flaw, decades: F64, edit rng: Rng) -> List<F64?> {
+  scale = F64(10).pow(decades * (rng.float() - 0.5))
+  answer.map(entry => {
+    (value, noise) = (entry else 0.0, scale * (2.0 * rng.float() - 1.0))
+    match flaw {
+      :noisy => some(value + noise)
+      :unrelated => some(noise)
+      :offset => some(value + scale)
+      :spiked => if rng.chance(0.1) { some(noise) } else { entry }
+      :patchy => if rng.chance(0.5) { none } else { some(value + noise) }
+    }
+  })
+}
+
 pub fn positions(grid: Grid) -> List<Position> {
   List.filled_by(grid.cells.size, i => Position { x: i % grid.width, y: i / grid.width })
 }

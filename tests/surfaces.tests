@@ -1,7 +1,5 @@
 // Films, inflows and held values on the sides that face a wall or an inactive cell.
-import multigrid {
-  Fixed, Free, Grid, NoValue, Options, Overflow, Side, Surface, solve, solve_partial,
-}
+import multigrid { Fixed, Free, Grid, NoValue, Overflow, Side, Surface, solve, solve_partial }
 import ../src/pictures { drawn, film }
 import ./nearness { are_about, is_about }
 

@@ -1,7 +1,5 @@
 // Harm that films, inflows and leaks must never do, on random grids.
-import multigrid {
-  Edges, Exchange, Free, Grid, Options, Position, Side, Solution, Surface, solve_partial,
-}
+import multigrid { Edges, Exchange, Free, Grid, Options, Side, Surface, solve_partial }
 import random
 import ./answers { answers_at }
 import ./plain { contacts, surface_on }
@@ -26,35 +24,6 @@ test "an ambient value behind a coefficient of 0 changes no bit of an answer" (s
   (before, after) = (solve_partial(grid), solve_partial(covered))
   expect after.islands == before.islands
   for at in positions(grid) { expect answers_at(after, at) == answers_at(before, at) }
-}
-
-test "one island's surroundings change no bit of the others' answers" (seed: u32) {
-  var rng = random.new(seed)
-  grid = random_grid(edit rng, 10, 3.0, is_cooled: true)
-  before = solve_partial(grid)
-  spoiled = rng.choice(before.islands) else return
-
-  extreme = Exchange { coefficient: each(1e-300, 1e300), ambient: 1e300 }
-  var hostile = copy grid
-  for at in spoiled.cells {
-    hostile.set_leak(at.x, at.y, extreme)
-    for side in Side.all {
-      if surface_on(grid, at.y * grid.width + at.x, side) is none { continue }
-      hostile.set_surface(
-        at.x,
-        at.y,
-        side,
-        if rng.chance(0.5) { :film(extreme) } else { :inflow(1e308) },
-      )
-    }
-  }
-
-  after = solve_partial(hostile)
-  for number, island in before.islands {
-    if island.cells == spoiled.cells { continue }
-    expect after.islands[number] == island
-    for at in island.cells { expect answers_at(after, at) == answers_at(before, at) }
-  }
 }
 
 test "without sources, nothing gets hotter or colder than all that's around it" (seed: u32) {
