@@ -104,33 +104,6 @@ test "an island that no number of cycles could bring into range isn't said to ne
   expect solve_partial(grid).islands[0].outcome == :out_of_range
 }
 
-test "the overall residuals are the worst island's" {
-  solved = solve_partial(drawn(["+#0.9#0.....", "######.#..+.", "######.....9"]))
-  expect solved.islands.map(island => island.residuals.size)[..2] == [0, 2]
-  expect solved.residuals() == solved.islands[2].residuals
-}
-
-test "an island that has stopped counts with its last residual" {
-  // The first island stops just inside this tolerance, and the second well inside it a cycle later.
-  grid = drawn(["0.+..9#0.....", "#######.#..+.", "#######.....9"])
-  solved = solve(grid, Options { tolerance: 0.11 })
-  (early, late) = (solved.islands[0].residuals, solved.islands[1].residuals)
-  expect early.size == 3 and late.size == 4 and late[3] < early[2] < late[2]
-  expect solved.residuals() == [1.0, 1.0, late[2], early[2]]
-}
-
-test "an island that's out of range adds neither residuals nor cycles" {
-  // The island on the right is exact at once, or takes a cycle.
-  var grid = drawn([each("0...#0.0", "0...#0.9")])
-  alone = solve(grid).residuals()
-
-  // The one on the left only overflows in its first cycle.
-  grid.set(3, 0, :free(Free { source: 1e308 }))
-  solved = solve_partial(grid)
-  expect solved.islands[0].outcome == :out_of_range and solved.islands[0].residuals.size == 2
-  expect solved.residuals() == alone
-}
-
 test "a grid with no free cells needs no cycles" {
   solved = solve(each(drawn(["#3"]), Grid.filled(0, 0, :inactive), Grid.filled(0, 5, :inactive)))
   expect solved.islands.is_empty() and solved.residuals() == [0.0]

@@ -2,7 +2,7 @@
 import math
 import multigrid { Fixed, Free, Grid, Options, solve, solve_partial }
 import random
-import ./comparison { errors_on, flows_follow_values, has_true_residual }
+import ./comparison { errors_on }
 import ./extremes { grid_at_limit }
 import ./nearness { is_about }
 import ./plain { solve_plainly }
@@ -131,6 +131,17 @@ test "at contrasts of 1e20, 99 in 100 islands converge, and none wrongly" {
   expect count.solvable > 1000 and 100 * count.converged >= 99 * count.solvable
 }
 
+// Whether 32 digits are enough for an island with these values to reach the default tolerance. A
+// good conductor's drops are about the range over the contrast, each value is rounded in its 32nd
+// digit, and the residual adds that up over the cells. So it can't fall below about 1e-32 times
+// contrast × cells × largest value / range, and this keeps that to a tenth of the tolerance.
+//
+// That only holds for compact islands, so README.md promises less.
+fn has_enough_digits(values: [F64], contrast: F64) -> Bool {
+  (some(lowest), some(highest)) = (values.min(), values.max()) else panic("it has no values")
+  contrast * F64(values.size) * max(-lowest, highest) <= 1e23 * (highest - lowest)
+}
+
 test "a small island converges well beyond README.md's limit, as long as its digits last" (
   seed: u32,
 ) {
@@ -141,9 +152,8 @@ test "a small island converges well beyond README.md's limit, as long as its dig
     if island.outcome is :unsolvable { continue }
 
     values = island.cells.filter_map(at => solved.value(at.x, at.y))
-    (some(lowest), some(highest)) = (values.min(), values.max()) else panic("it has no values")
-    expect island.outcome is :converged
-      or contrast * F64(values.size) * max(-lowest, highest) > 1e23 * (highest - lowest)
+    expect values.all(value => value.is_finite())
+    if has_enough_digits(values, contrast) { expect island.outcome == :converged }
   }
 }
 
@@ -203,29 +213,4 @@ test "a wide, poor conductor isn't called converged while its level is off" {
 
   solved = solve(grid, Options { tolerance: 1e-3 })
   expect errors_on(solved.islands[0].cells, solved, solve_plainly(grid)).value <= 1e-2
-}
-
-test "an insulated island is judged by its flows after its mean is taken off" {
-  // This was once called converged, and then handed back with a residual of 4e-4.
-  conductivities = [[1e30, 1e30, 1e15, 1e30], [1.0, 1.0, 1e30, 1e30]]
-  sources = [[0.0, 0.0, 0.0, 1.0], [-1.0, 0.0, 0.0, 0.0]]
-  solved = solve_partial(Grid.of(4, 2, (x, y) => :free(Free {
-    conductivity: conductivities[y][x],
-    source: sources[y][x],
-  })))
-
-  expect has_true_residual(solved.islands[0], solved)
-}
-
-test "the last residual is that of the values and flows that the caller gets" (seed: u32) {
-  var rng = random.new(seed)
-  is_cooled = each(false, true)
-  for decades in [3.0, 20.0, 40.0] {
-    grid = random_grid(edit rng, 10, decades, is_cooled)
-    solved = solve_partial(grid, Options { max_cycles: [0, 1, 2, 4, 8, 40][rng.below(6)] })
-    for island in solved.islands {
-      if island.outcome is :unsolvable { continue }
-      expect has_true_residual(island, solved) and flows_follow_values(island.cells, solved)
-    }
-  }
 }

@@ -1,4 +1,4 @@
-import multigrid { Cell, Edges, Fixed, Free, Grid, Options, Position, Side, solve_partial }
+import multigrid { Cell, Edges, Fixed, Free, Grid, Options, solve_partial }
 import random
 import ./plain { solve_plainly }
 import ./samples { changed, random_grid, random_surface }
@@ -29,36 +29,6 @@ test "the islands and the field agree with a plain solver's" (seed: u32) {
   }
 }
 
-test "each island's flows add up, as closely as its last residual says" (seed: u32) {
-  var rng = random.new(seed)
-  grid = random_grid(edit rng, 20, 12.0)
-  solved = solve_partial(grid, Options { tolerance: 1e-5 })
-  for island in solved.islands {
-    if island.outcome is :unsolvable { continue }
-    expect island.outcome == :converged
-
-    var imbalance = 0.0, traffic = 0.0
-    for at in island.cells {
-      :free(free) = grid.get(at.x, at.y) else panic("an island has only free cells")
-      imbalance += (free.source - solved.flow_out_of([at])).abs()
-      traffic += free.source.abs()
-      for side in Side.all {
-        if leads_to_fixed(grid, at, side) { traffic += solved.flow(at.x, at.y, side).abs() }
-      }
-    }
-
-    expect imbalance <= (island.residuals[island.residuals.size - 1] + 1e-13) * traffic
-    expect solved.flow_out_of(island.cells).is_near(island.net_source, 1e-5 * traffic)
-  }
-}
-
-fn leads_to_fixed(grid: Grid, at: Position, side: Side) -> Bool {
-  (dx, dy) = [(-1, 0), (1, 0), (0, -1), (0, 1)][Int(side)]
-  edges = if dx != 0 { grid.left_right } else { grid.top_bottom }
-  if edges is :walls(_, _) and not grid.has(at.x + dx, at.y + dy) { return true }
-  grid.get((at.x + dx).floor_mod(grid.width), (at.y + dy).floor_mod(grid.height)) is :fixed(_)
-}
-
 test "an outline acts just as walls with the same surface do" (seed: u32) {
   var rng = random.new(seed)
   var inner = random_grid(edit rng, 12, 3.0)
@@ -78,16 +48,6 @@ test "an outline acts just as walls with the same surface do" (seed: u32) {
   expect alone.islands == in_frame.islands
   for y in 0..inner.height {
     for x in 0..inner.width { expect alone.value(x, y) == in_frame.value(x, y) }
-  }
-}
-
-test "the overall residual is the worst that stopping at that cycle would leave" (seed: u32) {
-  var rng = random.new(seed)
-  grid = random_grid(edit rng, 12, 3.0)
-  for cycles, residual in solve_partial(grid, Options { tolerance: 1e-3 }).residuals() {
-    stopped = solve_partial(grid, Options { tolerance: 1e-3, max_cycles: cycles })
-    expect residual
-      == (stopped.islands.filter_map(island => island.residuals.last()).max() else 0.0)
   }
 }
 

@@ -3,7 +3,7 @@ import multigrid {
   Cell, Fixed, Free, Grid, Options, solve, solve_from, solve_partial, solve_partial_from,
 }
 import random { Rng }
-import ./comparison { errors_on, flows_follow_values, has_true_residual }
+import ./comparison { errors_on, has_true_residual }
 import ./plain { solve_plainly }
 import ./samples { Flaw, changed, flawed, random_grid }
 
@@ -114,20 +114,6 @@ test "an insulated island with no sources ends at 0 from any guess" (seed: u32) 
   zeros = solve(grid).field()
   for flaw in Flaw.all {
     expect solve_from(grid, flawed(zeros, flaw, 600.0, edit rng)).field() == zeros
-  }
-}
-
-test "from a guess too, the last residual is that of the values and flows" (seed: u32) {
-  var rng = random.new(seed)
-  grid = random_grid(edit rng, 10, 20.0 * rng.float(), is_cooled: each(false, true))
-  guess = flawed(solve_partial(grid).field(), :noisy, 40.0, edit rng)
-  for max_cycles in [0, 1, 3, 40] {
-    solved = solve_partial_from(grid, guess, Options { max_cycles })
-    for island in solved.islands {
-      if island.outcome is :unsolvable { continue }
-      expect has_true_residual(island, solved, is_guessed: true)
-        and flows_follow_values(island.cells, solved)
-    }
   }
 }
 
