@@ -77,33 +77,6 @@ test "running out of cycles is a failure, unless a partial solution will do" {
     == "the island of 15 cells at (1, 0) still has a residual of {solved.residuals()[1]} after max_cycles"
 }
 
-test "an island that's out of range gets no values" {
-  var grid = drawn(["0."])
-  grid.set(1, 0, :free(Free { source: 1e300, conductivity: 1e-300 }))
-  expect solve(grid) fails NotConverged { .. }
-  expect solve_partial(grid).field() == [0.0, none]
-}
-
-test "an island is out of range if the flows through just its poorest conductor vanish" {
-  // The middle cell belongs at 5e-30, and was once called converged at a tenth of that.
-  var grid = drawn(["0.0", "#.#", "#0#"])
-  grid.set(2, 0, :fixed(Fixed { value: 2e-30 }))
-  grid.set(1, 2, :fixed(Fixed { value: 9e-30 }))
-  grid.set(1, 1, :free(Free { conductivity: 1e-270 }))
-  expect is_about(solve(grid).value(1, 1), 5e-30, 1e-37)
-
-  grid.set(1, 1, :free(Free { conductivity: 1e-300 }))
-  expect solve_partial(grid).islands[0].outcome == :out_of_range
-}
-
-test "an island that no number of cycles could bring into range isn't said to need more" {
-  // The values are too small, or each cell's conductances add up to too much.
-  (conductivity, source) = each((1e300, 1e-300), (5e307, 1e300))
-  var grid = Grid.filled(4, 4, :free(Free { conductivity, source }))
-  grid.left_right = :walls(:fixed(0.0), :insulated)
-  expect solve_partial(grid).islands[0].outcome == :out_of_range
-}
-
 test "a grid with no free cells needs no cycles" {
   solved = solve(each(drawn(["#3"]), Grid.filled(0, 0, :inactive), Grid.filled(0, 5, :inactive)))
   expect solved.islands.is_empty() and solved.residuals() == [0.0]

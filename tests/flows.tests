@@ -1,3 +1,4 @@
+// Flows through sides and edges, and out of sets of cells, on grids whose answers are known.
 import math { tau }
 import multigrid {
   Fixed, Free, Grid, NoValue, Options, Overflow, Position, Side, solve, solve_partial,

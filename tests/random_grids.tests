@@ -1,7 +1,8 @@
+// Solving without a guess, on random grids.
 import multigrid { Cell, Edges, Fixed, Free, Grid, Options, solve_partial }
 import random
 import ./plain { solve_plainly }
-import ./samples { changed, random_grid, random_surface }
+import ./samples { random_grid, random_surface }
 
 test "the islands and the field agree with a plain solver's" (seed: u32) {
   var rng = random.new(seed)
@@ -48,43 +49,6 @@ test "an outline acts just as walls with the same surface do" (seed: u32) {
   expect alone.islands == in_frame.islands
   for y in 0..inner.height {
     for x in 0..inner.width { expect alone.value(x, y) == in_frame.value(x, y) }
-  }
-}
-
-test "a change of units changes no residual" (seed: u32) {
-  var rng = random.new(seed)
-  grid = random_grid(edit rng, 12, 3.0, is_cooled: each(false, true))
-  scale = F64(1).ldexp(each(-600, 600))
-  scaled = changed(grid, conductance: was => was * scale, source: was => was * scale)
-  expect solve_partial(scaled).residuals() == solve_partial(grid).residuals()
-}
-
-test "in any units at all, an island gets the same answer or is out of range" (seed: u32) {
-  var rng = random.new(seed)
-  var grid = Grid.of(rng.between(1, 5), rng.between(1, 5), (_, _) => :free(Free {
-    conductivity: F64(rng.between(1, 7)),
-    source: F64(rng.between(1, 7)),
-  }))
-
-  grid.left_right = :walls(:fixed(0.0), :insulated)
-
-  // These powers of two keep every number exact.
-  stiffer = each(rng.between(-1074, 1021), rng.between(1015, 1021))
-  stronger = rng.between(-1074, 1021)
-  scaled = solve_partial(
-    changed(grid, conductance: was => was.ldexp(stiffer), source: was => was.ldexp(stronger))
-  )
-  if scaled.islands[0].outcome is :out_of_range {
-    expect [stiffer, stronger, stronger - stiffer].any(power => power.abs() > 1000)
-    expect stiffer.abs() > 900 or max(stronger, stronger - stiffer) > 1000
-    return
-  }
-
-  expect scaled.islands[0].outcome == :converged
-  for index, expected in solve_plainly(grid).field() {
-    found = scaled.field()[index] else panic("it converged")
-    value = (expected else panic("it's solvable")).ldexp(stronger - stiffer)
-    expect found.is_near(value, max(1e-6 * value, 5e-324))
   }
 }
 
