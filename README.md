@@ -1,7 +1,10 @@
 # multigrid
-Solves steady diffusion on an irregular region of a two-dimensional grid, such as heat in a plate, pressure in a fluid or the colors in a picture's hole. You say which cells are free, fixed or inactive, what the edges do, and how the part is cooled or heated by its surroundings. You get the field, the flow across any boundary and the residual after every cycle. Each disconnected island is solved and checked by itself.
+This Stet package solves steady diffusion on an irregular region of a two-dimensional grid, such as heat in a plate, pressure in a fluid or the colors in a picture's hole. You say which cells are free, fixed or inactive, what the edges do, and how the part is cooled or heated by its surroundings. You get the *field*, which is the value at every cell, and the flow across any boundary.
 
-Add it with `stet add DIR local/multigrid`, where DIR is this folder.
+The solver improves the field in *cycles* until its *residual*, a measure of how far the cells are from balancing, is within a tolerance. Each disconnected region is solved and checked by itself.
+
+## Getting started
+Make a program with `stet new plate tool empty`. In its folder, add this package with `stet add DIR local/multigrid`, where DIR is the package's folder. Then put this in src/main.stet, and run it with `stet run src/main.stet`. The comments show what it prints.
 
 ```stet
 import local/multigrid { Fixed, Free, Grid, Position }
@@ -20,9 +23,9 @@ fn main() {
   Console.print(solved.flow_across(:left).to_fixed(2))  // 101.26
 }
 ```
-demo/main.stet is a longer program, which draws its field and deals with an unsolvable island.
+For a large grid, use `stet build`, since `stet run` doesn't optimize. To see a longer program, which draws its field and deals with a region that has no answer, run `stet run demo/main.stet` in the package's folder.
 
-## The problem
+## Describing a grid
 `Grid.filled(width, height, cell)` or `Grid.of(width, height, (x, y) => cell)` makes a grid, with y counted from the top. A position outside the grid is the caller's mistake, and panics.
 
 | Cell | Meaning |
@@ -37,7 +40,7 @@ The flow between two neighbors is the difference of their values times the harmo
 
 An *island* is a set of free cells that flow can pass between without crossing a fixed cell. It's *insulated* unless it can pass flow to a fixed cell, or through a held surface, a film or a leak. Each inflow counts as a source of its own. If an insulated island's sources balance, its mean is set to 0, and otherwise it's unsolvable.
 
-## The surroundings
+### The surroundings
 A side of an active cell, free or fixed, is *exposed* if it faces a wall or an inactive cell. Those that face an inactive cell, even around a wraparound edge, are the *outline*. Each exposed side has a surface. Here u is the cell's value and k its conductivity, and a cell with k = 0 passes nothing through any side.
 
 | Surface | The flow out through one side |
@@ -53,7 +56,61 @@ A side of an active cell, free or fixed, is *exposed* if it faces a wall or an i
 
 Pass `none` to either call to take that surface or leak away again.
 
-### A cooled part
+## Solving it, and reading the answer
+Most programs only need `solve`, and can leave out its options.
+
+| Call | What it gives |
+|-|-|
+| `solve(grid, options)` | A Solution in which every island converged. Otherwise it fails with `Unsolvable` or `NotConverged`, which list the islands and their cells. |
+| `solve_partial(grid, options)` | A Solution even so. Look at each island's `outcome`. |
+| `solve_from(grid, guess, options)`, `solve_partial_from(grid, guess, options)` | The same two, starting from a guess, as below. |
+| `solved.value(x, y)`, `solved.field()` | One value, or all of them row by row. There's none for an inactive cell, or on an island that's unsolvable or out of the range of floats. |
+| `solved.flow(x, y, side)` | The flow that leaves a cell through one side. |
+| `solved.flow_across(side)` | The flow that leaves the grid through one edge. A side on the outline doesn't count. |
+| `solved.flow_across_outline()` | The flow that leaves through the whole outline. |
+| `solved.leak(x, y)`, `solved.total_leak()` | What one cell loses out of the plane, or all of them. |
+| `solved.flow_out_of(cells)` | The flow that leaves some cells, such as a heater's or an island's, with their leaks. |
+| `solved.surface_value(x, y, side)` | The value on an exposed side itself: u less the flow out over 2k, or u if nothing flows. There's none on any other side, or if the cell has none. |
+| `solved.islands` | Each island's `cells`, `outcome`, `is_insulated`, `net_source` and `residuals`. |
+| `solved.residuals()` | The worst residual at the start, and after each cycle, among the islands that have values. It's `[0]` if none has. |
+
+A number that isn't finite, a negative conductivity or coefficient, or a surface on a side that isn't exposed fails with `InvalidGrid`, which says where. A bad option fails with `InvalidOption`. A flow or leak that needs a missing value fails with `NoValue`. One that needs a number too large for a float fails with `Overflow`, and so does such a surface value.
+
+To change an option, import `Options` and pass one, as in `solve(grid, Options { tolerance: 1e-12 })`.
+
+| Option | Default | Meaning |
+|-|-|-|
+| `tolerance` | 1e-8 | An island has converged when its residual is at most this. |
+| `max_cycles` | 200 | How many cycles each island may take. |
+| `balance_tolerance` | 1e-12 | How far an insulated island's sources may be from balancing, as a share of the sum of their sizes. Each source then gives up its share of the remainder. |
+
+### Small flows beside large ones
+A flow is only good to the tolerance times all the flow that enters and leaves its island. So a small flow beside a large one can even have the wrong sign, and needs a tighter tolerance.
+
+Here a flow of 0.4 enters a bar and leaves it again, so by default any flow may be off by 8e-9. That swamps the 2.5e-12 that seeps through the insulation under the bar.
+
+```stet
+import local/multigrid { Free, Grid, Options }
+
+fn main() {
+  var part = Grid.of(100, 100, (_, y) => :free(Free {
+    conductivity: if 40 <= y < 60 { 1e-12 } else { 1.0 },
+  }))
+
+  part.top_bottom = :walls(:insulated, :fixed(0.0))
+  for y in 0..40 {
+    part.set_surface(0, y, :left, :fixed(1.0))
+    part.set_surface(99, y, :right, :fixed(0.0))
+  }
+
+  rough = multigrid.solve(part)
+  close = multigrid.solve(part, Options { tolerance: 1e-16 })
+  Console.print((1e12 * rough.flow_across(:bottom)).to_fixed(0))  // -34
+  Console.print((1e12 * close.flow_across(:bottom)).to_fixed(2))  // 2.50
+}
+```
+
+## A cooled part, in real units
 ```stet
 import local/multigrid { Exchange, Free, Grid }
 
@@ -96,47 +153,9 @@ Every number is for one cell or one side. For heat in a plate of thickness t, wi
 
 If the two flat sides differ, add their coefficients, and weight their ambient values by them. A slanted or round outline is stepped, and so is up to 1.41 times its true length. Scale its coefficient or inflow down to match.
 
-## The answer
-| Call | What it gives |
-|-|-|
-| `solve(grid, options)` | A Solution in which every island converged. Otherwise it fails with `Unsolvable` or `NotConverged`, which list the islands and their cells. |
-| `solve_partial(grid, options)` | A Solution even so. Look at each island's `outcome`. |
-| `solve_from(grid, guess, options)`, `solve_partial_from(grid, guess, options)` | The same two, starting from a guess, as below. |
-| `solved.value(x, y)`, `solved.field()` | One value, or all of them row by row. There's none for an inactive cell, or on an island that's unsolvable or out of the range of floats. |
-| `solved.flow(x, y, side)` | The flow that leaves a cell through one side. |
-| `solved.flow_across(side)` | The flow that leaves the grid through one edge. A side on the outline doesn't count. |
-| `solved.flow_across_outline()` | The flow that leaves through the whole outline. |
-| `solved.leak(x, y)`, `solved.total_leak()` | What one cell loses out of the plane, or all of them. |
-| `solved.flow_out_of(cells)` | The flow that leaves some cells, such as a heater's or an island's, with their leaks. |
-| `solved.surface_value(x, y, side)` | The value on an exposed side itself: u less the flow out over 2k, or u if nothing flows. There's none on any other side, or if the cell has none. |
-| `solved.islands` | Each island's `cells`, `outcome`, `is_insulated`, `net_source` and `residuals`. |
-| `solved.residuals()` | The worst residual at the start, and after each cycle, among the islands that have values. It's `[0]` if none has. |
-
-A number that isn't finite, a negative conductivity or coefficient, or a surface on a side that isn't exposed fails with `InvalidGrid`, which says where. A bad option fails with `InvalidOption`. A flow or leak that needs a missing value fails with `NoValue`. One that needs a number too large for a float fails with `Overflow`, and so does such a surface value.
-
-| Option | Default | Meaning |
-|-|-|-|
-| `tolerance` | 1e-8 | An island has converged when its residual is at most this. |
-| `max_cycles` | 200 | How many cycles each island may take. |
-| `balance_tolerance` | 1e-12 | How far an insulated island's sources may be from balancing, as a share of the sum of their sizes. Each source then gives up its share of the remainder. |
-
-### The residual
-A cell's *imbalance* is its source less the net flow out of it, through its sides and its leak. An island's residual is the larger of two shares, both taken on the finest grid. Neither depends on your units, or on a constant that's added to every value.
-- All the imbalances together, against all the flow that enters and leaves the island.
-- The sum of the imbalances, each divided by its cell's bottleneck, against the island's range of values. The bottleneck is the smallest conductance on the cell's best path to a fixed, held or ambient value, or on an insulated island to its best conductor. The range includes each such value that the island can pass flow to. This looks after a region behind a poor conductor, where little flows. It's an estimate of the values' error and not a bound: in tests, they're within ten times the tolerance, as a share of their range. A guess is judged more strictly, as below.
-
-Values are kept to about 32 digits, and on an island that's nearly level, those digits go to how far each is from that level. The flows and the residual come from those. So they stay accurate where the floats that `value` returns are too close to subtract. Tiny sources, inflows and values are scaled up while their island is solved, so they converge like any others.
-
-### The limit on contrast
-An island's *contrast* is the largest of its conductivities and coefficients over the smallest that isn't 0. Count those of its films and leaks, and of the fixed cells beside it. With the default options, an island of any shape converges if both of these hold:
-- Its contrast is at most 1e15.
-- Its contrast times the square of its number of cells is at most 1e23.
-
-So ten thousand cells allow a contrast of 1e15, a hundred thousand allow 1e13, and a million allow 1e11. It doesn't matter how nearly level the values are. This assumes that no flow overflows, no value is beyond 1e250, and the conductivities and coefficients are between 1e-250 and 1e250. A poor guess may need more cycles.
-
-Long strips and faint films set this limit, and a compact island often converges far beyond it. But it may then run out of cycles, and the values that it had reached can be far off. Loosen the tolerance, or lower the contrast.
-
 ## Starting from an earlier field
+If you solve a grid again after a small change, you can save cycles by starting from its last field.
+
 ```stet
 import local/multigrid { Free, Grid }
 
@@ -160,9 +179,43 @@ A *guess* has the form of `field()`: an entry for each cell, row by row, each a 
 - The first residual is the start's, and if it's within the tolerance, no cycle is run. With `max_cycles: 0`, `solve_partial_from` gives the start as its field, so you can measure a field from elsewhere. If its flows are too large or too small for floats, its residual is NaN.
 - A guess of the wrong length fails with `InvalidGuess.length(entries, cells)`. A number that isn't finite, at any cell, fails with `InvalidGuess.not_finite(position)`.
 
-The closer the guess, the more cycles it saves. A mean is seldom close, so one with missing entries may save none. Nor does `field()` hold all 32 digits, so even a grid's own field can take a few cycles, and at high contrasts nearly as many as without it.
+The closer the guess, the more cycles it saves. A poor one may cost cycles, but not the answer, since it's dropped if it gets nowhere. A mean is seldom close, so one with missing entries may save none. Nor does `field()` hold all 32 digits, so even a grid's own field can take a few cycles, and at high contrasts nearly as many as without it.
 
-The residual's two shares can miss an even slope along a long dead end, which a stale field may have. So until a guess is dropped, its residual is the largest of three. For the third, the imbalances are carried along each cell's path of least resistance to a fixed, held or ambient value, or on an insulated island to its best conductor. The drops in value that they'd need on all those steps add up to a bound on the values' error. The share is an eighth of that bound, against the field's range less the bound. So when a guess converges, its values are within ten times the tolerance of the answer, as a share of its range, apart from their rounding to floats.
+## The limit on contrast
+An island's *contrast* is the largest of its conductivities and coefficients over the smallest that isn't 0. Count those of its films and leaks, and of the fixed cells beside it. With the default options, an island of any shape converges if both of these hold:
+- Its contrast is at most 1e15.
+- Its contrast times the square of its number of cells is at most 1e23.
+
+So ten thousand cells allow a contrast of 1e15, a hundred thousand allow 1e13, and a million allow 1e11. It doesn't matter how nearly level the values are. This assumes that no flow overflows, no value is beyond 1e250, and the conductivities and coefficients are between 1e-250 and 1e250. A poor guess may need more cycles.
+
+Long strips and faint films set this limit, and a compact island often converges far beyond it. But it may then run out of cycles, and the values that it had reached can be far off. Loosen the tolerance, or lower the contrast.
+
+## Speed
+Coarser levels are made by merging strongly linked cells, so they follow thin walls and changes of material. Each cycle is a K-cycle with Gauss-Seidel smoothing, inside a conjugate-gradient step. On one core, a million cells take about 300 MB, and this table says how long.
+
+| Grid | Cycles | Seconds |
+|-|-:|-:|
+| An even plate | 17 | 2 |
+| A winding corridor, one cell wide | 39 | 2 |
+| Random conductivities, over six powers of ten | 42 | 6 |
+| A plate that leaks everywhere, at 1e-9 times its conductivity | 22 | 3 |
+| A wire with such a film along it | 58 | 6 |
+
+A leak in every cell adds about 100 MB, and stronger coefficients take fewer cycles. Finding a guess's paths takes as long as two to five cycles. Nine million cells take about as many cycles. test/large_grids.stet and test/million_cells.stet time these and more.
+
+## Fine points
+You only need these to interpret a residual, or to know just what becomes of a guess.
+
+### The residual
+A cell's *imbalance* is its source less the net flow out of it, through its sides and its leak. An island's residual is the larger of two shares, both taken on the finest grid. Neither depends on your units, or on a constant that's added to every value.
+- The first sets all the imbalances together against all the flow that enters and leaves the island.
+- The second sets the sum of the imbalances, each divided by its cell's bottleneck, against the island's range of values. The bottleneck is the smallest conductance on the cell's best path to a fixed, held or ambient value, or on an insulated island to its best conductor. The range includes each such value that the island can pass flow to. This share watches the values behind a poor conductor, where little flows. It's an estimate of the values' error and not a bound: in tests, they're within ten times the tolerance, as a share of their range. A guess is judged more strictly, as below.
+
+### Digits
+Values are kept to about 32 digits, and on an island that's nearly level, those digits go to how far each is from that level. The flows and the residual come from those. So they stay accurate where the floats that `value` returns are too close to subtract. Tiny sources, inflows and values are scaled up while their island is solved, so they converge like any others.
+
+### A guess's residual
+The residual's two shares can miss an even slope along a long dead end, which a stale field may have. So until a guess is dropped, its residual is the largest of three. For the third, the imbalances are carried along each cell's path of least resistance to a fixed, held or ambient value, or on an insulated island to its best conductor. The drops in value that they'd need on all those steps add up to a bound on the values' error. The share is an eighth of that bound, against the field's range less the bound. So when a guess is kept and converges, its values are within ten times the tolerance of the answer, as a share of its range, apart from their rounding to floats.
 
 ### When a guess is dropped
 After each cycle, an island that hasn't converged drops its guess for the usual start if:
@@ -176,21 +229,8 @@ The residual at a drop is the usual start's, and the rest are just what you'd ge
 
 A guess isn't used at all if shifting it to a mean of 0 would overflow, or if it's off by some 1e338 times the sources and differences in value that drive its island.
 
-## Speed
-Coarser levels are made by merging strongly linked cells, so they follow thin walls and changes of material. Each cycle is a K-cycle with Gauss-Seidel smoothing, inside a conjugate-gradient step. On one core, a million cells take about 300 MB, and:
-
-| Grid | Cycles | Seconds |
-|-|-:|-:|
-| An even plate | 17 | 2 |
-| A winding corridor, one cell wide | 39 | 2 |
-| Random conductivities, over six powers of ten | 42 | 6 |
-| A plate that leaks everywhere, at 1e-9 times its conductivity | 22 | 3 |
-| A wire with such a film along it | 58 | 6 |
-
-A leak in every cell adds about 100 MB, and stronger coefficients take fewer cycles. Finding a guess's paths takes as long as two to five cycles. Nine million cells take about as many cycles. test/large_grids.stet and test/million_cells.stet time these and more.
-
 ## What's proved
-These hold for every call that returns, with or without a guess. Indexes are checked at run time.
+The compiler proves these rules for every call that returns, with or without a guess. Indexes are checked at run time.
 
 It isn't proved that any island converges, or that a converged one's values are close to the answer. The formulas are only tested too: those for a conductance, the residual, a total and a surface value, for whether sources balance, and for sharing out their remainder.
 
@@ -207,7 +247,7 @@ It isn't proved that any island converges, or that a converged one's values are 
 - The islands are just the connected sets of free cells, and each free cell is on exactly one. Their order is only tested.
 - An island is called unsolvable exactly when it's insulated and its sources and inflows don't balance. `net_source` is their sum, rounded once.
 - An island is called converged exactly when its last residual is within the tolerance. Whether one that didn't converge is out of cycles or out of range is only tested.
-- That residual is measured on the finest grid, from the very numbers that `value` and `flow` read, even if those are a dropped field's. The equations that it's measured against hold each of the island's flows, inflows and leaks once. Taking a level off them and scaling them are only tested, and so is that a guess's field always gets the third share.
+- That residual is measured on the finest grid, from the very numbers that `value` and `flow` read, even if those are a dropped field's. The equations that it's measured against hold each of the island's flows, inflows and leaks once. Taking a level off them, scaling them and adding each inflow to its cell's source are only tested, and so is that a guess's field always gets the third share.
 - No island takes more than `max_cycles`, even if its guess is dropped.
 
 **Answers**
@@ -226,11 +266,24 @@ It isn't proved that any island converges, or that a converged one's values are 
 - The coarser levels together have at most seven times as many nodes as the finest, whatever the numbers are.
 
 ## What's only tested
-- **That the cycles converge, and to the right values and flows.** They're compared with textbook answers, and with a plain direct solver that keeps 31 digits. That's done on random grids of up to 24 by 24 with contrasts of up to 1e20, with and without surroundings, and on each awkward grid of test/large_grids.stet at 120 by 120. The limit on contrast comes from tests too: test/contrast_limit.stet solves its examples as strips, and random grids that are right at it. A million cells with leaks or films converge at coefficients of 1e-9, 1e-3, 1 and 1e9.
-- **That the residual is what this page says.** It's worked out again from `value`, `flow` and `leak` alone, as far as their last digits can show, on random grids with contrasts of up to 1e40, and on the awkward grids at 700 by 700. Those tests also check that each flow fits the values beside it. The imbalances are compared with exact sums. A guess's third share is only checked against the most that it could be, and its bound against known errors.
-- **That nothing is lost.** What leaves a cell is exactly what enters its neighbor, and the flows of the edges, the outline, the leaks and the fixed cells add up to the sources. Each total and the surface values are compared with the plain solver.
-- **That neither a level nor tiny numbers cost the answer.** Random grids converge with the right flows when their values differ only in their last digits, and when they're scaled down as far as the smallest float. test/time_steps.stet steps plates until they settle.
-- **That islands are independent.** Neither an insulated, inactive frame nor another island, even one that fails, changes a single bit of an answer.
-- **That the surroundings do no harm.** An ambient value behind a coefficient of 0 changes no bit of an answer. Without sources, no value lies beyond those around it.
-- **Where a guess starts, when it's dropped, and that it never costs the answer.** Guesses that are off by 1e-308 to 1e308 are compared with the plain solver on random grids, as are stale ones on long, thin shapes, and test/large_guesses.stet tries good and poor ones on the awkward grids and on a million cells. No entry for a cell that an island doesn't touch changes a bit of its answer. Without a guess, four hundred grids converge as they did before guesses were added, in about as many cycles.
-- **Whether sources balance,** against whole numbers of any size, and **`residuals()`,** against runs that are stopped after each cycle.
+- **The cycles converge, and to the right values and flows.** They're compared with textbook answers, and with a plain direct solver that keeps 31 digits. That's done on random grids of up to 24 by 24 with contrasts of up to 1e20, with and without surroundings, and on each awkward grid of test/large_grids.stet at 120 by 120. The limit on contrast comes from tests too: test/contrast_limit.stet solves its examples as strips, and random grids that are right at it. A million cells with leaks or films converge at coefficients of 1e-9, 1e-3, 1 and 1e9. Four hundred fixed grids have to converge within a set number of cycles.
+- **The residual is what this page says.** It's worked out again from `value`, `flow` and `leak` alone, as far as their last digits can show, on random grids with contrasts of up to 1e40, and on the awkward grids at 700 by 700. Those tests also check that each flow fits the values beside it. The imbalances are compared with exact sums. A guess's third share is only checked against the most that it could be, and its bound against known errors.
+- **Nothing is lost.** What leaves a cell is exactly what enters its neighbor, and the flows of the edges, the outline, the leaks and the fixed cells add up to the sources. Each total and the surface values are compared with the plain solver.
+- **Neither a level nor tiny numbers cost the answer.** Random grids converge with the right flows when their values differ only in their last digits, and when they're scaled down as far as the smallest float. test/time_steps.stet steps plates until they settle.
+- **Islands are independent.** Neither an insulated, inactive frame nor another island, even one that fails, changes a single bit of an answer.
+- **The surroundings do no harm.** An ambient value behind a coefficient of 0 changes no bit of an answer. Without sources, no value lies beyond those around it.
+- **A guess starts and is dropped as this page says, and never costs the answer.** Guesses that are off by 1e-308 to 1e308 are compared with the plain solver on random grids, as are stale ones on long, thin shapes, and test/large_guesses.stet tries good and poor ones on the awkward grids and on a million cells. No entry for a cell that an island doesn't touch changes a bit of its answer.
+- **Sources are rightly judged to balance or not.** That's compared with sums of whole numbers of any size.
+- **`residuals()` gives the worst island's.** It's compared with runs that are stopped after each cycle.
+
+## Working on the package
+`stet test` runs the tests in a few seconds. Before a change lands, it has to pass `stet prove --thorough` and `stet test --thorough --scripts`, which take a few minutes. NOTES.md has the rules that must always hold, and some smaller ones that this page leaves out.
+
+| Where | What's there |
+|-|-|
+| multigrid.stet | The names that callers import. multigrid.tests tries the main calls and their failures. |
+| src/ | The solver, with each module's own tests beside it. |
+| tests/ | Tests through the public calls, with a file for each subject. Its .stet files and samples.tests are helpers, such as the plain solver. |
+| test/ | Scripts, which are built programs that solve grids too large for a test. They only run with `--scripts`, and use the helpers in tests/. |
+
+To follow a solve, start at `of_grid` in src/solution.stet. It finds the islands and builds each one's equations. src/iteration.stet then puts those in a gauge, which takes off a level and scales up tiny numbers, and runs the cycles. src/residual.stet measures each field, and src/trial.stet decides what becomes of a guess.

@@ -136,7 +136,7 @@ test "at contrasts of 1e20, 99 in 100 islands converge, and none wrongly" {
 // digit, and the residual adds that up over the cells. So it can't fall below about 1e-32 times
 // contrast × cells × largest value / range, and this keeps that to a tenth of the tolerance.
 //
-// That only holds for compact islands, so README.md promises less.
+// Long strips and faint films need more digits than that, so README.md promises less.
 fn has_enough_digits(values: [F64], contrast: F64) -> Bool {
   (some(lowest), some(highest)) = (values.min(), values.max()) else panic("it has no values")
   contrast * F64(values.size) * max(-lowest, highest) <= 1e23 * (highest - lowest)
