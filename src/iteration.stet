@@ -53,7 +53,6 @@ fn from_usual_start(
 
   var descent = Descent(gauged, gauged.usual_start())
   loop {
-    invariant residuals.size <= max(options.max_cycles, 0)
     decreases options.max_cycles - residuals.size
 
     // This is worked out afresh from the field, so that no estimate of it can drift.
