@@ -51,7 +51,7 @@ pub fn of_grid(grid: Grid, options: Options, guess: [F64?]? = none) -> Solution 
     invariant every island in reports { has_its_values(grid, found, island) }
     invariant every island in reports { is_judged_rightly(grid, island, options) }
     invariant every island in reports {
-      is_measured_from(grid, island, values_at(grid, found, island.cells), guess is not none)
+      ends_with_its_residual(Solution { grid, islands: [], found }, island, guess is not none)
     }
 
     invariant every k in number..all.members.size {
@@ -362,7 +362,7 @@ pub spec fn is_sound(solved: Solution, grid: Grid, options: Options, has_guess: 
     and every island in solved.islands {
       is_judged_rightly(grid, island, options)
         and gives_its_values(solved, island)
-        and is_measured_from(grid, island, values_at(grid, solved.found, island.cells), has_guess)
+        and ends_with_its_residual(solved, island, has_guess)
     }
 }
 
@@ -386,18 +386,18 @@ spec fn gives_its_values(solved: Solution, island: Island) -> Bool {
   }
 }
 
-// Whether its last residual is that of these values, if it has any. Only with a guess may that be
-// the stricter one.
-spec fn is_measured_from(grid: Grid, island: Island, values: [Value], has_guess: Bool) -> Bool {
+// Whether its last residual is that of the values that it's given, if any. Only with a guess may
+// that be the stricter one.
+spec fn ends_with_its_residual(solved: Solution, island: Island, has_guess: Bool) -> Bool {
   last = island.residuals.last()
   if island.outcome.has_values() {
-    share_a_gauge(values)
-      and (identical(last, remeasure(grid, island.cells, values, is_guessed: false))
-        or (has_guess and identical(last, remeasure(grid, island.cells, values, is_guessed: true))))
+    identical(last, solved.residual_on(island, is_guessed: false))
+      or (has_guess and identical(last, solved.residual_on(island, is_guessed: true)))
   }
 }
 
-// That residual, of the very numbers that `value` and `flow` read, for a caller's own claims.
+// What the finest grid's equations make of the very numbers that `value` and `flow` read. It's none
+// unless they're all in one gauge.
 pub spec fn Solution.residual_on(self, island: Island, is_guessed: Bool) -> F64? {
   values = values_at(@grid, @found, island.cells)
   if share_a_gauge(values) { remeasure(@grid, island.cells, values, is_guessed) } else { none }
