@@ -17,8 +17,17 @@ pub data Gains {
 // Each node's own source, and then each inflow.
 pub fn Sources.amounts(self) -> List<F64> { @own + @inflows.map(inflow => inflow.amount) }
 
-// What they add up to, rounded only once.
-pub fn Sources.net(self) -> F64 { math.exact_sum(@amounts()) }
+// What they add up to, rounded only once. Here and below, an island with no inflows skips the copy
+// that `amounts` makes, since a grid can have a great many islands.
+pub fn Sources.net(self) -> F64 {
+  if @inflows.is_empty() { math.exact_sum(@own) } else { math.exact_sum(@amounts()) }
+}
+
+fn Sources.gross(self) -> F64 {
+  if @inflows.is_empty() { total_size(@own) } else { total_size(@amounts()) }
+}
+
+fn total_size(amounts: [F64]) -> F64 { math.sum_of(amounts, amount => amount.abs()) }
 
 pub fn Sources.scaled(take self, scale: F64) -> Sources {
   for edit source in @own { source *= scale }
@@ -26,18 +35,19 @@ pub fn Sources.scaled(take self, scale: F64) -> Sources {
   self
 }
 
-pub fn Sources.gains(self) -> Gains { @gains_less(0.0) }
+pub fn Sources.gains(take self) -> Gains { @gains_less(0.0) }
 
 // The gains once each source has given up a share of its size that's too small for its float.
-fn Sources.gains_less(self, share: F64) -> Gains {
-  var rounded = copy @own, rests = @own.map(source => -source.abs() * share)
+fn Sources.gains_less(take self, share: F64) -> Gains {
+  gross = @gross()
+  var rests = @own.map(source => -source.abs() * share), rounded = take @own
   for Inflow { node, amount } in @inflows {
     sum = Wide { high: rounded[node] }.plus(rests[node]).plus(amount).plus(-amount.abs() * share)
     rounded[node] = sum.high
     rests[node] = sum.low
   }
 
-  Gains { rounded, rests, gross: math.sum_of(@amounts(), amount => amount.abs()) }
+  Gains { rounded, rests, gross }
 }
 
 // The gains once the sources have given up what they add up to, in proportion to their sizes. No
@@ -49,14 +59,16 @@ pub fn Sources.evened_out(take self) -> Gains {
   for edit inflow in @inflows { inflow.amount -= inflow.amount.abs() * share }
 
   // The rests give up what that rounding left, which still leaves some in the 32nd digit.
-  @without_remainder(@gains_less(remainder_share(@amounts())))
+  gains = (copy self).gains_less(remainder_share(@amounts()))
+  @without_remainder(gains)
 }
 
 // Roughly what drives flow at each node. A gauge is chosen from this, since tiny sources can't be
 // evened out until they're scaled.
 pub fn Sources.rough_gains(self, is_insulated: Bool) -> List<F64> {
   if @inflows.is_empty() { return @own }
-  if is_insulated { @without_remainder(@gains()).rounded } else { @gains().rounded }
+  gains = (copy self).gains()
+  if is_insulated { @without_remainder(gains).rounded } else { gains.rounded }
 }
 
 // If inflows cancel the sources within their cells, a tiny remainder can be all that's left of the
